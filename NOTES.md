@@ -1,0 +1,21 @@
+# Notes
+
+## Open questions
+- **What does a split item cost until someone takes the second look?** The spec only forbids
+  guessing. We keep charging the old item's points in its old group, so a split moves no score.
+- **When do point values compete?** We say: whenever the values that people have named for one item
+  differ, whether by reweighting it or by merging items. Until that ends, a reweighted item keeps
+  its old value, and a merged item costs the least of its sources.
+- **Should adding an item send earlier submissions back for a second look?** We say no, since
+  nearly every submission would then be listed nearly all the time. Only a split does.
+- **Are caps "point values" for the instructor to settle?** We say no. Any grader may change a cap.
+
+## Rules that must always hold
+1. Merging items never charges a student twice for the merged mistake.
+2. Splitting an item flags every submission that carried it, and nobody is charged for a part that
+   no grader chose.
+3. A score is the maximum minus its capped deductions, and is never below zero.
+4. No grader overrules someone else's point value for an item. Only the instructor settles it.
+5. Every change to a score is on record with what caused it, and the record is never rewritten.
+6. Only an assignment's instructor and graders see or change its rubric and marks.
+7. Work that was acknowledged is never lost, whether to a crash or to a grader who hadn't seen it.
