@@ -1,0 +1,3 @@
+# Living Grading Rubric
+
+An HTTP service where graders revise one rubric while they mark with it. SPEC.md describes it.
