@@ -1,19 +1,97 @@
-// The routes for assignments.
+// The routes for assignments and their staff.
+import error
 import json { Json }
 import server/http { Created, Reply, Request, Response, SignedIn }
 import server/private_rows { Private }
 import server/verbs { Verbs }
-import ./state { Assignment, database, Title }
+import ./access { Viewer }
+import ./paging { Page, Wanted }
+import ./state { Assignment, database, Role, Seat, State, Title }
 
-pub fn add_routes(edit router: http.Router<Text>) { router.write("POST /assignments", create) }
+const max_assignments = 100  // for one instructor
+const max_staff = 100
+
+pub fn add_routes(edit router: http.Router<Text>) {
+  router.write("POST /assignments", create)
+  router.read("GET /assignments", list)
+  router.read("GET /assignments/:id", show)
+  router.write("POST /assignments/:id/graders", add_grader)
+  router.write("DELETE /assignments/:id/graders/:name", remove_grader)
+}
+
+data StaffView is Json { name: Text, role: Role }
+data AssignmentView is Json { id: Text, title: Text, your_role: Role, staff: List<StaffView> }
+
+fn view(state: State, viewer: Viewer) -> AssignmentView {
+  id = viewer.assignment()
+  stored = state.assignments.get(id) else panic("a seat's assignment exists")
+  staff = state.seats.all().under(id).values().map(row => {
+    seat = viewer.open(row)
+    StaffView { name: seat.name, role: seat.role }
+  })
+
+  AssignmentView {
+    id,
+    title: viewer.open(stored).title,
+    your_role: viewer.role(),
+    staff: staff.sorted_by(person => person.name[..]),
+  }
+}
 
 data NewAssignment is Json { title: Title }
-data AssignmentView is Json { id: Text, title: Text }
 
 fn create(caller: SignedIn<Text>, request: Request, new: NewAssignment) -> Response {
   database.write(request, caller, (state, tx) => {
+    if state.seats.count_by(it => it.instructor, tx.user_id) >= max_assignments {
+      fail error.conflict(code: "too_many_assignments")
+    }
+
+    member = tx.members.get(tx.user_id) else panic("accounts aren't deleted")
     id = tx.new_id()
     state.assignments.insert(id, Private(id, Assignment { title: new.title }))
-    Created(AssignmentView { id, title: new.title }).respond()
+    state.seats.insert((id, member.id), Private(id, Seat { name: member.name, role: :instructor }))
+    Created(view(state, access.viewer_for(state, caller, id))).respond()
+  })
+}
+
+fn list(caller: SignedIn<Text>, request: Request, wanted: Wanted) -> Page<AssignmentView> {
+  database.read(request, state => {
+    seats = state.seats.all_with_key(it => it.member, caller.id)
+    Page(seats.page(wanted.from, wanted.limit, ((id, _), _) => {
+      view(state, access.viewer_for(state, caller, id))
+    }))
+  })
+}
+
+fn show(caller: SignedIn<Text>, request: Request, id: Str) -> AssignmentView {
+  database.read(request, state => view(state, access.viewer_for(state, caller, id)))
+}
+
+data NewGrader is Json { name: Text }
+
+fn add_grader(caller: SignedIn<Text>, request: Request, id: Str, new: NewGrader) -> Response {
+  database.write(request, caller, (state, tx) => {
+    viewer = access.viewer_for(state, caller, id)
+    viewer.permit(:choose_staff)
+    member = error.check_field("name", tx.members.by_name(new.name), "has no account")
+    if state.seats.has((id, member.id)) { fail error.conflict(code: "already_on_staff") }
+    if state.seats.count_under(id) >= max_staff { fail error.conflict(code: "too_many_graders") }
+
+    state.seats.insert((id, member.id), Private(id, Seat { name: member.name, role: :grader }))
+    Created(view(state, viewer)).respond()
+  })
+}
+
+fn remove_grader(caller: SignedIn<Text>, request: Request, id: Str, name: Str) -> Response {
+  database.write(request, caller, (state, tx) => {
+    viewer = access.viewer_for(state, caller, id)
+    viewer.permit(:choose_staff)
+    member = error.found(tx.members.by_name(name))
+    stored = error.found(state.seats.get((id, member.id)))
+    if viewer.open(stored).role is :instructor { fail error.conflict(code: "not_a_grader") }
+
+    state.seats.remove((id, member.id))
+    tx.withhold_stored_responses(member.id)
+    http.empty(204)
   })
 }

@@ -8,10 +8,15 @@ import server/auth
 import server/config
 import server/http
 import server/members
+import server/private_rows
 import server/saved_state
+import ./access
 import ./accounts
 import ./assignments
 import ./state { database }
+
+// A stored row can only be read for someone on its assignment's staff, or by the store's own rules.
+claim never uses private_rows.read_as except [access.viewer_for, state.State.rules]
 
 fn add_routes(edit router: http.Router<Text>) {
   accounts.add_routes(edit router)

@@ -1,0 +1,43 @@
+// Who may do what. Handlers look inside rows only through a Viewer, and don't test the caller
+// themselves.
+import error
+import server/http { SignedIn }
+import server/private_rows { Private, Reader }
+import ./state { Role, Seat, State }
+
+// Someone on one assignment's staff.
+pub check Viewer { reader: Reader, seat: Seat }
+
+// Anyone else gets 404, as if the assignment didn't exist.
+pub fn viewer_for(state: State, caller: SignedIn<Text>, assignment: Str) -> Viewer {
+  claim if succeeds {
+    state.seats.row((result.reader.owner, caller.id)) is not none
+  }
+
+  stored = error.found(state.seats.get((assignment, caller.id)))
+  reader = private_rows.read_as(assignment)
+  seat = stored.read(reader) else panic("a seat belongs to the assignment in its key")
+  Viewer { reader, seat }
+}
+
+pub fn Viewer.assignment(self) -> Str { @reader.owner }
+
+pub fn Viewer.role(self) -> Role { @seat.role }
+
+// Looks inside a row that was found under this viewer's assignment.
+pub fn Viewer.open<T>(self, stored: Private<T>) -> read T {
+  from stored
+
+  stored.read(@reader) else panic("a row belongs to the assignment in its key")
+}
+
+// What a grader may not do. All of the staff may do everything else.
+pub type Privilege = choose_staff
+
+pub fn Viewer.permit(self, privilege: Privilege) {
+  claim succeeds == (@seat.role is :instructor)
+
+  if @seat.role is not :instructor {
+    fail error.forbidden("Only the instructor may do this.", code: "may_not_{privilege}")
+  }
+}
