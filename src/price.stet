@@ -1,0 +1,45 @@
+// What an item costs, and what happens when people disagree about that.
+import json { Json }
+import server/store
+import ./scoring { Points }
+
+pub data Proposal is Json { by: Text, points: Points }
+
+// `points` is the value in force, and `proposals` are the values that people stand behind.
+pub type Price { pub readonly points: Points, pub readonly proposals: List<Proposal> }
+pub Price is store.Row, Equal
+
+// A value that one person has named, with nothing to compete with it.
+pub fn Price.new(by: Str, points: Points) -> Price {
+  Price { points, proposals: [Proposal { by, points }] }
+}
+
+pub fn Price.is_disputed(self) -> Bool { @proposals.any(proposal => proposal.points != @points) }
+
+// Replaces what `by` proposed before. The value takes effect only if nobody else wants another.
+pub fn Price.propose(edit self, by: Str, points: Points) {
+  spec is_opposed = any other in old @proposals { other.by != by and other.points != points }
+  claim @points == if is_opposed { old @points } else { points }
+  claim @is_disputed() == is_opposed
+  claim @proposals.has(Proposal { by, points })
+  claim every other in old @proposals {
+    if other.by != by { @proposals.has(other) }
+  }
+
+  @proposals.retain(proposal => proposal.by != by)
+  if @proposals.all(proposal => proposal.points == points) { @points = points }
+  @proposals.push(Proposal { by, points })
+}
+
+// The price of an item that was merged from these two. The lower value is in force, so that a
+// disagreement costs a student nothing until it's settled.
+pub fn Price.merged_with(self, other: Price) -> Price {
+  claim result.points == min(@points, other.points)
+  claim every proposal in @proposals { result.proposals.has(proposal) }
+  claim every proposal in other.proposals { result.proposals.has(proposal) }
+
+  Price {
+    points: min(@points, other.points),
+    proposals: @proposals + other.proposals.filter(proposal => not @proposals.has(proposal)),
+  }
+}

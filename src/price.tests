@@ -1,0 +1,34 @@
+test "a grader can change a value that's theirs alone" {
+  var price = Price("ann", 2)
+  price.propose("ann", 3)
+  expect price == Price("ann", 3)
+}
+
+test "another grader's value competes, and the old one stays in force" {
+  var price = Price("ann", 2)
+  price.propose("bo", 3)
+  expect price.points == 2 and price.is_disputed()
+
+  // Ann can't overrule Bo either.
+  price.propose("ann", 4)
+  expect price.points == 2 and price.is_disputed()
+}
+
+test "a dispute ends when everyone names the same value" (ann_gives_way: Bool) {
+  var price = Price("ann", 2)
+  price.propose("bo", 3)
+  if ann_gives_way { price.propose("ann", 3) } else { price.propose("bo", 2) }
+  expect not price.is_disputed()
+  expect price.points == if ann_gives_way { 3 } else { 2 }
+}
+
+test "a merge takes the lower value, and keeps both in dispute" {
+  price = Price("ann", 5).merged_with(Price("bo", 3))
+  expect price.points == 3 and price.is_disputed()
+  expect price.proposals == [Proposal { by: "ann", points: 5 }, Proposal { by: "bo", points: 3 }]
+}
+
+test "a merge of equal values starts no dispute" {
+  expect not Price("ann", 3).merged_with(Price("bo", 3)).is_disputed()
+  expect Price("ann", 3).merged_with(Price("ann", 3)) == Price("ann", 3)
+}
