@@ -6,10 +6,14 @@ import ./scoring { Deduction, Group, GroupId, Label, Points }
 pub const max_items = 500
 pub const max_groups = 100
 
-// An item's id is its position among a rubric's items.
+// An item's id is its position among a rubric's items. Items that were replaced stay in the list,
+// so an id means the same in every version, and marks never have to be rewritten.
 pub type ItemId = Size
 
-pub data Item { description: Label, group: GroupId?, price: Price }
+// What has become of an item. A merged one always names an item that isn't itself merged.
+pub type Fate = current | merged(ItemId)
+
+pub data Item { description: Label, group: GroupId?, price: Price, fate: Fate = :current }
 
 pub type Rubric {
   pub readonly maximum: Points,
@@ -22,6 +26,8 @@ pub Rubric is store.Row, Equal
 pub table Refusal | status: u16 | message: Literal {
   unknown_item    | 400         | "The rubric has no such item."
   unknown_group   | 400         | "The rubric has no such group."
+  too_few_items   | 400         | "A merge needs two or more different items."
+  replaced_item   | 409         | "That item has been merged or split. Read the rubric again."
   too_many_items  | 409         | "The rubric has as many items as it can hold."
   too_many_groups | 409         | "The rubric has as many groups as it can hold."
 }
@@ -30,6 +36,11 @@ pub fn Rubric.new(maximum: Points) -> Rubric { Rubric { maximum } }
 
 pub fn Rubric.check_known(self, id: ItemId) {
   if id >= @items.size { fail Refusal.unknown_item }
+}
+
+fn Rubric.check_current(self, id: ItemId) {
+  @check_known(id)
+  if @items[id].fate is not :current { fail Refusal.replaced_item }
 }
 
 fn Rubric.check_group(self, group: GroupId?) {
@@ -50,39 +61,63 @@ pub fn Rubric.set_cap(edit self, id: GroupId, cap: Points?) {
   @groups[id].cap = cap
 }
 
-pub fn Rubric.add_item(edit self, take item: Item) {
-  @check_group(item.group)
+pub fn Rubric.add_item(edit self, take description: Label, group: GroupId?, take price: Price) {
+  @check_group(group)
   @check_room(1)
-  @items.push(item)
+  @items.push(Item { description, group, price })
 }
 
 pub fn Rubric.reword(edit self, id: ItemId, take description: Label) {
-  @check_known(id)
+  @check_current(id)
   @items[id].description = description
 }
 
 pub fn Rubric.regroup(edit self, id: ItemId, group: GroupId?) {
-  @check_known(id)
+  @check_current(id)
   @check_group(group)
   @items[id].group = group
 }
 
 pub fn Rubric.reweight(edit self, id: ItemId, by: Str, points: Points) {
-  @check_known(id)
+  @check_current(id)
   @items[id].price.propose(by, points)
 }
 
 // The instructor's value is then the only proposal, so no grader's can take effect against it.
 pub fn Rubric.settle(edit self, id: ItemId, instructor: Str, points: Points) {
-  @check_known(id)
+  @check_current(id)
   @items[id].price = Price(instructor, points)
+}
+
+// Replaces the sources by one new item, in the group of the first.
+pub fn Rubric.merge(edit self, sources: [ItemId], take description: Label) {
+  for id in sources { @check_current(id) }
+  if Set.of(sources).size < 2 { fail Refusal.too_few_items }
+  @check_room(1)
+
+  var price = @items[sources[0]].price
+  for id in sources[1..] { price = price.merged_with(@items[id].price) }
+
+  merged = @items.size
+  fates = List.filled_by(@items.size, id => @fate_after_merge(id, sources, merged))
+  for id, edit item in @items { item.fate = fates[id] }
+  @items.push(Item { description, group: @items[sources[0]].group, price })
+}
+
+fn Rubric.fate_after_merge(self, id: ItemId, sources: [ItemId], merged: ItemId) -> Fate {
+  if sources.has(@translate(id)) { :merged(merged) } else { @items[id].fate }
+}
+
+// The item that a mark stands for today, whichever version of the rubric it was made under.
+pub fn Rubric.translate(self, mark: ItemId) -> ItemId {
+  if @items[mark].fate is :merged(into) { into } else { mark }
 }
 
 // What a rubric makes of a submission's marks. Each list is in the order of the ids.
 pub data Assessment { charged: List<ItemId>, score: Points }
 
 pub fn Rubric.assess(self, marks: [ItemId]) -> Assessment {
-  var charged = marks.sorted()
+  var charged = marks.map(mark => @translate(mark)).sorted()
   charged.dedup()
   deductions =
     charged.map(id => Deduction { group: @items[id].group, points: @items[id].price.points })

@@ -1,5 +1,10 @@
 fn Rubric.add(edit self, points: Points, group: GroupId? = none) -> ItemId {
-  @add_item(Item { description: "A mistake", group, price: Price("ann", points) })
+  @add_item("A mistake", group, Price("ann", points))
+  @items.size - 1
+}
+
+fn Rubric.merged(edit self, sources: [ItemId]) -> ItemId {
+  @merge(sources, "The same mistake")
   @items.size - 1
 }
 
@@ -51,4 +56,42 @@ test "a rubric holds 500 items and 100 groups" {
 
   for _ in 0..100 { rubric.add_group(Group { name: "Style", cap: none }) }
   expect rubric.add_group(Group { name: "Style", cap: none }) fails :too_many_groups
+}
+
+test "a merged mistake is charged once, at the lower value" {
+  var rubric = Rubric(20)
+  (a, b, other) = (rubric.add(5), rubric.add(3), rubric.add(1))
+  both = rubric.merged([a, b])
+  expect rubric.assess([a, b, other]).charged == [other, both]
+  for marks in [[a, a], [b, b], [a, b], [a, both]] { expect rubric.assess(marks).score == 17 }
+  expect rubric.items[both].price.is_disputed()
+}
+
+test "marks follow a chain of merges" {
+  var rubric = Rubric(20)
+  (a, b, c) = (rubric.add(2), rubric.add(2), rubric.add(2))
+  all = rubric.merged([rubric.merged([a, b]), c])
+  rubric.reweight(all, "ann", 7)
+  expect rubric.assess([a, c]).charged == [all]
+  expect rubric.assess([b]).score == 13
+}
+
+test "a merged item joins the group of its first source" {
+  var rubric = Rubric(20)
+  rubric.add_group(Group { name: "Style", cap: 1 })
+  (a, b) = (rubric.add(2), rubric.add(2, group: 0))
+  _ = rubric.merged([b, a])
+  expect rubric.assess([a]).score == 19
+}
+
+test "a merge needs two different items that are both current" {
+  var rubric = Rubric(20)
+  (a, b, c) = (rubric.add(2), rubric.add(2), rubric.add(2))
+  expect rubric.merged([]) fails :too_few_items
+  expect rubric.merged([a, a]) fails :too_few_items
+  expect rubric.merged([a, 9]) fails :unknown_item
+
+  _ = rubric.merged([a, b])
+  expect rubric.merged([c, a]) fails :replaced_item
+  expect rubric.reweight(b, "ann", 1) fails :replaced_item
 }
