@@ -8,10 +8,20 @@ fn Rubric.merged(edit self, sources: [ItemId]) -> ItemId {
   @items.size - 1
 }
 
+fn Rubric.halved(edit self, source: ItemId, first: Points, second: Points) -> (ItemId, ItemId) {
+  parts = [
+    Part { description: "Mild", points: first },
+    Part { description: "Grave", points: second },
+  ]
+  @split(source, parts, "ann")
+  (@items.size - 2, @items.size - 1)
+}
+
 test "a mark that's given twice is charged once" {
   var rubric = Rubric(20)
   (a, b) = (rubric.add(2), rubric.add(3))
-  expect rubric.assess([b, a, b]) == Assessment { charged: [a, b], score: 15 }
+  expect rubric.assess([b, a, b])
+    == Assessment { carried: [a, b], undecided: [], charged: [a, b], score: 15 }
 }
 
 test "scores follow groups and their caps" {
@@ -94,4 +104,86 @@ test "a merge needs two different items that are both current" {
   _ = rubric.merged([a, b])
   expect rubric.merged([c, a]) fails :replaced_item
   expect rubric.reweight(b, "ann", 1) fails :replaced_item
+}
+
+test "a split flags the mark, charges neither half, and moves no score" {
+  var rubric = Rubric(20)
+  (whole, other) = (rubric.add(4), rubric.add(1))
+  (mild, grave) = rubric.halved(whole, 1, 9)
+  expect rubric.assess([whole])
+    == Assessment { carried: [whole], undecided: [whole], charged: [whole], score: 16 }
+  expect rubric.split_of(whole).candidates == [mild, grave]
+  expect not rubric.assess([other, mild]).needs_second_look()
+}
+
+test "a split item stays under its group's cap, and its parts join that group" {
+  var rubric = Rubric(20)
+  rubric.add_group(Group { name: "Style", cap: 3 })
+  whole = rubric.add(4, group: 0)
+  (mild, grave) = rubric.halved(whole, 1, 9)
+  expect rubric.assess([whole]).score == 17 and rubric.assess([mild, grave]).score == 17
+}
+
+test "splitting a merged item flags the marks of its sources" {
+  var rubric = Rubric(20)
+  (a, b) = (rubric.add(2), rubric.add(2))
+  both = rubric.merged([a, b])
+  _ = rubric.halved(both, 1, 3)
+  expect rubric.assess([a]).undecided == [both]
+  expect rubric.assess([a, b]).score == 18
+}
+
+test "the candidates follow later splits and merges" {
+  var rubric = Rubric(20)
+  (whole, other) = (rubric.add(4), rubric.add(1))
+  (mild, grave) = rubric.halved(whole, 1, 9)
+  (bad, worse) = rubric.halved(grave, 5, 6)
+  slip = rubric.merged([mild, other])
+  expect rubric.split_of(whole).candidates == [bad, worse, slip]
+}
+
+test "merging the halves again leaves nothing to decide" {
+  var rubric = Rubric(20)
+  (a, b) = (rubric.add(4), rubric.add(4))
+  whole = rubric.merged([a, b])
+  (mild, grave) = rubric.halved(whole, 3, 3)
+  again = rubric.merged([mild, grave])
+  expect rubric.assess([a, whole])
+    == Assessment { carried: [again], undecided: [], charged: [again], score: 17 }
+}
+
+test "an undecided mark isn't charged beside a merged item that it might be" {
+  var rubric = Rubric(20)
+  (whole, other) = (rubric.add(4), rubric.add(1))
+  (mild, _) = rubric.halved(whole, 1, 9)
+  expect rubric.assess([whole, other]).score == 15
+
+  slip = rubric.merged([mild, other])
+  expect rubric.assess([whole, other])
+    == Assessment { carried: [whole, slip], undecided: [whole], charged: [slip], score: 19 }
+
+  // Splitting that one too doesn't change which of them is charged.
+  _ = rubric.halved(slip, 2, 2)
+  expect rubric.assess([whole, other]).score == 19
+}
+
+test "two undecided marks that might be one merged mistake are charged once" {
+  var rubric = Rubric(20)
+  (a, b) = (rubric.add(4), rubric.add(3))
+  (half_of_a, half_of_b) = (rubric.halved(a, 1, 1).0, rubric.halved(b, 1, 1).0)
+  _ = rubric.merged([half_of_a, half_of_b])
+  expect rubric.assess([a, b])
+    == Assessment { carried: [a, b], undecided: [a, b], charged: [b], score: 17 }
+}
+
+test "a split needs a current item, two parts and room for them" {
+  var rubric = Rubric(20)
+  (a, b) = (rubric.add(4), rubric.add(4))
+  expect rubric.split(a, [Part { description: "All", points: 4 }], "ann") fails :too_few_parts
+
+  _ = rubric.halved(a, 1, 1)
+  expect rubric.halved(a, 1, 1) fails :replaced_item
+
+  while rubric.items.size < 499 { _ = rubric.add(1) }
+  expect rubric.halved(b, 1, 1) fails :too_many_items
 }
