@@ -3,6 +3,7 @@
 import error
 import server/http { SignedIn }
 import server/private_rows { Private, Reader }
+import ./rubric { Rubric }
 import ./state { Role, Seat, State }
 
 // Someone on one assignment's staff.
@@ -22,6 +23,8 @@ pub fn viewer_for(state: State, caller: SignedIn<Text>, assignment: Str) -> View
 
 pub fn Viewer.assignment(self) -> Str { @reader.owner }
 
+pub fn Viewer.name(self) -> Str { @seat.name }
+
 pub fn Viewer.role(self) -> Role { @seat.role }
 
 // Looks inside a row that was found under this viewer's assignment.
@@ -31,8 +34,12 @@ pub fn Viewer.open<T>(self, stored: Private<T>) -> read T {
   stored.read(@reader) else panic("a row belongs to the assignment in its key")
 }
 
+pub fn Viewer.rubric(self, state: State) -> Rubric {
+  @open(state.rubrics.get(@assignment()) else panic("every assignment has a rubric"))
+}
+
 // What a grader may not do. All of the staff may do everything else.
-pub type Privilege = choose_staff
+pub type Privilege = choose_staff | settle
 
 pub fn Viewer.permit(self, privilege: Privilege) {
   claim succeeds == (@seat.role is :instructor)

@@ -6,6 +6,8 @@ import server/private_rows { Private }
 import server/verbs { Verbs }
 import ./access { Viewer }
 import ./paging { Page, Wanted }
+import ./rubric { Rubric }
+import ./scoring { Points }
 import ./state { Assignment, database, Role, Seat, State, Title }
 
 const max_assignments = 100  // for one instructor
@@ -38,7 +40,7 @@ fn view(state: State, viewer: Viewer) -> AssignmentView {
   }
 }
 
-data NewAssignment is Json { title: Title }
+data NewAssignment is Json { title: Title, maximum: Points }
 
 fn create(caller: SignedIn<Text>, request: Request, new: NewAssignment) -> Response {
   database.write(request, caller, (state, tx) => {
@@ -49,6 +51,7 @@ fn create(caller: SignedIn<Text>, request: Request, new: NewAssignment) -> Respo
     member = tx.members.get(tx.user_id) else panic("accounts aren't deleted")
     id = tx.new_id()
     state.assignments.insert(id, Private(id, Assignment { title: new.title }))
+    state.rubrics.insert(id, Private(id, Rubric(new.maximum)))
     state.seats.insert((id, member.id), Private(id, Seat { name: member.name, role: :instructor }))
     Created(view(state, access.viewer_for(state, caller, id))).respond()
   })

@@ -12,7 +12,7 @@ pub data Course { path: Text, ines: TestClient, ann: TestClient, bo: TestClient 
 // `prefix` begins each name, so that one server can have several courses.
 pub fn Course.new(prefix: Str = "") -> Course {
   ines = sign_up("{prefix}ines")
-  body = json.object().put("title", "{prefix}Lists").finish()
+  body = json.object().put("title", "{prefix}Lists").put("maximum", 20).finish()
   path = "/assignments/{ines.post("/assignments", body).text_at("id")}"
   course = Course { path, ines, ann: sign_up("{prefix}ann"), bo: sign_up("{prefix}bo") }
   for grader in [course.ann, course.bo] { expect course.add_grader(grader.name).status() == 201 }
@@ -21,4 +21,22 @@ pub fn Course.new(prefix: Str = "") -> Course {
 
 pub fn Course.add_grader(self, name: Str) -> Reply {
   @ines.post("{@path}/graders", json.object().put("name", name).finish())
+}
+
+pub fn Course.revise(self, person: TestClient, change: Str) -> Reply {
+  person.post("{@path}/edits", change)
+}
+
+// Ann adds an item for each of these values. On a new rubric, their ids count from 0.
+pub fn Course.add_items(self, values: [Int]) {
+  for points in values {
+    item = json.object().put("type", "add_item").put("description", "Mistake").put("points", points)
+    expect @revise(@ann, item.finish()).status() == 201
+  }
+}
+
+// Splits an item into halves that cost 1 and 6.
+pub fn halving(item: Int) -> Text {
+  parts = `[{"description":"Mild","points":1},{"description":"Grave","points":6}]`
+  "\{\"type\":\"split\",\"item\":{item},\"parts\":{parts}}"
 }

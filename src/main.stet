@@ -13,6 +13,7 @@ import server/saved_state
 import ./access
 import ./accounts
 import ./assignments
+import ./revising
 import ./state { database }
 
 // A stored row can only be read for someone on its assignment's staff, or by the store's own rules.
@@ -21,6 +22,7 @@ claim never uses private_rows.read_as except [access.viewer_for, state.State.rul
 fn add_routes(edit router: http.Router<Text>) {
   accounts.add_routes(edit router)
   assignments.add_routes(edit router)
+  revising.add_routes(edit router)
   router.health("/healthz", () => true)
 }
 

@@ -2,17 +2,18 @@
 import server/access_test { Customer }
 import server/request_search
 import server/scenarios { anonymous }
-import ./course { Course, sign_up }
+import ./course { Course, halving, sign_up }
 
 fn with_server(scene: fn()) { scenarios.run(main, scene) }
 
 test "anyone who is signed in can create an assignment" with scenarios {
   with_server(() => {
-    expect anonymous().post("/assignments", `{"title":"Lists"}`).status() == 401
+    expect anonymous().post("/assignments", `{"title":"Lists","maximum":20}`).status() == 401
 
     ines = sign_up("ines")
-    expect ines.post("/assignments", `{"title":" "}`).status() == 400
-    expect ines.post("/assignments", `{"title":"Lists"}`).text_at("your_role") == "instructor"
+    expect ines.post("/assignments", `{"title":" ","maximum":20}`).status() == 400
+    expect ines.post("/assignments", `{"title":"Lists","maximum":20}`).text_at("your_role")
+      == "instructor"
     expect ines.get("/assignments").text_at("results.0.title") == "Lists"
   })
 }
@@ -35,10 +36,99 @@ test "the instructor chooses the graders" with scenarios {
   })
 }
 
+test "graders revise one rubric" with scenarios {
+  with_server(() => {
+    course = Course()
+    Course { path, ann, bo, .. } = course
+    course.add_items([2, 2, 4])
+    expect course.revise(bo, `{"type":"add_group","name":"Style"}`).int_at("new_group") == 0
+    for change in [
+      `{"type":"set_cap","group":0,"cap":2.5}`,
+      `{"type":"regroup","item":2,"group":0}`,
+      `{"type":"merge","items":[0,1],"description":"Of by one"}`,
+      `{"type":"reword","item":3,"description":"Off by one"}`,
+    ] {
+      expect course.revise(bo, change).status() == 201
+    }
+
+    expect course.revise(ann, halving(2)).json_at("new_items") == "[4,5]"
+
+    shown = bo.get("{path}/rubric")
+    expect shown.int_at("version") == 9
+    expect shown.text_at("groups.0.cap") == "2.50"
+    expect shown.int_at("items.size") == 3
+    expect shown.text_at("items.0.description") == "Off by one"
+    expect shown.int_at("items.2.group") == 0
+    expect shown.int_at("replaced.1.merged_into") == 3
+    expect shown.json_at("replaced.2.candidates") == "[4,5]"
+  })
+}
+
+test "an edit that's refused changes nothing" with scenarios {
+  with_server(() => {
+    course = Course()
+    course.add_items([2, 2])
+    _ = course.revise(course.ann, halving(0))
+    before = course.ann.get("{course.path}/rubric").body
+
+    for (change, status) in [
+      (`{"type":"reweight","item":1,"points":-1}`, 400),
+      (`{"type":"reweight","item":1,"points":0.001}`, 400),
+      (`{"type":"reweight","item":1,"points":10000.01}`, 400),
+      (`{"type":"reweight","item":-1,"points":1}`, 400),
+      (`{"type":"reweight","item":4,"points":1}`, 400),
+      (`{"type":"regroup","item":1,"group":0}`, 400),
+      (`{"type":"delete","item":1}`, 400),
+      (`{"type":"merge","items":[1,0],"description":"Both"}`, 409),
+    ] {
+      expect course.revise(course.bo, change).status() == status
+    }
+
+    expect course.revise(course.bo, halving(0)).text_at("error") == "replaced_item"
+    expect course.ann.get("{course.path}/rubric").body == before
+  })
+}
+
+test "the instructor settles competing values" with scenarios {
+  with_server(() => {
+    course = Course()
+    Course { path, ines, ann, bo } = course
+    course.add_items([2, 2])
+    _ = course.revise(bo, `{"type":"reweight","item":1,"points":5}`)
+
+    disputes = ines.get("{path}/disputes")
+    expect disputes.int_at("items.size") == 1
+    expect disputes.text_at("items.0.points") == "2.00"
+    expect disputes.json_at("items.0.proposals")
+      == `[{"by":"ann","points":2.00},{"by":"bo","points":5.00}]`
+
+    settlement = `{"type":"settle","item":1,"points":3.5}`
+    expect course.revise(ann, settlement).status() == 403
+    expect course.revise(ines, settlement).status() == 201
+    expect ines.get("{path}/disputes").int_at("items.size") == 0
+    expect ann.get("{path}/rubric").text_at("items.1.points") == "3.50"
+  })
+}
+
 // The next two tests find each route by themselves. If one can't make a request work, send that
 // route one here.
 fn set_up_customer(name: Str) -> Customer {
-  Course { path, ines, ann, bo } = Course(name)
+  course = Course(name)
+  Course { path, ines, ann, bo } = course
+  course.add_items([2, 3, 4, 4, 4])
+  for change in [
+    `{"type":"add_group","name":"Style"}`,
+    `{"type":"set_cap","group":0,"cap":3}`,
+    `{"type":"regroup","item":0,"group":0}`,
+    `{"type":"reword","item":0,"description":"Long lines"}`,
+    `{"type":"reweight","item":0,"points":5}`,
+    `{"type":"settle","item":1,"points":1}`,
+    `{"type":"merge","items":[2,3],"description":"Off by one"}`,
+    halving(4),
+  ] {
+    expect course.revise(ines, change).status() == 201
+  }
+
   Customer {
     people: [ines, ann],
     refused: [(ann, "POST DELETE /assignments/:id/graders/*")],
@@ -49,9 +139,12 @@ fn set_up_customer(name: Str) -> Customer {
 test "each route keeps assignments apart" with scenarios {
   set_time_limit(5m)
 
-  // An instructor may name any account as a grader, since people grade for several courses.
   access_test.run(with_server, set_up_customer, [
+    // An instructor may name any account as a grader, since people grade for several courses.
     :shared_input("POST /assignments/:id/graders", "name"),
+
+    // Each rubric numbers its own groups from 0, so two rubrics have the same ids.
+    :shared_input("POST /assignments/:id/edits", "group"),
   ])
 }
 

@@ -31,15 +31,13 @@ pub fn Price.propose(edit self, by: Str, points: Points) {
   @proposals.push(Proposal { by, points })
 }
 
-// The price of an item that was merged from these two. The lower value is in force, so that a
-// disagreement costs a student nothing until it's settled.
-pub fn Price.merged_with(self, other: Price) -> Price {
-  claim result.points == min(@points, other.points)
-  claim every proposal in @proposals { result.proposals.has(proposal) }
-  claim every proposal in other.proposals { result.proposals.has(proposal) }
+// Takes in the price of an item that's being merged with this one. The lower value is in force, so
+// that a disagreement costs a student nothing until it's settled.
+pub fn Price.merge(edit self, other: Price) {
+  claim @points == min(old @points, other.points)
+  claim every proposal in old @proposals { @proposals.has(proposal) }
+  claim every proposal in other.proposals { @proposals.has(proposal) }
 
-  Price {
-    points: min(@points, other.points),
-    proposals: @proposals + other.proposals.filter(proposal => not @proposals.has(proposal)),
-  }
+  @points = min(@points, other.points)
+  for proposal in other.proposals { @proposals.push_unique(proposal) }
 }

@@ -22,6 +22,11 @@ test "a dispute ends when everyone names the same value" (ann_gives_way: Bool) {
   expect price.points == if ann_gives_way { 3 } else { 2 }
 }
 
+fn Price.merged_with(take self, other: Price) -> Price {
+  @merge(other)
+  self
+}
+
 test "a merge takes the lower value, and keeps both in dispute" {
   price = Price("ann", 5).merged_with(Price("bo", 3))
   expect price.points == 3 and price.is_disputed()

@@ -1,4 +1,5 @@
 // A rubric, the ways to revise it, and what it makes of a submission's marks.
+import error
 import server/store
 import ./price { Price }
 import ./scoring { Deduction, Group, GroupId, Label, Points }
@@ -38,6 +39,8 @@ pub table Refusal | status: u16 | message: Literal {
   too_many_items  | 409         | "The rubric has as many items as it can hold."
   too_many_groups | 409         | "The rubric has as many groups as it can hold."
 }
+
+pub fn Refusal.error(self) -> error.Error { error.new(@status, "{@message}", code: "{self}") }
 
 pub fn Rubric.new(maximum: Points) -> Rubric { Rubric { maximum } }
 
@@ -103,7 +106,7 @@ pub fn Rubric.merge(edit self, sources: [ItemId], take description: Label) {
   @check_room(1)
 
   var price = @items[sources[0]].price
-  for id in sources[1..] { price = price.merged_with(@items[id].price) }
+  for id in sources[1..] { price.merge(@items[id].price) }
 
   merged = @items.size
   fates = List.filled_by(@items.size, id => @fate_after_merge(id, sources, merged))

@@ -3,6 +3,9 @@ import json { Json }
 import server/private_rows { Private }
 import server/saved_state { Tx }
 import server/store
+import ./edits { Edit }
+import ./rubric { ItemId, Rubric }
+import ./scoring { GroupId }
 
 pub type Title = Text where not it.is_blank() and it.size <= 200, "must have 1 to 200 bytes of text"
 
@@ -23,15 +26,30 @@ pub SeatIndexes is store.Indexes<(Text, Text), Private<Seat>> {
   }
 }
 
+pub data EditRecord {
+  by: Text,
+  at: Moment,
+  change: Edit,
+  new_items: List<ItemId>,
+  new_group: GroupId?,
+}
+
 // Every key begins with an assignment's id, which is also the owner of each `Private` row.
 pub type State {
   pub assignments: store.Table<Text, Private<Assignment>> = store.Table(),
+  pub rubrics: store.Table<Text, Private<Rubric>> = store.Table(),
 
   // By assignment and member.
   pub seats: store.Table<(Text, Text), Private<Seat>, store.InMemory, SeatIndexes> = store.Table(),
+
+  // By assignment and the version of the rubric that the edit made.
+  pub edits: store.Table<(Text, Int), Private<EditRecord>> = store.Table(),
 }
 
 pub State is store.Tables
+
+// A new rubric is version 0, and each edit adds 1.
+pub fn State.version(self, assignment: Str) -> Int { @edits.count_under(assignment) }
 
 fn State.role(self, assignment: Str, member: Str) -> Role? {
   stored = try @seats.get((assignment, member))
@@ -45,7 +63,7 @@ pub State is saved_state.Stored {
 
   fn rules(before: State, after: State, edit tx: Tx) {
     // A new table won't compile until it's listed here.
-    State { assignments, seats } = after
+    State { assignments, rubrics, seats, edits } = after
 
     tx.guard_rule("an assignment is kept", assignments.all_old_rows(before.assignments, _ => false))
 
@@ -54,5 +72,20 @@ pub State is saved_state.Stored {
     })
 
     tx.guard_rule("only the instructor chooses the staff", by_instructor)
+
+    by_right = edits.all_changes(before.edits, ((id, _), _, stored) => {
+      role = before.role(id, tx.user_id)
+      is_settling = stored?.read(private_rows.read_as(id))?.change is some(:settle(_))
+      if is_settling { role == :instructor } else { role is not none }
+    })
+
+    tx.guard_rule("only staff edit a rubric, and only the instructor settles", by_right)
+
+    is_recorded = rubrics.all_changes(before.rubrics, (id, was, _) => {
+      was is none or after.version(id) == before.version(id) + 1
+    })
+
+    tx.guard_rule("each change to a rubric is on record", is_recorded)
+    tx.guard_rule("the record is never rewritten", edits.all_old_rows(before.edits, _ => false))
   }
 }

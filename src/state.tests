@@ -1,8 +1,21 @@
 // These tests break each rule in `State.rules` on purpose. The routes never do, so nothing else
 // would notice if a rule were weakened.
+import ./edits { Valuation }
+import ./scoring { Points }
 
 fn seat(edit state: State, name: Str, role: Role) {
   state.seats.put(("lists", name), Private("lists", Seat { name, role }))
+}
+
+const reweighting: Edit = :reweight(Valuation { item: 0, points: 1 })
+
+fn record(edit state: State, version: Int, change: Edit) {
+  row = EditRecord { by: "ann", at: Moment.epoch(), change, new_items: [], new_group: none }
+  state.edits.put(("lists", version), Private("lists", row))
+}
+
+fn set_rubric(edit state: State, maximum: Points) {
+  state.rubrics.put("lists", Private("lists", Rubric(maximum)))
 }
 
 // Returns whether the rules let `member` make this change to an assignment whose instructor is Ines
@@ -12,6 +25,8 @@ fn is_allowed(member: Str, change: fn(edit State)) -> Bool {
   before.assignments.put("lists", Private("lists", Assignment { title: "Lists" }))
   seat(edit before, "ines", :instructor)
   seat(edit before, "ann", :grader)
+  set_rubric(edit before, 20)
+  record(edit before, 1, reweighting)
 
   var after = copy before, tx = saved_state.fake_tx(member, Moment.epoch())
   change(edit after)
@@ -27,4 +42,25 @@ test "only the instructor chooses the staff" {
   expect is_allowed("ines", state => seat(edit state, "bo", :grader))
   expect not is_allowed("ann", state => seat(edit state, "ann", :instructor))
   expect not is_allowed("bo", state => seat(edit state, "bo", :grader))
+}
+
+test "only staff edit a rubric, and only the instructor settles" {
+  expect is_allowed("ann", state => record(edit state, 2, reweighting))
+  expect not is_allowed("bo", state => record(edit state, 2, reweighting))
+
+  settlement: Edit = :settle(Valuation { item: 0, points: 1 })
+  expect is_allowed("ines", state => record(edit state, 2, settlement))
+  expect not is_allowed("ann", state => record(edit state, 2, settlement))
+}
+
+test "each change to a rubric is on record" {
+  expect not is_allowed("ines", state => set_rubric(edit state, 10))
+  expect is_allowed("ines", state => {
+    set_rubric(edit state, 10)
+    record(edit state, 2, reweighting)
+  })
+}
+
+test "the record is never rewritten" {
+  expect not is_allowed("ines", state => state.edits.remove(("lists", 1)))
 }

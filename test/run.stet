@@ -6,7 +6,7 @@ import web
 
 data Login is Json { name: Text, password: Text }
 data Joined is Json { token: Text }
-data NewAssignment is Json { title: Text }
+data NewAssignment is Json { title: Text, maximum: Int }
 data Assignment is Json { id: Text }
 
 // Starts the server, and waits until it says that it's ready.
@@ -25,7 +25,10 @@ fn main() {
   login = Login { name: "ann", password: "a long password" }
   token = api.post_json<Joined>("/join", json.encode(login)).token
   api.auth = web.bearer_from_secret(copy token, url)
-  _ = api.post_json<Assignment>("/assignments", json.encode(NewAssignment { title: "Lists" }))
+  _ = api.post_json<Assignment>("/assignments", json.encode(NewAssignment {
+    title: "Lists",
+    maximum: 20,
+  }))
 
   if exec.stop(server, :term, 10s) is not :exited(0) { panic("the server didn't stop cleanly") }
 }

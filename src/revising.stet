@@ -1,0 +1,132 @@
+// The routes that show a rubric and revise it.
+import error
+import json { Json }
+import server/http { Created, Reply, Request, Response, SignedIn }
+import server/private_rows { Private }
+import server/verbs { Verbs }
+import ./access
+import ./edits { Edit }
+import ./price { Proposal }
+import ./rubric { Item, ItemId, Refusal }
+import ./scoring { GroupId, Points }
+import ./state { database, EditRecord }
+
+const max_edits = 10_000
+
+pub fn add_routes(edit router: http.Router<Text>) {
+  router.read("GET /assignments/:id/rubric", show)
+  router.read("GET /assignments/:id/disputes", list_disputes)
+  router.write("POST /assignments/:id/edits", revise)
+}
+
+data GroupView is Json { id: GroupId, name: Text, cap: Points? }
+
+data ItemView is Json {
+  id: ItemId,
+  description: Text,
+  group: GroupId?,
+  points: Points,
+  proposals: List<Proposal>,
+  is_disputed: Bool,
+}
+
+data ReplacedView is Json {
+  id: ItemId,
+  description: Text,
+  merged_into: ItemId? = none,
+  candidates: List<ItemId>? = none,
+}
+
+data RubricView is Json {
+  version: Int,
+  maximum: Points,
+  groups: List<GroupView> = [],
+  items: List<ItemView> = [],
+  replaced: List<ReplacedView> = [],
+}
+
+fn item_view(id: ItemId, item: Item) -> ItemView {
+  Item { description, group, price, .. } = item
+  ItemView {
+    id,
+    description,
+    group,
+    points: price.points,
+    proposals: price.proposals,
+    is_disputed: price.is_disputed(),
+  }
+}
+
+fn show(caller: SignedIn<Text>, request: Request, id: Str) -> RubricView {
+  database.read(request, state => {
+    current = access.viewer_for(state, caller, id).rubric(state)
+    var view = RubricView { version: state.version(id), maximum: current.maximum }
+    for at, group in current.groups {
+      view.groups.push(GroupView { id: at, name: group.name, cap: group.cap })
+    }
+
+    for at, item in current.items {
+      replaced = ReplacedView { id: at, description: item.description }
+      match item.fate {
+        :current => view.items.push(item_view(at, item))
+        :merged(into) => view.replaced.push(ReplacedView { ..replaced, merged_into: into })
+        :split(split) =>
+          view.replaced.push(ReplacedView { ..replaced, candidates: split.candidates })
+      }
+    }
+
+    view
+  })
+}
+
+data Disputes is Json { items: List<ItemView> = [] }
+
+fn list_disputes(caller: SignedIn<Text>, request: Request, id: Str) -> Disputes {
+  database.read(request, state => {
+    var disputes = Disputes {}
+    for at, item in access.viewer_for(state, caller, id).rubric(state).items {
+      if item.fate is :current and item.price.is_disputed() {
+        disputes.items.push(item_view(at, item))
+      }
+    }
+
+    disputes
+  })
+}
+
+data EditView is Json {
+  version: Int,
+  by: Text,
+  at: Moment,
+  change: Edit,
+  new_items: List<ItemId>,
+  new_group: GroupId?,
+}
+
+fn edit_view(version: Int, record: EditRecord) -> EditView {
+  EditRecord { by, at, change, new_items, new_group } = record
+  EditView { version, by, at, change, new_items, new_group }
+}
+
+fn revise(caller: SignedIn<Text>, request: Request, id: Str, change: Edit) -> Response {
+  database.write(request, caller, (state, tx) => {
+    viewer = access.viewer_for(state, caller, id)
+    if change is :settle(_) { viewer.permit(:settle) }
+    version = state.version(id) + 1
+    if version > max_edits { fail error.conflict(code: "too_many_edits") }
+
+    before = viewer.rubric(state)
+    after = change.applied_to(before, viewer.name()) catch Refusal(refusal) { fail refusal.error() }
+    record = EditRecord {
+      by: viewer.name(),
+      at: tx.now,
+      change,
+      new_items: List.filled_by(after.items.size - before.items.size, at => before.items.size + at),
+      new_group: if after.groups.size > before.groups.size { before.groups.size } else { none },
+    }
+
+    state.rubrics.put(id, Private(id, after))
+    state.edits.insert((id, version), Private(id, record))
+    Created(edit_view(version, record)).respond()
+  })
+}
