@@ -4,7 +4,7 @@ import error
 import server/http { SignedIn }
 import server/private_rows { Private, Reader }
 import ./rubric { Rubric }
-import ./state { Role, Seat, State }
+import ./state { Role, Seat, State, Submission }
 
 // Someone on one assignment's staff.
 pub check Viewer { reader: Reader, seat: Seat }
@@ -36,6 +36,10 @@ pub fn Viewer.open<T>(self, stored: Private<T>) -> read T {
 
 pub fn Viewer.rubric(self, state: State) -> Rubric {
   @open(state.rubrics.get(@assignment()) else panic("every assignment has a rubric"))
+}
+
+pub fn Viewer.submission(self, state: State, student: Str) -> Submission? {
+  @open(try state.submissions.get((@assignment(), student)))
 }
 
 // What a grader may not do. All of the staff may do everything else.

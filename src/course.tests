@@ -40,3 +40,16 @@ pub fn halving(item: Int) -> Text {
   parts = `[{"description":"Mild","points":1},{"description":"Grave","points":6}]`
   "\{\"type\":\"split\",\"item\":{item},\"parts\":{parts}}"
 }
+
+pub fn Course.mark(
+  self,
+  person: TestClient,
+  student: Str,
+  marks: [Int],
+  revision: Int = 0,
+) -> Reply {
+  body = json.object().put("marks", marks).put("revision", revision).finish()
+  person.put("{@path}/submissions/{student}", body)
+}
+
+pub fn Course.submission(self, student: Str) -> Reply { @ines.get("{@path}/submissions/{student}") }

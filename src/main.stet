@@ -13,6 +13,7 @@ import server/saved_state
 import ./access
 import ./accounts
 import ./assignments
+import ./marking
 import ./revising
 import ./state { database }
 
@@ -23,6 +24,7 @@ fn add_routes(edit router: http.Router<Text>) {
   accounts.add_routes(edit router)
   assignments.add_routes(edit router)
   revising.add_routes(edit router)
+  marking.add_routes(edit router)
   router.health("/healthz", () => true)
 }
 

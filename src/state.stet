@@ -34,6 +34,13 @@ pub data EditRecord {
   new_group: GroupId?,
 }
 
+// Whatever the course calls a student, such as a login or a number.
+pub type Student = Text where not it.is_blank() and it.size <= 100
+
+// `marks` are as the grader gave them, so they may name items that have since been replaced.
+// `revision` counts how often the submission has been marked.
+pub data Submission { marks: List<ItemId>, revision: Size, by: Text }
+
 // Every key begins with an assignment's id, which is also the owner of each `Private` row.
 pub type State {
   pub assignments: store.Table<Text, Private<Assignment>> = store.Table(),
@@ -44,6 +51,9 @@ pub type State {
 
   // By assignment and the version of the rubric that the edit made.
   pub edits: store.Table<(Text, Int), Private<EditRecord>> = store.Table(),
+
+  // By assignment and student.
+  pub submissions: store.Table<(Text, Text), Private<Submission>> = store.Table(),
 }
 
 pub State is store.Tables
@@ -63,7 +73,7 @@ pub State is saved_state.Stored {
 
   fn rules(before: State, after: State, edit tx: Tx) {
     // A new table won't compile until it's listed here.
-    State { assignments, rubrics, seats, edits } = after
+    State { assignments, rubrics, seats, edits, submissions } = after
 
     tx.guard_rule("an assignment is kept", assignments.all_old_rows(before.assignments, _ => false))
 
@@ -87,5 +97,11 @@ pub State is saved_state.Stored {
 
     tx.guard_rule("each change to a rubric is on record", is_recorded)
     tx.guard_rule("the record is never rewritten", edits.all_old_rows(before.edits, _ => false))
+
+    by_staff = submissions.all_changes(before.submissions, ((id, _), _, _) => {
+      before.role(id, tx.user_id) is not none
+    })
+
+    tx.guard_rule("only staff mark a submission", by_staff)
   }
 }

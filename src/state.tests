@@ -18,6 +18,14 @@ fn set_rubric(edit state: State, maximum: Points) {
   state.rubrics.put("lists", Private("lists", Rubric(maximum)))
 }
 
+fn mark(edit state: State) {
+  state.submissions.put(("lists", "sam"), Private("lists", Submission {
+    marks: [],
+    revision: 1,
+    by: "ann",
+  }))
+}
+
 // Returns whether the rules let `member` make this change to an assignment whose instructor is Ines
 // and whose grader is Ann.
 fn is_allowed(member: Str, change: fn(edit State)) -> Bool {
@@ -63,4 +71,9 @@ test "each change to a rubric is on record" {
 
 test "the record is never rewritten" {
   expect not is_allowed("ines", state => state.edits.remove(("lists", 1)))
+}
+
+test "only staff mark a submission" {
+  expect is_allowed("ann", state => mark(edit state))
+  expect not is_allowed("bo", state => mark(edit state))
 }
