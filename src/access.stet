@@ -43,7 +43,7 @@ pub fn Viewer.submission(self, state: State, student: Str) -> Submission? {
 }
 
 // What a grader may not do. All of the staff may do everything else.
-pub type Privilege = choose_staff | settle
+pub type Privilege = choose_staff | settle | see_history
 
 pub fn Viewer.permit(self, privilege: Privilege) {
   claim succeeds == (@seat.role is :instructor)

@@ -13,6 +13,7 @@ import server/saved_state
 import ./access
 import ./accounts
 import ./assignments
+import ./history
 import ./marking
 import ./revising
 import ./state { database }
@@ -25,6 +26,7 @@ fn add_routes(edit router: http.Router<Text>) {
   assignments.add_routes(edit router)
   revising.add_routes(edit router)
   marking.add_routes(edit router)
+  history.add_routes(edit router)
   router.health("/healthz", () => true)
 }
 

@@ -170,6 +170,45 @@ test "marks have to name known items, and the revision that they replace" with s
   })
 }
 
+test "the instructor sees which edits changed whose scores" with scenarios {
+  with_server(() => {
+    course = Course()
+    Course { path, ines, ann, bo } = course
+    course.add_items([2, 2, 4])
+    _ = course.mark(bo, "sam", [0, 1])
+    _ = course.mark(bo, "tia", [1, 2])
+
+    // Only the merge, which is version 4, and the settlement, which is version 6, move a score.
+    merge = course.revise(ann, `{"type":"merge","items":[0,1],"description":"Off by one"}`)
+    expect merge.int_at("scores_changed") == 1
+    _ = course.revise(bo, `{"type":"reweight","item":3,"points":5}`)
+    _ = course.revise(ines, `{"type":"settle","item":3,"points":3}`)
+    _ = course.revise(ann, halving(3))
+    _ = course.mark(ann, "sam", [4], revision: 1)
+
+    expect ines.get("{path}/edits").int_at("results.size") == 7
+    moving = ines.get("{path}/edits?changed_scores=true")
+    expect moving.int_at("results.size") == 2
+    expect moving.int_at("results.0.version") == 4 and moving.int_at("results.1.version") == 6
+    expect ines.get("{path}/edits/6/scores").json_at("results")
+      == `[{"student":"sam","from":18.00,"to":17.00},{"student":"tia","from":14.00,"to":13.00}]`
+    expect ines.get("{path}/edits/7/scores").json_at("results") == "[]"
+    expect ines.get("{path}/edits/8/scores").status() == 404
+
+    sam = ines.get("{path}/submissions/sam/history")
+    expect sam.int_at("results.size") == 4
+    for at, score in ["16.00", "18.00", "17.00", "19.00"] {
+      expect sam.text_at("results.{at}.to") == score
+    }
+
+    expect sam.json_at("results.0.marked.marks") == "[0,1]"
+    expect sam.text_at("results.1.edited.change.type") == "merge"
+    expect sam.text_at("results.2.edited.by") == "ines"
+    expect sam.text_at("results.3.from") == "17.00"
+    expect ines.get("{path}/submissions/sa/history").status() == 404
+  })
+}
+
 // The next two tests find each route by themselves. If one can't make a request work, send that
 // route one here.
 fn set_up_customer(name: Str) -> Customer {
@@ -192,7 +231,11 @@ fn set_up_customer(name: Str) -> Customer {
 
   Customer {
     people: [ines, ann],
-    refused: [(ann, "POST DELETE /assignments/:id/graders/*")],
+    refused: [
+      (ann, "POST DELETE /assignments/:id/graders/*"),
+      (ann, "GET /assignments/:id/edits/*"),
+      (ann, "GET /assignments/:id/submissions/:student/history"),
+    ],
     leavers: [(bo, ines.new_request("DELETE", "{path}/graders/{bo.name}", ""))],
   }
 }

@@ -6,10 +6,11 @@ import server/http { Request, Response, SignedIn }
 import server/private_rows { Private }
 import server/verbs { Verbs }
 import ./access
+import ./history
 import ./paging { Page, Wanted }
 import ./rubric { ItemId, max_items, Refusal, Rubric }
 import ./scoring { GroupId, Points }
-import ./state { database, Student, Submission }
+import ./state { database, ScoreChange, Student, Submission }
 
 const max_submissions = 5_000
 
@@ -67,7 +68,7 @@ fn mark(
   student: Student,
   new: Marking,
 ) -> Response {
-  database.write(request, caller, (state, _) => {
+  database.write(request, caller, (state, tx) => {
     viewer = access.viewer_for(state, caller, id)
     current = viewer.rubric(state)
     for item in new.marks {
@@ -85,7 +86,16 @@ fn mark(
 
     submission = Submission { marks: new.marks, revision: new.revision + 1, by: viewer.name() }
     state.submissions.put((id, student), Private(id, submission))
-    http.json_of(200, view(current, student, submission))
+
+    shown = view(current, student, submission)
+    change = ScoreChange {
+      from: earlier.map(replaced => current.assess(replaced.marks).score),
+      to: shown.score,
+      cause: :marked(by: viewer.name(), at: tx.now, marks: new.marks),
+    }
+
+    history.record(edit state, viewer, student, submission.revision, change)
+    http.json_of(200, shown)
   })
 }
 

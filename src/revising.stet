@@ -6,6 +6,7 @@ import server/private_rows { Private }
 import server/verbs { Verbs }
 import ./access
 import ./edits { Edit }
+import ./history
 import ./price { Proposal }
 import ./rubric { Item, ItemId, Refusal }
 import ./scoring { GroupId, Points }
@@ -94,20 +95,6 @@ fn list_disputes(caller: SignedIn<Text>, request: Request, id: Str) -> Disputes 
   })
 }
 
-data EditView is Json {
-  version: Int,
-  by: Text,
-  at: Moment,
-  change: Edit,
-  new_items: List<ItemId>,
-  new_group: GroupId?,
-}
-
-fn edit_view(version: Int, record: EditRecord) -> EditView {
-  EditRecord { by, at, change, new_items, new_group } = record
-  EditView { version, by, at, change, new_items, new_group }
-}
-
 fn revise(caller: SignedIn<Text>, request: Request, id: Str, change: Edit) -> Response {
   database.write(request, caller, (state, tx) => {
     viewer = access.viewer_for(state, caller, id)
@@ -127,6 +114,7 @@ fn revise(caller: SignedIn<Text>, request: Request, id: Str, change: Edit) -> Re
 
     state.rubrics.put(id, Private(id, after))
     state.edits.insert((id, version), Private(id, record))
-    Created(edit_view(version, record)).respond()
+    history.record_edit(edit state, viewer, before, after)
+    Created(history.edit_view(state, viewer, version)).respond()
   })
 }

@@ -5,7 +5,7 @@ import server/saved_state { Tx }
 import server/store
 import ./edits { Edit }
 import ./rubric { ItemId, Rubric }
-import ./scoring { GroupId }
+import ./scoring { GroupId, Points }
 
 pub type Title = Text where not it.is_blank() and it.size <= 200, "must have 1 to 200 bytes of text"
 
@@ -41,6 +41,25 @@ pub type Student = Text where not it.is_blank() and it.size <= 100
 // `revision` counts how often the submission has been marked.
 pub data Submission { marks: List<ItemId>, revision: Size, by: Text }
 
+pub type Cause = edited | marked(by: Text, at: Moment, marks: List<ItemId>)
+
+// Every marking has one of these, and an edit has one for each score that it moved. `from` is none
+// for a submission's first marking.
+pub data ScoreChange { from: Points?, to: Points, cause: Cause }
+
+// The assignment, the student, the rubric's version and the submission's revision. Each change
+// raises one of the last two, so a student's changes are in the order that they happened.
+pub type ChangeKey = (Text, Text, Int, Int)
+
+pub data ChangeIndexes { by_edit: store.Index<(Text, Int)> }
+
+pub ChangeIndexes is store.Indexes<ChangeKey, Private<ScoreChange>> {
+  fn add_keys(edit self, key: ChangeKey, stored: Private<ScoreChange>) {
+    (assignment, _, version, _) = key
+    if stored.read_for_index(@by_edit).cause is :edited { @by_edit.add((assignment, version)) }
+  }
+}
+
 // Every key begins with an assignment's id, which is also the owner of each `Private` row.
 pub type State {
   pub assignments: store.Table<Text, Private<Assignment>> = store.Table(),
@@ -54,6 +73,9 @@ pub type State {
 
   // By assignment and student.
   pub submissions: store.Table<(Text, Text), Private<Submission>> = store.Table(),
+
+  pub score_changes: store.Table<ChangeKey, Private<ScoreChange>, store.InMemory, ChangeIndexes> =
+    store.Table(),
 }
 
 pub State is store.Tables
@@ -73,7 +95,7 @@ pub State is saved_state.Stored {
 
   fn rules(before: State, after: State, edit tx: Tx) {
     // A new table won't compile until it's listed here.
-    State { assignments, rubrics, seats, edits, submissions } = after
+    State { assignments, rubrics, seats, edits, submissions, score_changes } = after
 
     tx.guard_rule("an assignment is kept", assignments.all_old_rows(before.assignments, _ => false))
 
@@ -96,12 +118,27 @@ pub State is saved_state.Stored {
     })
 
     tx.guard_rule("each change to a rubric is on record", is_recorded)
-    tx.guard_rule("the record is never rewritten", edits.all_old_rows(before.edits, _ => false))
 
     by_staff = submissions.all_changes(before.submissions, ((id, _), _, _) => {
       before.role(id, tx.user_id) is not none
     })
 
     tx.guard_rule("only staff mark a submission", by_staff)
+
+    marking_is_recorded = submissions.all_changes(
+      before.submissions,
+      ((id, student), _, stored) => {
+        revision = stored?.read(private_rows.read_as(id))?.revision else return false
+        key = (id, student, after.version(id), revision)
+        score_changes.has(key) and not before.score_changes.has(key)
+      },
+    )
+
+    tx.guard_rule("each marking is on record", marking_is_recorded)
+
+    only_grows = edits.all_old_rows(before.edits, _ => false)
+      and score_changes.all_old_rows(before.score_changes, _ => false)
+
+    tx.guard_rule("the record is never rewritten", only_grows)
   }
 }

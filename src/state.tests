@@ -18,12 +18,17 @@ fn set_rubric(edit state: State, maximum: Points) {
   state.rubrics.put("lists", Private("lists", Rubric(maximum)))
 }
 
-fn mark(edit state: State) {
+fn mark(edit state: State, revision: Size, is_recorded: Bool = true) {
   state.submissions.put(("lists", "sam"), Private("lists", Submission {
     marks: [],
-    revision: 1,
+    revision,
     by: "ann",
   }))
+
+  if is_recorded {
+    change = ScoreChange { from: none, to: 20, cause: :marked("ann", Moment.epoch(), []) }
+    state.score_changes.put(("lists", "sam", 1, revision), Private("lists", change))
+  }
 }
 
 // Returns whether the rules let `member` make this change to an assignment whose instructor is Ines
@@ -35,6 +40,7 @@ fn is_allowed(member: Str, change: fn(edit State)) -> Bool {
   seat(edit before, "ann", :grader)
   set_rubric(edit before, 20)
   record(edit before, 1, reweighting)
+  mark(edit before, 1)
 
   var after = copy before, tx = saved_state.fake_tx(member, Moment.epoch())
   change(edit after)
@@ -71,9 +77,15 @@ test "each change to a rubric is on record" {
 
 test "the record is never rewritten" {
   expect not is_allowed("ines", state => state.edits.remove(("lists", 1)))
+  expect not is_allowed("ines", state => state.score_changes.remove(("lists", "sam", 1, 1)))
 }
 
 test "only staff mark a submission" {
-  expect is_allowed("ann", state => mark(edit state))
-  expect not is_allowed("bo", state => mark(edit state))
+  expect is_allowed("ann", state => mark(edit state, 2))
+  expect not is_allowed("bo", state => mark(edit state, 2))
+}
+
+test "each marking is on record" {
+  expect not is_allowed("ann", state => mark(edit state, 2, is_recorded: false))
+  expect not is_allowed("ann", state => state.submissions.remove(("lists", "sam")))
 }

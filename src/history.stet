@@ -1,0 +1,156 @@
+// The record of what changed each student's score, and the routes that show it to the instructor.
+import error
+import json { Json }
+import server/http { Request, SignedIn }
+import server/private_rows { Private }
+import server/verbs { Verbs }
+import ./access { Viewer }
+import ./edits { Edit }
+import ./paging { Page, PageSize, Wanted }
+import ./rubric { ItemId, Rubric }
+import ./scoring { GroupId, Points }
+import ./state { database, EditRecord, ScoreChange, State, Student }
+
+const max_score_changes = 1_000_000  // for one assignment
+
+pub fn add_routes(edit router: http.Router<Text>) {
+  router.read("GET /assignments/:id/edits", list_edits)
+  router.read("GET /assignments/:id/edits/:version/scores", list_scores_changed)
+  router.read("GET /assignments/:id/submissions/:student/history", list_changes)
+}
+
+// Records a change to the score of the submission with this revision, under the rubric's latest
+// version.
+pub fn record(
+  edit state: State,
+  viewer: Viewer,
+  student: Str,
+  revision: Int,
+  take change: ScoreChange,
+) {
+  id = viewer.assignment()
+  if state.score_changes.count_under(id) >= max_score_changes {
+    fail error.conflict(code: "history_is_full")
+  }
+
+  state.score_changes.insert((id, student, state.version(id), revision), Private(id, change))
+}
+
+// Records each score that the latest edit changed, by turning the rubric `before` into `after`.
+pub fn record_edit(edit state: State, viewer: Viewer, before: Rubric, after: Rubric) {
+  for ((_, student), stored) in state.submissions.all().under(viewer.assignment()).to_list() {
+    submission = viewer.open(stored)
+    (from, to) = (before.assess(submission.marks).score, after.assess(submission.marks).score)
+    if from != to {
+      record(edit state, viewer, student, submission.revision, ScoreChange {
+        from,
+        to,
+        cause: :edited,
+      })
+    }
+  }
+}
+
+pub data EditView is Json {
+  version: Int,
+  by: Text,
+  at: Moment,
+  change: Edit,
+  new_items: List<ItemId>,
+  new_group: GroupId?,
+  scores_changed: Int,
+}
+
+pub fn edit_view(state: State, viewer: Viewer, version: Int) -> EditView {
+  key = (copy viewer.assignment(), version)
+  stored = state.edits.get(key) else panic("every version has its edit")
+  EditRecord { by, at, change, new_items, new_group } = viewer.open(stored)
+  scores_changed = state.score_changes.count_by(it => it.by_edit, key)
+  EditView { version, by, at, change, new_items, new_group, scores_changed }
+}
+
+fn instructor_for(state: State, caller: SignedIn<Text>, id: Str) -> Viewer {
+  viewer = access.viewer_for(state, caller, id)
+  viewer.permit(:see_history)
+  viewer
+}
+
+data WantedEdits is http.Query { from: Text = "", limit: PageSize = 100, changed_scores: Bool? }
+
+fn list_edits(
+  caller: SignedIn<Text>,
+  request: Request,
+  id: Str,
+  wanted: WantedEdits,
+) -> Page<EditView> {
+  database.read(request, state => {
+    viewer = instructor_for(state, caller, id)
+    Page(
+      state.edits.all().under(id).page<EditView>(wanted.from, wanted.limit, ((_, version), _) => {
+        view = edit_view(state, viewer, version)
+        if wanted.changed_scores is some(changed) and changed != (view.scores_changed > 0) {
+          return none
+        }
+
+        view
+      })
+    )
+  })
+}
+
+data StudentChange is Json { student: Text, from: Points?, to: Points }
+
+fn list_scores_changed(
+  caller: SignedIn<Text>,
+  request: Request,
+  id: Str,
+  version: Int,
+  wanted: Wanted,
+) -> Page<StudentChange> {
+  database.read(request, state => {
+    viewer = instructor_for(state, caller, id)
+    if not state.edits.has((id, version)) { fail error.not_found() }
+
+    rows = state.score_changes.all_with_key(it => it.by_edit, (id, version))
+    Page(rows.page(wanted.from, wanted.limit, ((_, student, _, _), stored) => {
+      change = viewer.open(stored)
+      StudentChange { student, from: change.from, to: change.to }
+    }))
+  })
+}
+
+data MarkingView is Json { revision: Int, by: Text, at: Moment, marks: List<ItemId> }
+
+// It has either `edited` or `marked`.
+data ChangeView is Json {
+  from: Points?,
+  to: Points,
+  edited: EditView? = none,
+  marked: MarkingView? = none,
+}
+
+fn list_changes(
+  caller: SignedIn<Text>,
+  request: Request,
+  id: Str,
+  student: Student,
+  wanted: Wanted,
+) -> Page<ChangeView> {
+  database.read(request, state => {
+    viewer = instructor_for(state, caller, id)
+    if not state.submissions.has((id, student)) { fail error.not_found() }
+
+    rows = state.score_changes.all().under((id, student))
+    Page(rows.page(wanted.from, wanted.limit, ((_, _, version, revision), stored) => {
+      ScoreChange { from, to, cause } = viewer.open(stored)
+      match cause {
+        :edited => ChangeView { from, to, edited: edit_view(state, viewer, version) }
+        :marked(by, at, marks) => ChangeView {
+          from,
+          to,
+          marked: MarkingView { revision, by, at, marks },
+        }
+      }
+    }))
+  })
+}
