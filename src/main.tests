@@ -1,8 +1,9 @@
 // These tests run the real server on a simulated network, disk and clock.
 import server/access_test { Customer }
 import server/request_search
-import server/scenarios { anonymous }
+import server/scenarios { anonymous, kill, start }
 import ./course { Course, halving, sign_up }
+import ./model { Model, Step, opening, students }
 
 fn with_server(scene: fn()) { scenarios.run(main, scene) }
 
@@ -206,6 +207,61 @@ test "the instructor sees which edits changed whose scores" with scenarios {
     expect sam.text_at("results.2.edited.by") == "ines"
     expect sam.text_at("results.3.from") == "17.00"
     expect ines.get("{path}/submissions/sa/history").status() == 404
+  })
+}
+
+type Steps = List<Step> where it.size <= 16
+
+test "the server's scores, flags and history agree with the plain model" (steps: Steps)
+    with scenarios {
+  with_server(() => {
+    course = Course()
+    Course { path, ines, ann, bo } = course
+
+    // Each student's history is the version of each edit that moved their score, or none for a
+    // marking, with the score that it left.
+    var plain = Model(), histories = Map<Text, List<(Int?, Int)>>()
+    for step in opening + steps {
+      match plain.take_step(step) else continue {
+        :mark(student, marks) => {
+          edit changes = histories.get_or_insert(student, [])
+          revision = changes.count(change => change.0 is none)
+          expect course.mark(ann, student, marks, revision).status() == 200
+          changes.push((none, plain.score(student)))
+        }
+        :revise(by, change) => {
+          var moved = 0
+          for student, edit changes in histories {
+            if changes.last()?.1 == plain.score(student) { continue }
+            changes.push((plain.version, plain.score(student)))
+            moved += 1
+          }
+
+          person = if by == "ines" { ines } else if by == "ann" { ann } else { bo }
+          expect course.revise(person, change).int_at("scores_changed") == moved
+        }
+      }
+    }
+
+    kill()
+    start([])
+    flagged = bo.get("{path}/second-look")
+    expect ines.get("{path}/disputes").int_at("items.size") == plain.disputed().size
+    for student, changes in histories {
+      expect course.submission(student).text_at("score") == "{plain.score(student)}.00"
+      expect flagged.body.contains("\"{student}\"") == plain.needs_second_look(student)
+
+      shown = ines.get("{path}/submissions/{student}/history")
+      expect shown.int_at("results.size") == changes.size
+      for at, (version, score) in changes {
+        expect shown.text_at("results.{at}.to") == "{score}.00"
+        if at > 0 {
+          expect shown.text_at("results.{at}.from") == "{changes[at - 1].1}.00"
+        }
+
+        if version is some(number) { expect shown.int_at("results.{at}.edited.version") == number }
+      }
+    }
   })
 }
 

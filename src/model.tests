@@ -1,0 +1,194 @@
+// A slow, plain version of the service, written from SPEC.md and NOTES.md. It shares no logic with
+// the real one, and where that translates marks as it reads them, this rewrites them at each edit.
+import json
+
+pub type Grader = ann | bo
+pub type Pick = Int where 0 <= it <= 11
+pub type Whole = Int where 0 <= it <= 6
+
+// A Pick chooses among whatever exists by then, so that nearly every step can be taken.
+pub type Step =
+  | add(Grader, Whole)
+  | reweight(Grader, Pick, Whole)
+  | settle(Pick, Whole)
+  | merge(Pick, Pick, Pick)
+  | split(Grader, Pick, Whole, Whole)
+  | regroup(Pick, Pick)
+  | add_group(Whole)
+  | set_cap(Pick, Whole?)
+  | mark(Pick, Pick, Pick, Pick)
+
+pub const students: List<Text> = ["sam", "tia", "uma"]
+pub const maximum = 20
+
+// Steps that give a model a few items, a group and marks to start from.
+pub const opening: List<Step> = [
+  :add(:ann, 2),
+  :add(:ann, 5),
+  :add(:bo, 6),
+  :add(:bo, 6),
+  :add_group(4),
+  :mark(0, 0, 1, 2),
+  :mark(1, 1, 2, 3),
+  :mark(2, 0, 3, 3),
+]
+
+data Item { points: Int, group: Int?, proposals: List<(Text, Int)>, split_at: Int = 0 }
+
+// `could_be` is just the item itself, until that's split.
+data Mark { item: Int, could_be: Set<Int> }
+
+pub type Model {
+  pub readonly version: Int = 0,
+  items: List<Item> = [],
+  current: List<Int> = [],
+  caps: List<Int?> = [],
+  marks: Map<Text, List<Mark>> = Map(),  // A student's, or for "#3", what a mark of item 3 is now.
+}
+
+pub fn Model.new() -> Model { Model {} }
+
+// What to send to the real service for a step. An edit is in JSON.
+pub type Call = revise(by: Text, change: Text) | mark(student: Text, marks: List<Int>)
+
+pub fn Model.take_step(edit self, step: Step) -> Call? {
+  (by, change) = match step {
+    :mark(student, a, b, c) => return @mark(students[student % 3], [a, b, c])
+    :add(grader, points) => (copy grader.name, @add(grader.name, points))
+    :reweight(grader, item, points) =>
+      (copy grader.name, @reweight(grader.name, @pick(item), points))
+    :settle(item, points) => ("ines", @settle(@pick(item), points))
+    :merge(a, b, c) => ("bo", try @merge(Set.of([@pick(a), @pick(b), @pick(c)]).keys()))
+    :split(grader, item, a, b) => (copy grader.name, @split(grader.name, @pick(item), [a, b]))
+    :regroup(item, group) => ("ann", @regroup(@pick(item), group % (@caps.size + 1)))
+    :add_group(cap) => ("ann", @add_group(cap))
+    :set_cap(group, cap) => ("bo", @set_cap(group % @caps.size, cap))
+  }
+
+  @version += 1
+  :revise(by, change)
+}
+
+fn Model.pick(self, pick: Pick) -> Int { @current[pick % @current.size] }
+
+fn Model.mark(edit self, student: Str, picks: [Int]) -> Call {
+  ids = picks.map(pick => @items.size - 1 - pick % @items.size)
+  @marks[student] = ids.flat_map(id => copy @marks["#{id}"])
+  :mark(student, ids)
+}
+
+fn Model.new_item(edit self, take item: Item) -> Int {
+  id = @items.size
+  @items.push(item)
+  @current.push(id)
+  @marks["#{id}"] = [Mark { item: id, could_be: Set.of([id]) }]
+  id
+}
+
+fn Model.add(edit self, by: Str, points: Int) -> Text {
+  _ = @new_item(Item { points, group: none, proposals: [(by, points)] })
+  json.object().put("type", "add_item").put("description", "New").put("points", points).finish()
+}
+
+fn Model.reweight(edit self, by: Str, id: Int, points: Int) -> Text {
+  edit item = @items[id]
+  item.proposals = item.proposals.filter(proposal => proposal.0 != by) + [(by, points)]
+  if not @is_disputed(id) { @items[id].points = points }
+  json.object().put("type", "reweight").put("item", id).put("points", points).finish()
+}
+
+fn Model.settle(edit self, id: Int, points: Int) -> Text {
+  @items[id] = Item { ..@items[id], points, proposals: [("ines", points)] }
+  json.object().put("type", "settle").put("item", id).put("points", points).finish()
+}
+
+fn Model.merge(edit self, ids: [Int]) -> Text? {
+  if ids.size < 2 { return none }
+  merged = @new_item(Item {
+    points: try ids.map(id => @items[id].points).min(),
+    group: @items[ids[0]].group,
+    proposals: ids.flat_map(id => copy @items[id].proposals),
+  })
+
+  @replace(ids, [merged])
+  json.object().put("type", "merge").put("items", ids).put("description", "Merged").finish()
+}
+
+data Half is json.Json { description: Text = "Half", points: Int }
+
+fn Model.split(edit self, by: Str, id: Int, values: [Int]) -> Text {
+  var halves = List<Int>()
+  for points in values {
+    halves.push(@new_item(Item { points, group: @items[id].group, proposals: [(by, points)] }))
+  }
+
+  @items[id].split_at = @version
+  @replace([id], halves)
+  parts = values.map(points => Half { points })
+  json.object().put("type", "split").put("item", id).put("parts", parts).finish()
+}
+
+fn Model.replace(edit self, gone: [Int], successors: [Int]) {
+  @current.retain(id => not gone.has(id))
+  for _, edit marks in @marks {
+    for edit mark in marks {
+      if not gone.any(id => mark.could_be.has(id)) { continue }
+      mark.could_be.retain(id => not gone.has(id))
+      mark.could_be.extend(successors)
+      if mark.could_be.size == 1 { mark.item = successors[0] }
+    }
+  }
+}
+
+// The number after the last group's stands for no group.
+fn Model.regroup(edit self, id: Int, number: Int) -> Text {
+  group = if number < @caps.size { some(number) } else { none }
+  @items[id].group = group
+  json.object().put("type", "regroup").put("item", id).put("group", group).finish()
+}
+
+fn Model.add_group(edit self, cap: Int) -> Text {
+  @caps.push(cap)
+  json.object().put("type", "add_group").put("name", "Group").put("cap", cap).finish()
+}
+
+fn Model.set_cap(edit self, group: Int, cap: Int?) -> Text {
+  @caps[group] = cap
+  json.object().put("type", "set_cap").put("group", group).put("cap", cap).finish()
+}
+
+fn Model.is_disputed(self, id: Int) -> Bool {
+  Set.of(@items[id].proposals.map(proposal => proposal.1)).size > 1
+}
+
+pub fn Model.disputed(self) -> List<Int> { @current.filter(id => @is_disputed(id)) }
+
+pub fn Model.carried(self, student: Str) -> List<Int> {
+  Set.of(@marks[student].map(mark => mark.item)).keys().sorted()
+}
+
+pub fn Model.needs_second_look(self, student: Str) -> Bool {
+  @marks[student].any(mark => mark.could_be.size > 1)
+}
+
+fn Model.is_waived(self, mark: Mark, marks: [Mark]) -> Bool {
+  mark.could_be.size > 1 and marks.any(other => {
+    comes_first =
+      other.could_be.size == 1 or @items[other.item].split_at > @items[mark.item].split_at
+    comes_first and other.could_be.has_any(mark.could_be)
+  })
+}
+
+pub fn Model.score(self, student: Str) -> Int {
+  marks = @marks[student]
+  ids = Set.of(marks.filter(mark => not @is_waived(mark, marks)).map(mark => mark.item)).keys()
+  charged = ids.map(id => @items[id])
+
+  var score = maximum - charged.filter(item => item.group is none).sum(item => item.points)
+  for group, cap in @caps {
+    total = charged.filter(item => item.group == group).sum(item => item.points)
+    score -= min(total, cap else total)
+  }
+
+  max(score, 0)
+}
