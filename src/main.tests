@@ -1,7 +1,8 @@
 // These tests run the real server on a simulated network, disk and clock.
+import tasks
 import server/access_test { Customer }
 import server/request_search
-import server/scenarios { anonymous, kill, start }
+import server/scenarios { Reply, anonymous, kill, start }
 import ./course { Course, halving, sign_up }
 import ./model { Model, Step, opening, students }
 
@@ -207,6 +208,75 @@ test "the instructor sees which edits changed whose scores" with scenarios {
     expect sam.text_at("results.2.edited.by") == "ines"
     expect sam.text_at("results.3.from") == "17.00"
     expect ines.get("{path}/submissions/sa/history").status() == 404
+  })
+}
+
+test "when two graders mark one submission at once, one of them is told" with scenarios {
+  with_server(() => {
+    course = Course()
+    course.add_items([1, 2])
+    graders = [course.ann, course.bo]
+    statuses = simulate(
+      only: [],
+      () => tasks.map_index(2, i => course.mark(graders[i], "sam", [i]).status()),
+    )
+    expect statuses.sorted() == [200, 409]
+    expect course.submission("sam").json_at("marks")
+      == if statuses[0] == 200 { "[0]" } else { "[1]" }
+  })
+}
+
+test "when an item is split, merged and marked at once, the mark follows the edit that won"
+    with scenarios {
+  with_server(() => {
+    course = Course()
+    course.add_items([4, 4])
+    (split, merge, marking) = simulate(
+      only: [],
+      () => tasks.all(
+        () => course.revise(course.ann, halving(0)).status(),
+        () => course.revise(course.ines, `{"type":"merge","items":[0,1],"description":"Both"}`)
+          .status(),
+        () => course.mark(course.bo, "sam", [0, 1]).status(),
+      ),
+    )
+
+    expect marking == 200 and [split, merge].sorted() == [201, 409]
+    sam = course.submission("sam")
+    expect sam.json_at("needs_second_look") == "{split == 201}"
+    expect sam.text_at("score") == if split == 201 { "12.00" } else { "16.00" }
+  })
+}
+
+// Ann merges two items while Bo marks Tia with them, each under an idempotency key.
+fn merge_and_mark(course: Course) -> (Reply, Reply) {
+  merge = `{"type":"merge","items":[0,1],"description":"Both"}`
+  tasks.all(
+    () => course.revise(course.ann.with_header("idempotency-key", "merge"), merge),
+    () => course.mark(course.bo.with_header("idempotency-key", "mark"), "tia", [0, 1]),
+  )
+}
+
+test "whatever fails, acknowledged work is kept with its history, and a retry is done once"
+    with scenarios {
+  with_server(() => {
+    course = Course()
+    Course { path, ines, .. } = course
+    course.add_items([4, 4])
+    _ = course.mark(course.bo, "sam", [0, 1])
+    (merge, marking) = simulate(() => merge_and_mark(course))
+
+    is_merged = course.submission("sam").text_at("score") == "16.00"
+    expect ines.get("{path}/submissions/sam/history").int_at("results.size")
+      == if is_merged { 2 } else { 1 }
+    if merge.end is :status(201) { expect is_merged }
+    if marking.end is :status(200) { expect course.submission("tia").status() == 200 }
+
+    retries = merge_and_mark(course)
+    expect retries.0.int_at("version") == 3 and retries.1.int_at("revision") == 1
+    for student in ["sam", "tia"] {
+      expect course.submission(student).text_at("score") == "16.00"
+    }
   })
 }
 
