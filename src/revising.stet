@@ -17,7 +17,9 @@ const max_edits = 10_000
 pub fn add_routes(edit router: http.Router<Text>) {
   router.read("GET /assignments/:id/rubric", show)
   router.read("GET /assignments/:id/disputes", list_disputes)
-  router.write("POST /assignments/:id/edits", revise)
+
+  // An edit scores every submission twice, which takes about 0.3 s on the largest assignment.
+  router.with(http.Options { cpu: 3s }, group => group.write("POST /assignments/:id/edits", revise))
 }
 
 data GroupView is Json { id: GroupId, name: Text, cap: Points? }
