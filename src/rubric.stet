@@ -11,7 +11,7 @@ pub const max_groups = 100
 // so an id means the same in every version, and marks never have to be rewritten.
 pub type ItemId = Size
 
-// What has become of an item. A merged one always names an item that isn't itself merged.
+// What has become of an item.
 pub type Fate = current | merged(ItemId) | split(Split)
 
 // `candidates` are the current items that a mark of the split item may have meant. They follow
@@ -27,6 +27,15 @@ pub type Rubric {
   pub readonly groups: List<Group> = [],
   pub readonly items: List<Item> = [],
 }
+  // A merged item leads in one step to one that isn't, and a split item's candidates are current.
+  claim every item in @items {
+    if item.fate is :merged(into) { into < @items.size and @items[into].fate is not :merged(_) }
+  }
+  claim every item in @items {
+    if item.fate is :split(split) {
+      every id in split.candidates { id < @items.size and @items[id].fate is :current }
+    }
+  }
 
 pub Rubric is store.Row, Equal
 
@@ -46,6 +55,10 @@ pub fn Rubric.new(maximum: Points) -> Rubric { Rubric { maximum } }
 
 pub fn Rubric.check_known(self, id: ItemId) {
   if id >= @items.size { fail Refusal.unknown_item }
+}
+
+spec fn Rubric.is_current(self, id: ItemId) -> Bool {
+  id < @items.size and @items[id].fate is :current
 }
 
 fn Rubric.check_current(self, id: ItemId) {
@@ -101,8 +114,38 @@ pub fn Rubric.settle(edit self, id: ItemId, instructor: Str, points: Points) {
 
 // Replaces the sources by one new item, in the group of the first.
 pub fn Rubric.merge(edit self, sources: [ItemId], take description: Label) {
+  spec are_current = every id in sources { (old self).is_current(id) }
+  spec are_several = any a in sources {
+    any b in sources { a != b }
+  }
+
+  claim succeeds == (are_current and are_several and old @items.size < max_items)
+
+  // The new item is the last, and marks of the sources now stand for it.
+  claim if succeeds {
+    @items.size == old @items.size + 1 and @items[old @items.size].fate is :current
+  }
+
+  claim if succeeds {
+    every mark in 0..old @items.size {
+      if sources.has((old self).translate(mark)) { @translate(mark) == old @items.size }
+    }
+  }
+
+  claim if succeeds {
+    every id in sources { id < old @items.size and @items[id].fate is :merged(_) }
+  }
+
+  // Marks of the other current items stay as they are.
+  claim if succeeds {
+    every mark in 0..old @items.size {
+      was = (old self).translate(mark)
+      if (old self).items[was].fate is :current and not sources.has(was) { @translate(mark) == was }
+    }
+  }
+
   for id in sources { @check_current(id) }
-  if Set.of(sources).size < 2 { fail Refusal.too_few_items }
+  if sources.all(id => id == sources[0]) { fail Refusal.too_few_items }
   @check_room(1)
 
   var price = @items[sources[0]].price
@@ -116,11 +159,7 @@ pub fn Rubric.merge(edit self, sources: [ItemId], take description: Label) {
 
 fn Rubric.fate_after_merge(self, id: ItemId, sources: [ItemId], merged: ItemId) -> Fate {
   if @is_among(@translate(id), sources) { return :merged(merged) }
-
-  match @items[id].fate {
-    :split(split) => :split(split.replacing(sources, [merged]))
-    else => @items[id].fate
-  }
+  @items[id].fate.replacing(sources, [merged])
 }
 
 // Whether a mark of this item can only mean some of the sources. If a split item's candidates are
@@ -135,31 +174,73 @@ fn Rubric.is_among(self, id: ItemId, sources: [ItemId]) -> Bool {
 // Replaces the source by new items in its group, whose values `by` proposes. Marks of the source
 // stay as they are, since only a grader can tell which of the parts apply.
 pub fn Rubric.split(edit self, source: ItemId, parts: [Part], by: Str) {
+  spec has_room = old @items.size + parts.size <= max_items
+  claim succeeds == ((old self).is_current(source) and parts.size >= 2 and has_room)
+  claim if succeeds {
+    source < old @items.size <= @items.size and @items[source].fate is :split(_)
+  }
+
+  // No mark moves to a part, or to anything else.
+  claim if succeeds {
+    every mark in 0..old @items.size { @translate(mark) == (old self).translate(mark) }
+  }
+
   @check_current(source)
   if parts.size < 2 { fail Refusal.too_few_parts }
   @check_room(parts.size)
 
   order = @items.size
-  candidates: List<ItemId> = List.filled_by(parts.size, at => order + at)
-  for edit item in @items {
-    if item.fate is :split(split) { item.fate = :split(split.replacing([source], candidates)) }
-  }
-
-  @items[source].fate = :split(Split { order, candidates })
   group = @items[source].group
-  for part in parts {
-    @items.push(Item { description: part.description, group, price: Price(by, part.points) })
-  }
+  candidates: List<ItemId> = List.filled_by(parts.size, at => order + at)
+  for edit item in @items { item.fate = item.fate.replacing([source], candidates) }
+  @items[source].fate = :split(Split { order, candidates })
+  @items.append(parts.map(part => Item {
+    description: part.description,
+    group,
+    price: Price(by, part.points),
+  }))
 }
 
-fn Split.replacing(self, replaced: [ItemId], successors: [ItemId]) -> Split {
-  if not @candidates.any(id => replaced.has(id)) { return self }
-  Split { ..self, candidates: @candidates.filter(id => not replaced.has(id)) + successors }
+// Puts the successors in place of a split item's candidates that are being replaced.
+fn Fate.replacing(self, replaced: [ItemId], successors: [ItemId]) -> Fate {
+  claim if self is :split(was) {
+    result is :split(now) and every id in now.candidates {
+      successors.has(id) or (was.candidates.has(id) and not replaced.has(id))
+    }
+  } else {
+    result == self
+  }
+
+  :split(split) = self else return self
+  if not split.candidates.any(id => replaced.has(id)) { return self }
+  :split(Split {
+    ..split,
+    candidates: split.candidates.filter(id => not replaced.has(id)) + successors,
+  })
 }
 
 // The item that a mark stands for today, whichever version of the rubric it was made under.
 pub fn Rubric.translate(self, mark: ItemId) -> ItemId {
+  require mark < @items.size
+  claim result < @items.size and @items[result].fate is not :merged(_)
+
   if @items[mark].fate is :merged(into) { into } else { mark }
+}
+
+fn Rubric.translate_all(self, marks: [ItemId]) -> List<ItemId> {
+  require every mark in marks { mark < @items.size }
+  claim every mark in marks { result.has(@translate(mark)) }
+  claim every id in result {
+    any mark in marks { @translate(mark) == id }
+  }
+
+  claim every i in 0..result.size {
+    every j in 0..i { result[j] < result[i] }
+  }
+
+  var ids = marks.map(mark => @translate(mark)).sorted()
+  ids.dedup()
+  ids
 }
 
 // What a rubric makes of a submission's marks.
@@ -172,12 +253,51 @@ pub data Assessment {
 
 pub fn Assessment.needs_second_look(self) -> Bool { not @undecided.is_empty() }
 
+// Whether a mark of item `id` may be a mark of the current item `mistake`.
+pub spec fn Rubric.could_be(self, id: Int, mistake: Int) -> Bool {
+  if @items.get(id)?.fate is some(:split(split)) {
+    any candidate in split.candidates { candidate == mistake }
+  } else {
+    id == mistake
+  }
+}
+
+// Whether no two of these items could be the same mistake.
+pub spec fn Rubric.are_apart(self, ids: [ItemId]) -> Bool {
+  every i in 0..ids.size {
+    every j in 0..i {
+      every mistake in 0..@items.size {
+        not (@could_be(ids[i], mistake) and @could_be(ids[j], mistake))
+      }
+    }
+  }
+}
+
 pub fn Rubric.assess(self, marks: [ItemId]) -> Assessment {
-  var carried = marks.map(mark => @translate(mark)).sorted()
-  carried.dedup()
+  require every mark in marks { mark < @items.size }
+
+  // A student is charged only for what they were marked with, and for all of that which is current.
+  claim every id in result.charged {
+    any mark in marks { @translate(mark) == id }
+  }
+
+  claim every mark in marks {
+    if @items[@translate(mark)].fate is :current { result.charged.has(@translate(mark)) }
+  }
+
+  claim @are_apart(result.charged)
+  claim result.needs_second_look()
+    == any mark in marks { @items[@translate(mark)].fate is :split(_) }
+  claim result.score.units == scoring.due_score(@maximum, @groups, result.charged.map(id => {
+    Deduction { group: @items[id].group, points: @items[id].price.points }
+  }))
+
+  claim 0 <= result.score <= @maximum
+
+  carried = @translate_all(marks)
   decided = carried.filter(id => @items[id].fate is :current)
   undecided = carried.filter(id => @items[id].fate is :split(_))
-  charged = decided + @still_charged(undecided, decided)
+  charged = @charged_among(decided, undecided)
   score = scoring.score(@maximum, @groups, charged.map(id => @items[id].deduction()))
   Assessment { carried, undecided, charged, score }
 }
@@ -185,17 +305,35 @@ pub fn Rubric.assess(self, marks: [ItemId]) -> Assessment {
 // A split item goes on costing what it did, unless it might be the same mistake as another of the
 // submission's marks. Between two such items the later split is charged, since it was the one being
 // charged before it was split.
-fn Rubric.still_charged(self, undecided: [ItemId], decided: [ItemId]) -> List<ItemId> {
-  var is_covered = List.filled(@items.size, false), charged = List<ItemId>()
-  for id in decided { is_covered[id] = true }
+fn Rubric.charged_among(self, decided: [ItemId], undecided: [ItemId]) -> List<ItemId> {
+  proved require every id in decided { id < @items.size and @items[id].fate is :current }
+  proved require @are_apart(decided)
+  claim every id in decided { result.has(id) }
+  claim every id in result { decided.has(id) or undecided.has(id) }
+  claim @are_apart(result)
 
+  var is_covered = List.filled(@items.size, false), charged = copy decided
+  cover(edit is_covered, decided)
   for id in undecided.sorted_by(each => -@split_of(each).order) {
+    invariant is_covered.size == @items.size and @are_apart(charged)
+    invariant every each in charged {
+      every mistake in 0..@items.size {
+        if @could_be(each, mistake) { is_covered[mistake] }
+      }
+    }
+
     candidates = @split_of(id).candidates
     if not candidates.any(candidate => is_covered[candidate]) { charged.push(id) }
-    for candidate in candidates { is_covered[candidate] = true }
+    cover(edit is_covered, candidates)
   }
 
   charged
+}
+
+fn cover(edit is_covered: [Bool], ids: [ItemId]) {
+  claim every id in 0..is_covered.size { is_covered[id] == ((old is_covered)[id] or ids.has(id)) }
+
+  for id in ids { is_covered[id] = true }
 }
 
 pub fn Rubric.split_of(self, id: ItemId) -> read Split {
