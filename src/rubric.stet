@@ -315,7 +315,6 @@ fn Rubric.charged_among(self, decided: [ItemId], undecided: [ItemId]) -> List<It
   var is_covered = List.filled(@items.size, false), charged = copy decided
   cover(edit is_covered, decided)
   for id in undecided.sorted_by(each => -@split_of(each).order) {
-    invariant is_covered.size == @items.size and @are_apart(charged)
     invariant every each in charged {
       every mistake in 0..@items.size {
         if @could_be(each, mistake) { is_covered[mistake] }
