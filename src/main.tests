@@ -38,6 +38,31 @@ test "the instructor chooses the graders" with scenarios {
   })
 }
 
+// The access test below can't repeat a merge or a split, since each replaces its items.
+test "a grader who was removed can't merge or split" with scenarios {
+  with_server(() => {
+    course = Course()
+    course.add_items([2, 2])
+    _ = course.ines.delete("{course.path}/graders/bo")
+    for change in [`{"type":"merge","items":[0,1],"description":"Both"}`, halving(0)] {
+      expect course.revise(course.bo, change).status() == 404
+    }
+
+    expect course.ines.get("{course.path}/rubric").int_at("version") == 2
+  })
+}
+
+test "an instructor has at most 100 assignments, which don't count against a grader"
+    with scenarios {
+  with_server(() => {
+    Course { ines, ann, .. } = Course()
+    new = `{"title":"Trees","maximum":20}`
+    for _ in 1..100 { expect ines.post("/assignments", new).status() == 201 }
+    expect ines.post("/assignments", new).text_at("error") == "too_many_assignments"
+    for _ in 0..100 { expect ann.post("/assignments", new).status() == 201 }
+  })
+}
+
 test "graders revise one rubric" with scenarios {
   with_server(() => {
     course = Course()
