@@ -6,6 +6,9 @@
 - **When do point values compete?** We say: whenever the values that people have named for one item
   differ, whether by reweighting it or by merging items. Until that ends, a reweighted item keeps
   its old value, and a merged item costs the least of its sources.
+- **Should a settled value survive a merge or a split?** We say no, since those make new items. A
+  merge with a cheaper item lowers it and opens a dispute. A split's parts cost what its author
+  says, and any dispute about the old item ends with it. The instructor can settle the new items.
 - **Should adding an item send earlier submissions back for a second look?** We say no, since
   nearly every submission would then be listed nearly all the time. Only a split does.
 - **Are caps "point values" for the instructor to settle?** We say no. Any grader may change a cap.
@@ -19,3 +22,17 @@
 5. Every change to a score is on record with what caused it, and the record is never rewritten.
 6. Only an assignment's instructor and graders see or change its rubric and marks.
 7. Work that was acknowledged is never lost, whether to a crash or to a grader who hadn't seen it.
+
+## Other rules
+- A value that the instructor sends as `reweight` competes like anyone's. Only `settle` overrules.
+- Someone who merges two of their own items with different values opens a dispute, which they can
+  end by reweighting the merged item.
+- A removed grader's marks, edits and proposals stay.
+- A split item can't be edited, so until its second look it keeps the points and the group that it
+  had. That group's cap still applies, as it is today.
+- If two undecided marks could be the same mistake, the one that was split later is charged.
+- If all of a split item's candidates are merged into one, its marks become that item and need no
+  second look.
+- Student names are compared exactly, so `Sam` and `sam` are two submissions.
+- Nothing can be deleted but a grader's seat: not an account, an assignment, a submission, an item
+  or a group. An assignment's title, maximum and instructor, and a group's name, can't be changed.

@@ -1,3 +1,112 @@
 # Living Grading Rubric
 
-An HTTP service where graders revise one rubric while they mark with it. SPEC.md describes it.
+An HTTP service where graders revise one rubric while they mark with it. It carries existing marks
+through merged, split and reweighted items, recomputes scores, lists the submissions that need a
+second look, and shows the instructor which edits changed whose score.
+
+## Running it
+
+    stet build
+    tmp/main
+
+It listens on 127.0.0.1:8080 and keeps its data in data/. `HOST`, `PORT` and `DATA` change those.
+With curl and jq:
+
+```sh
+token=$(curl -s 127.0.0.1:8080/join -d 'name=ines&password=a+long+password' | jq -r .token)
+call() { curl -s -X "$1" "127.0.0.1:8080$2" -H "Authorization: Bearer $token" ${3:+--json "$3"}; echo; }
+a=/assignments/$(call POST /assignments '{"title":"Linked lists","maximum":20}' | jq -r .id)
+
+call POST $a/edits '{"type":"add_item","description":"Skips the last node","points":3}'
+call POST $a/edits '{"type":"add_item","description":"Off by one","points":3}'
+call PUT $a/submissions/sam '{"marks":[0,1]}'                # Sam has 14.
+
+call POST $a/edits '{"type":"merge","items":[0,1],"description":"Wrong loop bound"}'
+call GET $a/submissions/sam                                  # Sam has 17, and carries item 2.
+
+call POST $a/edits '{"type":"split","item":2,"parts":[
+  {"description":"Stops early","points":2},{"description":"Runs off the end","points":5}]}'
+call GET $a/second-look                                      # Sam still has 17, and is listed.
+call PUT $a/submissions/sam '{"marks":[4],"revision":1}'     # Sam has 15.
+call GET $a/submissions/sam/history
+```
+
+## Routes
+
+Anyone can make an account with `POST /join`, which takes a `name` and a `password`, as `POST /login`
+does. Both return a bearer token, and `POST /logout` ends it. Students have no accounts.
+
+`POST /assignments` takes a `title` and a `maximum`, and makes the caller its instructor.
+`GET /assignments` lists the caller's. The rest are under `/assignments/:id`, and give 404 to anyone
+who isn't on its staff.
+
+| Route | Who | What it does |
+|-|-|-|
+| `GET` (the assignment itself) | staff | Shows its title and staff |
+| `POST /graders` | instructor | Adds the account with this `name` as a grader |
+| `DELETE /graders/:name` | instructor | Removes a grader |
+| `GET /rubric` | staff | Shows its version, groups and items, and what became of replaced items |
+| `POST /edits` | staff | Makes one of the edits below, and returns the ids of what it added |
+| `GET /disputes` | staff | Lists the items with competing point values |
+| `PUT /submissions/:student` | staff | Sets the `marks`, a list of item ids |
+| `GET /submissions/:student` | staff | Shows the translated marks, the deductions before caps, and the score |
+| `GET /submissions` | staff | Lists them all |
+| `GET /second-look` | staff | Lists those that carry a split item |
+| `GET /edits` | instructor | Lists the edits. `?changed_scores=true` keeps those that moved a score |
+| `GET /edits/:version/scores` | instructor | Lists the scores that one edit moved |
+| `GET /submissions/:student/history` | instructor | Lists a student's markings, and the edits that moved their score |
+
+Lists other than `/disputes` have `results` and `next`. Pass `next` as `?from=` for the following page,
+and `?limit=` for up to 500 at a time. An error is `{"error": code, "message": text}`. A write that
+repeats an `Idempotency-Key` header is done once.
+
+| An edit's `type` | Its fields | Notes |
+|-|-|-|
+| `add_item` | `description`, `points`, `group` | `group` is optional |
+| `reword` | `item`, `description` | |
+| `reweight` | `item`, `points` | Replaces the caller's proposal. It takes effect if nobody else's differs, and otherwise the item is disputed and keeps its value |
+| `settle` | `item`, `points` | For the instructor. It takes effect, and replaces all proposals |
+| `merge` | `items`, `description` | The new item is in the first one's group. It costs the least of them, and is disputed if their values differ |
+| `split` | `item`, `parts` | Each part has a `description` and `points`, and joins the item's group |
+| `regroup` | `item`, `group` | With no `group`, the item leaves its group |
+| `add_group` | `name`, `cap` | `cap` is optional |
+| `set_cap` | `group`, `cap` | With no `cap`, the group has none |
+
+## Marks
+
+Item ids are never reused, so marks may name items from any version of the rubric. An edit may only
+name current items, and otherwise gets 409. To replace a submission's marks, send the `revision`
+that you read. If someone else has marked it since, you get 409.
+
+A mark of a split item is `undecided`, and lists the `candidates` that it may mean. To take the
+second look, send the marks again with that item replaced by the candidates that apply, if any.
+Until then it costs what it did before the split, unless it could be the same mistake as another of
+the student's marks.
+
+Points run from 0 to 10,000, with two decimal places. An instructor may have 100 assignments. Each
+may have 100 staff, 100 groups, 500 items (counting replaced ones), 5,000 submissions, 10,000 edits
+and 1,000,000 entries in its students' histories. A write past one of those gets 409.
+
+## What's proved, and what isn't
+
+Proved, for every rubric and any marks (src/promises.stet, rubric.stet, scoring.stet and price.stet):
+- After a merge, a submission that carried any of the sources is charged for the merged item exactly
+  once, and for none of the sources. No two of a submission's deductions could be the same item.
+- After a split, a submission that carried the item needs a second look, and is charged for none of
+  the parts. A submission needs a second look exactly when it carries a split item.
+- A student is charged for each current item that their marks stand for, and for nothing that they
+  don't stand for.
+- A score is the maximum minus the capped deductions, or zero if that would be less.
+- A proposal changes an item's value only if nobody else's differs, and never removes theirs.
+- Stored rows are opened only for someone on that assignment's staff, or by the store's indexes and
+  the checks below. This trusts the library's sign-in and store.
+
+Checked on every write: only the instructor chooses graders or records a settlement, only staff edit
+or mark, each edit and marking is on record, and the record is never rewritten.
+
+Only tested, mostly against a plain model in src/model.tests:
+- That the routes pass the right things to the proved functions, and send back their answers.
+- Which candidates a split item has, when an undecided mark is charged, and that a split moves no score.
+- A merged item's value and group, and that the history has exactly the scores that an edit moved.
+- That only the instructor sees the history, that graders who act at once don't overwrite each other's
+  marks, and that acknowledged work survives a crash or a power failure.
