@@ -223,6 +223,7 @@ fn Fate.replacing(self, replaced: [ItemId], successors: [ItemId]) -> Fate {
 pub fn Rubric.translate(self, mark: ItemId) -> ItemId {
   require mark < @items.size
   claim result < @items.size and @items[result].fate is not :merged(_)
+  claim if @items[mark].fate is not :merged(_) { result == mark }
 
   if @items[mark].fate is :merged(into) { into } else { mark }
 }
