@@ -3,11 +3,13 @@ import ./model { Model, Step, opening, students }
 
 type Steps = List<Step> where it.size <= 200
 
-test "a rubric agrees with the plain model" (steps: Steps) {
+fn compare_with_model(steps: List<Step>) {
   var plain = Model(), real = Rubric(20), given = Map<Text, List<ItemId>>()
   for step in opening + steps {
     match plain.take_step(step) else continue {
       :revise(by, change) => real = json.decode<Edit>(change).applied_to(real, by)
+      :overfill(change) =>
+        expect json.decode<Edit>(change).applied_to(real, "ann") fails :too_many_groups
       :mark(student, marks) => given[student] = marks.map(id => ItemId(id))
     }
 
@@ -22,6 +24,12 @@ test "a rubric agrees with the plain model" (steps: Steps) {
       expect (item.fate is :current and item.price.is_disputed()) == plain.disputed().has(id)
     }
   }
+}
+
+test "a rubric agrees with the plain model" (steps: Steps) { compare_with_model(steps) }
+
+test "they agree when there are too many groups" {
+  compare_with_model(List.filled(100, Step.add_group(0)))
 }
 
 test "no split moves a score, whatever came before" (steps: Steps) {

@@ -324,6 +324,7 @@ test "the server's scores, flags and history agree with the plain model" (steps:
           expect course.mark(ann, student, marks, revision).status() == 200
           changes.push((none, plain.score(student)))
         }
+        :overfill(_) => panic("16 steps are too few to make 100 groups")
         :revise(by, change) => {
           var moved = 0
           for student, edit changes in histories {

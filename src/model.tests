@@ -48,8 +48,12 @@ pub type Model {
 
 pub fn Model.new() -> Model { Model {} }
 
-// What to send to the real service for a step. An edit is in JSON.
-pub type Call = revise(by: Text, change: Text) | mark(student: Text, marks: List<Int>)
+// What to send to the real service for a step. An edit is in JSON. `overfill` is one that has to be
+// refused, because the rubric has 100 groups.
+pub type Call =
+  | revise(by: Text, change: Text)
+  | overfill(Text)
+  | mark(student: Text, marks: List<Int>)
 
 pub fn Model.take_step(edit self, step: Step) -> Call? {
   (by, change) = match step {
@@ -61,6 +65,7 @@ pub fn Model.take_step(edit self, step: Step) -> Call? {
     :merge(a, b, c) => ("bo", try @merge(Set.of([@pick(a), @pick(b), @pick(c)]).keys()))
     :split(grader, item, a, b) => (copy grader.name, @split(grader.name, @pick(item), [a, b]))
     :regroup(item, group) => ("ann", @regroup(@pick(item), group % (@caps.size + 1)))
+    :add_group(_) if @caps.size == 100 => return :overfill(`{"type":"add_group","name":"Extra"}`)
     :add_group(cap) => ("ann", @add_group(cap))
     :set_cap(group, cap) => ("bo", @set_cap(group % @caps.size, cap))
   }
