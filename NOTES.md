@@ -6,9 +6,15 @@
 - **When do point values compete?** We say: whenever the values that people have named for one item
   differ, whether by reweighting it or by merging items. Until that ends, a reweighted item keeps
   its old value, and a merged item costs the least of its sources.
-- **Should a settled value survive a merge or a split?** We say no, since those make new items. A
-  merge with a cheaper item lowers it and opens a dispute. A split's parts cost what its author
-  says, and any dispute about the old item ends with it. The instructor can settle the new items.
+- **Should a settled value survive a merge or a split?** We say that it stays as a proposal, since
+  those make new items. A merge with a cheaper item lowers it and opens a dispute, even if the
+  grader has just added that item. A split's parts cost what its author says, and a dispute about
+  the old item isn't listed while it's split. The instructor can settle the new items.
+- **What does an item cost once its split is taken back, by merging all of its candidates?** We
+  count the split item as one of the merge's sources, with its value and its proposals. If anyone
+  but the merge's author had a value for it, then the sources that only the author has valued don't
+  count toward the least. So a grader who splits an item and merges the parts has only proposed a
+  value. If someone else merges them, it costs the least, and is disputed if the values differ.
 - **Should adding an item send earlier submissions back for a second look?** We say no, since
   nearly every submission would then be listed nearly all the time. Only a split does.
 - **Are caps "point values" for the instructor to settle?** We say no. Any grader may change a cap.

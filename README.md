@@ -66,7 +66,7 @@ repeats an `Idempotency-Key` header is done once.
 | `reword` | `item`, `description` | |
 | `reweight` | `item`, `points` | Replaces the caller's proposal. It takes effect if nobody else's differs, and otherwise the item is disputed and keeps its value |
 | `settle` | `item`, `points` | For the instructor. It takes effect, and replaces all proposals |
-| `merge` | `items`, `description` | The new item is in the first one's group. It costs the least of them, and is disputed if their values differ |
+| `merge` | `items`, `description` | The new item is in the first one's group. It costs the least of them, and is disputed if their values differ. Merging all of a split item's candidates takes the split back, and that item's value then competes too (see NOTES.md) |
 | `split` | `item`, `parts` | Each part has a `description` and `points`, and joins the item's group |
 | `regroup` | `item`, `group` | With no `group`, the item leaves its group |
 | `add_group` | `name`, `cap` | `cap` is optional |

@@ -33,7 +33,7 @@ pub fn Edit.applied_to(self, take rubric: Rubric, by: Str) -> Rubric {
     :reword(new) => rubric.reword(new.item, new.description)
     :reweight(new) => rubric.reweight(new.item, by, new.points)
     :settle(new) => rubric.settle(new.item, by, new.points)
-    :merge(new) => rubric.merge(new.items, new.description)
+    :merge(new) => rubric.merge(new.items, new.description, by)
     :split(new) => rubric.split(new.item, new.parts, by)
     :regroup(new) => rubric.regroup(new.item, new.group)
     :add_group(new) => rubric.add_group(Group { name: new.name, cap: new.cap })

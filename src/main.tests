@@ -137,6 +137,26 @@ test "the instructor settles competing values" with scenarios {
   })
 }
 
+test "a grader can't get round a settled value by splitting the item and merging the parts"
+    with scenarios {
+  with_server(() => {
+    course = Course()
+    Course { path, ines, ann, .. } = course
+    course.add_items([2])
+    _ = course.revise(ines, `{"type":"settle","item":0,"points":5}`)
+    expect course.mark(ann, "sam", [0]).text_at("score") == "15.00"
+
+    parts = `[{"description":"One","points":0},{"description":"Other","points":0}]`
+    expect course.revise(ann, "\{\"type\":\"split\",\"item\":0,\"parts\":{parts}}").status() == 201
+    expect course.revise(ann, `{"type":"merge","items":[1,2],"description":"Both"}`).status() == 201
+
+    expect course.submission("sam").text_at("score") == "15.00"
+    expect ines.get("{path}/second-look").int_at("results.size") == 0
+    expect ines.get("{path}/disputes").json_at("items.0.proposals")
+      == `[{"by":"ines","points":5.00},{"by":"ann","points":0.00}]`
+  })
+}
+
 test "marks are carried through a merge and a reweighting" with scenarios {
   with_server(() => {
     course = Course()

@@ -11,7 +11,8 @@ pub type Step =
   | add(Grader, Whole)
   | reweight(Grader, Pick, Whole)
   | settle(Pick, Whole)
-  | merge(Pick, Pick, Pick)
+  | merge(Grader, Pick, Pick, Pick)
+  | take_back(Grader, Pick)
   | split(Grader, Pick, Whole, Whole)
   | regroup(Pick, Pick)
   | add_group(Whole)
@@ -62,7 +63,9 @@ pub fn Model.take_step(edit self, step: Step) -> Call? {
     :reweight(grader, item, points) =>
       (copy grader.name, @reweight(grader.name, @pick(item), points))
     :settle(item, points) => ("ines", @settle(@pick(item), points))
-    :merge(a, b, c) => ("bo", try @merge(Set.of([@pick(a), @pick(b), @pick(c)]).keys()))
+    :merge(grader, a, b, c) =>
+      (copy grader.name, try @merge(grader.name, Set.of([@pick(a), @pick(b), @pick(c)]).keys()))
+    :take_back(grader, split) => (copy grader.name, try @take_back(grader.name, split))
     :split(grader, item, a, b) => (copy grader.name, @split(grader.name, @pick(item), [a, b]))
     :regroup(item, group) => ("ann", @regroup(@pick(item), group % (@caps.size + 1)))
     :add_group(_) if @caps.size == 100 => return :overfill(`{"type":"add_group","name":"Extra"}`)
@@ -107,12 +110,32 @@ fn Model.settle(edit self, id: Int, points: Int) -> Text {
   json.object().put("type", "settle").put("item", id).put("points", points).finish()
 }
 
-fn Model.merge(edit self, ids: [Int]) -> Text? {
+// A mark of each item that's been split, and not taken back.
+fn Model.undecided(self) -> List<Mark> {
+  List.filled_by(@items.size, id => copy @marks["#{id}"][0]).filter(mark => mark.could_be.size > 1)
+}
+
+fn Model.take_back(edit self, by: Str, pick: Pick) -> Text? {
+  splits = @undecided()
+  if splits.is_empty() { return none }
+  @merge(by, splits[pick % splits.size].could_be.keys())
+}
+
+fn Item.is_only_valued_by(self, person: Str) -> Bool {
+  @proposals.all(proposal => proposal.0 == person)
+}
+
+fn Model.merge(edit self, by: Str, ids: [Int]) -> Text? {
   if ids.size < 2 { return none }
+  ended = @undecided().filter(mark => Set.of(ids).has_all(mark.could_be))
+  wholes = ended.map(mark => @items[mark.item])
+  sources = ids.map(id => @items[id]) + wholes
+  takes_own_values = wholes.all(item => item.is_only_valued_by(by))
+  counted = sources.filter(item => takes_own_values or not item.is_only_valued_by(by))
   merged = @new_item(Item {
-    points: try ids.map(id => @items[id].points).min(),
+    points: try counted.map(item => item.points).min(),
     group: @items[ids[0]].group,
-    proposals: ids.flat_map(id => copy @items[id].proposals),
+    proposals: Set.of(sources.flat_map(item => copy item.proposals)).keys(),
   })
 
   @replace(ids, [merged])

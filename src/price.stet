@@ -16,6 +16,10 @@ pub fn Price.new(by: Str, points: Points) -> Price {
 
 pub fn Price.is_disputed(self) -> Bool { @proposals.any(proposal => proposal.points != @points) }
 
+pub fn Price.has_proposal_by_other_than(self, person: Str) -> Bool {
+  @proposals.any(proposal => proposal.by != person)
+}
+
 // Replaces what `by` proposed before. The value takes effect only if nobody else wants another.
 pub fn Price.propose(edit self, by: Str, points: Points) {
   spec is_opposed = any other in old @proposals { other.by != by and other.points != points }
@@ -39,5 +43,10 @@ pub fn Price.merge(edit self, other: Price) {
   claim every proposal in other.proposals { @proposals.has(proposal) }
 
   @points = min(@points, other.points)
+  @add_proposals(other)
+}
+
+// Takes in the proposals of another price, and keeps the value in force.
+pub fn Price.add_proposals(edit self, other: Price) {
   for proposal in other.proposals { @proposals.push_unique(proposal) }
 }

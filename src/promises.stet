@@ -10,6 +10,7 @@ pub fn merging_charges_once(
   take rubric: Rubric,
   sources: [ItemId],
   description: Label,
+  by: Str,
   marks: [ItemId],
 ) -> Bool {
   require every mark in marks { mark < rubric.items.size }
@@ -17,7 +18,7 @@ pub fn merging_charges_once(
   claim if succeeds { result }
 
   merged = rubric.items.size
-  rubric.merge(sources, description)
+  rubric.merge(sources, description, by)
   charged = rubric.assess(marks).charged
   charged.count(id => id == merged) == 1 and not charged.any(id => sources.has(id))
 }

@@ -113,7 +113,7 @@ pub fn Rubric.settle(edit self, id: ItemId, instructor: Str, points: Points) {
 }
 
 // Replaces the sources by one new item, in the group of the first.
-pub fn Rubric.merge(edit self, sources: [ItemId], take description: Label) {
+pub fn Rubric.merge(edit self, sources: [ItemId], take description: Label, by: Str) {
   spec are_current = every id in sources { (old self).is_current(id) }
   spec are_several = any a in sources {
     any b in sources { a != b }
@@ -148,13 +148,38 @@ pub fn Rubric.merge(edit self, sources: [ItemId], take description: Label) {
   if sources.all(id => id == sources[0]) { fail Refusal.too_few_items }
   @check_room(1)
 
-  var price = @items[sources[0]].price
-  for id in sources[1..] { price.merge(@items[id].price) }
-
+  price = @merged_price(sources, by)
   merged = @items.size
   fates = List.filled_by(@items.size, id => @fate_after_merge(id, sources, merged))
   for id, edit item in @items { item.fate = fates[id] }
   @items.push(Item { description, group: @items[sources[0]].group, price })
+}
+
+// The least value is in force, and every proposal stands. A split item whose candidates are all
+// among the sources is being taken back, so it counts as a source too. If anyone but `by` had a
+// value for it, then values that only `by` has named compete with theirs, as a reweighting would.
+// Otherwise a grader could set any item's value, by splitting it and merging the parts.
+fn Rubric.merged_price(self, sources: [ItemId], by: Str) -> Price {
+  taken_back = @taken_back_by(sources)
+  contested = taken_back.first_where(id => @items[id].price.has_proposal_by_other_than(by))
+
+  var price = @items[contested else sources[0]].price
+  for id in sources + taken_back {
+    other = @items[id].price
+    if contested is none or other.has_proposal_by_other_than(by) {
+      price.merge(other)
+    } else {
+      price.add_proposals(other)
+    }
+  }
+
+  price
+}
+
+// The split items that a merge of these sources would leave with one candidate.
+fn Rubric.taken_back_by(self, sources: [ItemId]) -> List<ItemId> {
+  ids: List<ItemId> = List.filled_by(@items.size, id => id)
+  ids.filter(id => @items[id].fate is :split(_) and @is_among(id, sources))
 }
 
 fn Rubric.fate_after_merge(self, id: ItemId, sources: [ItemId], merged: ItemId) -> Fate {

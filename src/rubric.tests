@@ -3,8 +3,8 @@ fn Rubric.add(edit self, points: Points, group: GroupId? = none) -> ItemId {
   @items.size - 1
 }
 
-fn Rubric.merged(edit self, sources: [ItemId]) -> ItemId {
-  @merge(sources, "The same mistake")
+fn Rubric.merged(edit self, sources: [ItemId], by: Str = "ann") -> ItemId {
+  @merge(sources, "The same mistake", by)
   @items.size - 1
 }
 
@@ -150,6 +150,65 @@ test "merging the halves again leaves nothing to decide" {
   again = rubric.merged([mild, grave])
   expect rubric.assess([a, whole])
     == Assessment { carried: [again], undecided: [], charged: [again], score: 17 }
+}
+
+// Its item 0 has been settled at 5.
+fn settled_rubric() -> Rubric {
+  var rubric = Rubric(20)
+  rubric.settle(rubric.add(2), "ines", 5)
+  rubric
+}
+
+test "a grader who splits an item and merges the parts has only proposed a value" {
+  points: Points = each(0, 9)
+  var rubric = settled_rubric()
+  (mild, grave) = rubric.halved(0, points, points)
+  again = rubric.merged([mild, grave])
+  expect rubric.assess([0])
+    == Assessment { carried: [again], undecided: [], charged: [again], score: 15 }
+  expect rubric.items[again].price.is_disputed()
+
+  // She can end the dispute by giving way, and the split is then undone.
+  rubric.reweight(again, "ann", 5)
+  expect rubric.assess([0]).score == 15 and not rubric.items[again].price.is_disputed()
+}
+
+test "it's no different if she splits a part as well, and merges in steps" {
+  var rubric = settled_rubric()
+  (mild, grave) = rubric.halved(0, 0, 0)
+  (bad, worse) = rubric.halved(grave, 0, 0)
+  sources: List<ItemId> = if each(true, false) {
+    [mild, bad, worse]
+  } else {
+    [rubric.merged([mild, bad]), worse]
+  }
+
+  again = rubric.merged(sources)
+  expect rubric.assess([0]).score == 15 and rubric.items[again].price.is_disputed()
+}
+
+test "parts that someone else has valued are merged at the least value, in dispute" {
+  var rubric = settled_rubric()
+  (mild, grave) = rubric.halved(0, 3, 7)
+  again = rubric.merged([mild, grave], by: "bo")
+  expect rubric.assess([0]).score == 17
+  expect rubric.items[again].price.proposals.map(proposal => proposal.points) == [5, 3, 7]
+}
+
+test "taking back a split doesn't raise a value that was settled for a part" {
+  var rubric = settled_rubric()
+  (mild, grave) = rubric.halved(0, 0, 0)
+  rubric.settle(mild, "ines", 1)
+  again = rubric.merged([mild, grave])
+  expect rubric.assess([mild]).score == 19 and rubric.items[again].price.is_disputed()
+}
+
+test "a dispute comes back with the item that was split" {
+  var rubric = Rubric(20)
+  whole = rubric.add(4)
+  rubric.reweight(whole, "bo", 6)
+  (mild, grave) = rubric.halved(whole, 4, 4)
+  expect rubric.items[rubric.merged([mild, grave])].price == rubric.items[whole].price
 }
 
 test "an undecided mark isn't charged beside a merged item that it might be" {
