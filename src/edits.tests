@@ -1,7 +1,13 @@
 import json
-import ./model { Model, Step, opening, students }
+import ./model { Grader, Model, Step, opening, students }
 
 type Steps = List<Step> where it.size <= 200
+
+fn meanings(real: Rubric, mark: ItemId) -> List<Int> {
+  id = real.translate(mark)
+  :split(split) = real.items[id].fate else return [id]
+  split.candidates.map(candidate => Int(candidate)).sorted()
+}
 
 fn compare_with_model(steps: List<Step>) {
   var plain = Model(), real = Rubric(20), given = Map<Text, List<ItemId>>()
@@ -20,13 +26,39 @@ fn compare_with_model(steps: List<Step>) {
       expect assessment.carried.map(id => Int(id)) == plain.carried(student)
     }
 
+    disputed = plain.disputed()
     for id, item in real.items {
-      expect (item.fate is :current and item.price.is_disputed()) == plain.disputed().has(id)
+      expect (item.fate is :current and item.price.is_disputed()) == disputed.has(id)
+      expect item.price.points.units == plain.points(id) * 100
+      expect item.price.proposals.map(each => (each.by, each.points.units / 100)).sorted()
+        == plain.proposals(id)
+      expect item.group.map(group => Int(group)) == plain.group(id)
+      expect meanings(real, id) == plain.meanings(id)
     }
   }
 }
 
 test "a rubric agrees with the plain model" (steps: Steps) { compare_with_model(steps) }
+
+// Generated runs seldom take back a split that several people have valued.
+test "they agree on every short run that ends by taking back a split" {
+  (splitter, merger) = (each(Grader.all), each(Grader.all))
+  between: List<Step> = [
+    :reweight(:ann, 4, 1),
+    :reweight(:bo, 4, 1),
+    :settle(4, 1),
+    :split(:ann, 4, 0, 0),
+    :split(:bo, 0, 1, 1),
+    :merge(:ann, 0, 4, 4),
+    :merge(:bo, 1, 3, 3),
+  ]
+
+  for first in between {
+    for second in between {
+      compare_with_model([:split(splitter, 1, 0, 6), first, second, :take_back(merger, 0)])
+    }
+  }
+}
 
 test "they agree when there are too many groups" {
   compare_with_model(List.filled(100, Step.add_group(0)))

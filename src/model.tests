@@ -191,6 +191,15 @@ fn Model.is_disputed(self, id: Int) -> Bool {
 
 pub fn Model.disputed(self) -> List<Int> { @current.filter(id => @is_disputed(id)) }
 
+pub fn Model.points(self, id: Int) -> Int { @items[id].points }
+
+pub fn Model.group(self, id: Int) -> Int? { @items[id].group }
+
+pub fn Model.proposals(self, id: Int) -> List<(Text, Int)> { @items[id].proposals.sorted() }
+
+// The current items that a mark of this one may mean.
+pub fn Model.meanings(self, id: Int) -> List<Int> { @marks["#{id}"][0].could_be.keys().sorted() }
+
 pub fn Model.carried(self, student: Str) -> List<Int> {
   Set.of(@marks[student].map(mark => mark.item)).keys().sorted()
 }
