@@ -36,8 +36,22 @@ pub type Rubric {
       every id in split.candidates { id < @items.size and @items[id].fate is :current }
     }
   }
+  // A split item always leaves something to decide.
+  claim every item in @items {
+    if item.fate is :split(split) { has_several(split.candidates) }
+  }
+  // An item's group exists.
+  claim every item in @items {
+    if item.group is some(group) { group < @groups.size }
+  }
 
 pub Rubric is store.Row, Equal
+
+pub spec fn has_several(ids: [ItemId]) -> Bool {
+  any a in ids {
+    any b in ids { a != b }
+  }
+}
 
 pub table Refusal | status: u16 | message: Literal {
   unknown_item    | 400         | "The rubric has no such item."
@@ -115,11 +129,7 @@ pub fn Rubric.settle(edit self, id: ItemId, instructor: Str, points: Points) {
 // Replaces the sources by one new item, in the group of the first.
 pub fn Rubric.merge(edit self, sources: [ItemId], take description: Label, by: Str) {
   spec are_current = every id in sources { (old self).is_current(id) }
-  spec are_several = any a in sources {
-    any b in sources { a != b }
-  }
-
-  claim succeeds == (are_current and are_several and old @items.size < max_items)
+  claim succeeds == (are_current and has_several(sources) and old @items.size < max_items)
 
   // The new item is the last, and marks of the sources now stand for it.
   claim if succeeds {
@@ -141,6 +151,20 @@ pub fn Rubric.merge(edit self, sources: [ItemId], take description: Label, by: S
     every mark in 0..old @items.size {
       was = (old self).translate(mark)
       if (old self).items[was].fate is :current and not sources.has(was) { @translate(mark) == was }
+    }
+  }
+
+  // A split item is merged if all of its candidates are. Otherwise it stays split, with the new
+  // item in place of any sources among its candidates.
+  claim if succeeds {
+    every id, item in old @items {
+      if item.fate is :split(was) {
+        if was.candidates.all(candidate => sources.has(candidate)) {
+          @items[id].fate == :merged(old @items.size)
+        } else {
+          @items[id].fate is :split(now) and now.follows(was, sources, [old @items.size])
+        }
+      }
     }
   }
 
@@ -210,6 +234,20 @@ pub fn Rubric.split(edit self, source: ItemId, parts: [Part], by: Str) {
     every mark in 0..old @items.size { @translate(mark) == (old self).translate(mark) }
   }
 
+  // The source's candidates are the parts, which also take its place as a candidate of other items.
+  spec part_ids = range_list(old @items.size, old @items.size + parts.size)
+  claim if succeeds {
+    @items[source].fate is :split(now) and now.candidates == part_ids
+  }
+
+  claim if succeeds {
+    every id, item in old @items {
+      if item.fate is :split(was) {
+        @items[id].fate is :split(now) and now.follows(was, [source], part_ids)
+      }
+    }
+  }
+
   @check_current(source)
   if parts.size < 2 { fail Refusal.too_few_parts }
   @check_room(parts.size)
@@ -226,12 +264,19 @@ pub fn Rubric.split(edit self, source: ItemId, parts: [Part], by: Str) {
   }))
 }
 
+// Whether this is `was` with the successors in place of any candidates that were replaced.
+spec fn Split.follows(self, was: Split, replaced: [ItemId], successors: [ItemId]) -> Bool {
+  is_affected = any id in was.candidates { replaced.has(id) }
+  @order == was.order and every id: ItemId {
+    @candidates.has(id)
+      == ((was.candidates.has(id) and not replaced.has(id)) or (is_affected and successors.has(id)))
+  }
+}
+
 // Puts the successors in place of a split item's candidates that are being replaced.
 fn Fate.replacing(self, replaced: [ItemId], successors: [ItemId]) -> Fate {
   claim if self is :split(was) {
-    result is :split(now) and every id in now.candidates {
-      successors.has(id) or (was.candidates.has(id) and not replaced.has(id))
-    }
+    result is :split(now) and now.follows(was, replaced, successors)
   } else {
     result == self
   }
