@@ -35,12 +35,18 @@ pub fn Price.propose(edit self, by: Str, points: Points) {
   @proposals.push(Proposal { by, points })
 }
 
+// Whether it has every proposal of these two, and no others.
+spec fn Price.has_proposals_of(self, a: Price, b: Price) -> Bool {
+  every proposal: Proposal {
+    @proposals.has(proposal) == (a.proposals.has(proposal) or b.proposals.has(proposal))
+  }
+}
+
 // Takes in the price of an item that's being merged with this one. The lower value is in force, so
 // that a disagreement costs a student nothing until it's settled.
 pub fn Price.merge(edit self, other: Price) {
   claim @points == min(old @points, other.points)
-  claim every proposal in old @proposals { @proposals.has(proposal) }
-  claim every proposal in other.proposals { @proposals.has(proposal) }
+  claim @has_proposals_of(old self, other)
 
   @points = min(@points, other.points)
   @add_proposals(other)
@@ -48,5 +54,8 @@ pub fn Price.merge(edit self, other: Price) {
 
 // Takes in the proposals of another price, and keeps the value in force.
 pub fn Price.add_proposals(edit self, other: Price) {
+  claim @points == old @points
+  claim @has_proposals_of(old self, other)
+
   for proposal in other.proposals { @proposals.push_unique(proposal) }
 }

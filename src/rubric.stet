@@ -126,6 +126,18 @@ pub fn Rubric.settle(edit self, id: ItemId, instructor: Str, points: Points) {
   @items[id].price = Price(instructor, points)
 }
 
+// Whether the maximum, the groups, and each earlier item's wording, group and price are the same.
+spec fn Rubric.only_changes_fates_of(self, before: Rubric) -> Bool {
+  @maximum == before.maximum
+    and @groups == before.groups
+    and @items.size >= before.items.size
+    and every id, item in before.items {
+      @items[id].description == item.description
+        and @items[id].group == item.group
+        and @items[id].price == item.price
+    }
+}
+
 // Replaces the sources by one new item, in the group of the first.
 pub fn Rubric.merge(edit self, sources: [ItemId], take description: Label, by: Str) {
   spec are_current = every id in sources { (old self).is_current(id) }
@@ -168,6 +180,23 @@ pub fn Rubric.merge(edit self, sources: [ItemId], take description: Label, by: S
     }
   }
 
+  // The new item is in the first source's group, and its price is that of `merged_price`.
+  claim if succeeds {
+    @items[old @items.size] == Item {
+      description: old description,
+      group: old @items[sources[0]].group,
+      price: (old self).merged_price(sources, by),
+    }
+  }
+
+  // Nothing else changes.
+  claim if succeeds { @only_changes_fates_of(old self) }
+  claim if succeeds {
+    every id, item in old @items {
+      if item.fate is :current and not sources.has(id) { @items[id].fate is :current }
+    }
+  }
+
   for id in sources { @check_current(id) }
   if sources.all(id => id == sources[0]) { fail Refusal.too_few_items }
   @check_room(1)
@@ -179,16 +208,70 @@ pub fn Rubric.merge(edit self, sources: [ItemId], take description: Label, by: S
   @items.push(Item { description, group: @items[sources[0]].group, price })
 }
 
+spec fn Rubric.is_taken_back(self, id: Int, sources: [ItemId]) -> Bool {
+  @items.get(id)?.fate is some(:split(split))
+    and every candidate in split.candidates { sources.has(candidate) }
+}
+
+// Whether this item's price has a part in a merge of the sources.
+spec fn Rubric.joins(self, id: Int, sources: [ItemId]) -> Bool {
+  @is_taken_back(id, sources) or any source in sources { source == id }
+}
+
 // The least value is in force, and every proposal stands. A split item whose candidates are all
 // among the sources is being taken back, so it counts as a source too. If anyone but `by` had a
 // value for it, then values that only `by` has named compete with theirs, as a reweighting would.
 // Otherwise a grader could set any item's value, by splitting it and merging the parts.
 fn Rubric.merged_price(self, sources: [ItemId], by: Str) -> Price {
+  require not sources.is_empty() and every id in sources { id < @items.size }
+
+  // It has all of their proposals, and no others.
+  claim every id, item in @items {
+    if @joins(id, sources) {
+      every proposal in item.price.proposals { result.proposals.has(proposal) }
+    }
+  }
+
+  claim every proposal in result.proposals {
+    any id, item in @items { @joins(id, sources) and item.price.proposals.has(proposal) }
+  }
+
+  // Its value is the least of those that count.
+  spec is_contested = any id, item in @items {
+    @is_taken_back(id, sources) and item.price.has_proposal_by_other_than(by)
+  }
+
+  claim every id, item in @items {
+    counts = not is_contested or item.price.has_proposal_by_other_than(by)
+    if @joins(id, sources) and counts { result.points <= item.price.points }
+  }
+
+  claim any id, item in @items {
+    counts = not is_contested or item.price.has_proposal_by_other_than(by)
+    @joins(id, sources) and counts and result.points == item.price.points
+  }
+
   taken_back = @taken_back_by(sources)
   contested = taken_back.first_where(id => @items[id].price.has_proposal_by_other_than(by))
 
   var price = @items[contested else sources[0]].price
-  for id in sources + taken_back {
+  joined = sources + taken_back
+  prove every id, _ in @items {
+    if @joins(id, sources) {
+      any each in joined { each == id }
+    }
+  }
+
+  for at, id in joined {
+    invariant every each in joined[..at] {
+      every proposal in @items[each].price.proposals { price.proposals.has(proposal) }
+    }
+
+    invariant every each in joined[..at] {
+      counts = not is_contested or @items[each].price.has_proposal_by_other_than(by)
+      if counts { price.points <= @items[each].price.points }
+    }
+
     other = @items[id].price
     if contested is none or other.has_proposal_by_other_than(by) {
       price.merge(other)
@@ -202,6 +285,8 @@ fn Rubric.merged_price(self, sources: [ItemId], by: Str) -> Price {
 
 // The split items that a merge of these sources would leave with one candidate.
 fn Rubric.taken_back_by(self, sources: [ItemId]) -> List<ItemId> {
+  claim every id: ItemId { result.has(id) == @is_taken_back(id, sources) }
+
   ids: List<ItemId> = List.filled_by(@items.size, id => id)
   ids.filter(id => @items[id].fate is :split(_) and @is_among(id, sources))
 }
@@ -245,6 +330,25 @@ pub fn Rubric.split(edit self, source: ItemId, parts: [Part], by: Str) {
       if item.fate is :split(was) {
         @items[id].fate is :split(now) and now.follows(was, [source], part_ids)
       }
+    }
+  }
+
+  claim if succeeds { @only_changes_fates_of(old self) }
+
+  // Each part is as it was sent, in the source's group.
+  claim if succeeds {
+    @items.size == old @items.size + parts.size and every at, part in parts {
+      @items[old @items.size + at] == Item {
+        description: part.description,
+        group: old @items[source].group,
+        price: Price(by, part.points),
+      }
+    }
+  }
+
+  claim if succeeds {
+    every id, item in old @items {
+      if item.fate is not :split(_) and id != source { @items[id].fate == item.fate }
     }
   }
 
