@@ -1,7 +1,7 @@
 // The edits that people make to a rubric, as they're sent and as they're kept on record.
 import json { Json }
 import ./price { Price }
-import ./rubric { ItemId, Part, Rubric }
+import ./rubric { has_several, Item, ItemId, max_groups, max_items, Part, Rubric }
 import ./scoring { Group, GroupId, Label, Points }
 
 pub type Edit =
@@ -26,8 +26,88 @@ pub data Regrouping { item: ItemId, group: GroupId? }
 pub data NewGroup { name: Label, cap: Points? }
 pub data Capping { group: GroupId, cap: Points? }
 
+spec fn has_group(rubric: Rubric, group: GroupId?) -> Bool {
+  if group is some(id) { id < rubric.groups.size } else { true }
+}
+
+spec fn Edit.new_item_count(self) -> Int {
+  match self {
+    :add_item(_) | :merge(_) => 1
+    :split(new) => new.parts.size
+    else => 0
+  }
+}
+
+// Whether it names only current items and existing groups, and the rubric has room for it.
+spec fn Edit.suits(self, rubric: Rubric) -> Bool {
+  has_room = rubric.items.size + @new_item_count() <= max_items
+  match self {
+    :add_item(new) => has_group(rubric, new.group) and has_room
+    :reword(new) => rubric.is_current(new.item)
+    :reweight(new) | :settle(new) => rubric.is_current(new.item)
+    :merge(new) => has_several(new.items)
+      and has_room
+      and every id in new.items { rubric.is_current(id) }
+    :split(new) => rubric.is_current(new.item) and new.parts.size >= 2 and has_room
+    :regroup(new) => rubric.is_current(new.item) and has_group(rubric, new.group)
+    :add_group(_) => rubric.groups.size < max_groups
+    :set_cap(new) => has_group(rubric, new.group)
+  }
+}
+
+spec fn Edit.groups_after(self, groups: [Group]) -> [Group] {
+  match self {
+    :add_group(new) => groups + [Group { name: new.name, cap: new.cap }]
+    :set_cap(new) if new.group < groups.size =>
+      groups.with_item_at(new.group, Group { ..groups[new.group], cap: new.cap })
+    else => groups
+  }
+}
+
+// Whether `now` is what `by` makes of item `id` with this edit, leaving aside its fate.
+spec fn Edit.turns(self, by: Str, id: Int, was: Item, now: Item) -> Bool {
+  description = if self is :reword(new) and new.item == id {
+    new.description
+  } else {
+    was.description
+  }
+
+  group = if self is :regroup(new) and new.item == id { new.group } else { was.group }
+  now.description == description and now.group == group and match self {
+    :reweight(new) if new.item == id => now.price.follows_proposal(was.price, by, new.points)
+    :settle(new) if new.item == id => now.price.is_only(by, new.points)
+    else => now.price == was.price
+  }
+}
+
 // Returns the rubric as it is after `by` makes this edit, or fails with a `rubric.Refusal`.
 pub fn Edit.applied_to(self, take rubric: Rubric, by: Str) -> Rubric {
+  spec before = old rubric
+  claim succeeds == @suits(before)
+
+  // An edit does what it says, and changes no other wording, group, cap or price.
+  claim if succeeds {
+    result.maximum == before.maximum and result.groups == @groups_after(before.groups)
+  }
+
+  claim if succeeds {
+    result.items.size == before.items.size + @new_item_count()
+      and every id, was in before.items { @turns(by, id, was, result.items[id]) }
+  }
+
+  claim if succeeds and self is :add_item(new) {
+    result.items.last() is some(item)
+      and item.description == new.description
+      and item.group == new.group
+      and item.price.is_only(by, new.points)
+      and item.fate is :current
+  }
+
+  // Only a merge or a split changes what marks stand for. promises.stet says how they do.
+  claim if succeeds and self is not :merge(_) and self is not :split(_) {
+    every id, was in before.items { result.items[id].fate == was.fate }
+  }
+
   match self {
     :add_item(new) => rubric.add_item(new.description, new.group, Price(by, new.points))
     :reword(new) => rubric.reword(new.item, new.description)

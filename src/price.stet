@@ -9,8 +9,14 @@ pub data Proposal is Json { by: Text, points: Points }
 pub type Price { pub readonly points: Points, pub readonly proposals: List<Proposal> }
 pub Price is store.Row, Equal
 
+pub spec fn Price.is_only(self, by: Str, points: Points) -> Bool {
+  @points == points and @proposals == [Proposal { by, points }]
+}
+
 // A value that one person has named, with nothing to compete with it.
 pub fn Price.new(by: Str, points: Points) -> Price {
+  claim result.is_only(by, points)
+
   Price { points, proposals: [Proposal { by, points }] }
 }
 
@@ -20,15 +26,23 @@ pub fn Price.has_proposal_by_other_than(self, person: Str) -> Bool {
   @proposals.any(proposal => proposal.by != person)
 }
 
+pub spec fn Price.is_against(self, by: Str, points: Points) -> Bool {
+  any other in @proposals { other.by != by and other.points != points }
+}
+
+// Whether this is what `was` becomes when `by` proposes these points.
+pub spec fn Price.follows_proposal(self, was: Price, by: Str, points: Points) -> Bool {
+  in_force = if was.is_against(by, points) { was.points } else { points }
+  @points == in_force and every proposal: Proposal {
+    @proposals.has(proposal)
+      == if proposal.by == by { proposal.points == points } else { was.proposals.has(proposal) }
+  }
+}
+
 // Replaces what `by` proposed before. The value takes effect only if nobody else wants another.
 pub fn Price.propose(edit self, by: Str, points: Points) {
-  spec is_opposed = any other in old @proposals { other.by != by and other.points != points }
-  claim @points == if is_opposed { old @points } else { points }
-  claim @is_disputed() == is_opposed
-  claim @proposals.has(Proposal { by, points })
-  claim every other in old @proposals {
-    if other.by != by { @proposals.has(other) }
-  }
+  claim @follows_proposal(old self, by, points)
+  claim @is_disputed() == (old self).is_against(by, points)
 
   @proposals.retain(proposal => proposal.by != by)
   if @proposals.all(proposal => proposal.points == points) { @points = points }

@@ -71,7 +71,7 @@ pub fn Rubric.check_known(self, id: ItemId) {
   if id >= @items.size { fail Refusal.unknown_item }
 }
 
-spec fn Rubric.is_current(self, id: ItemId) -> Bool {
+pub spec fn Rubric.is_current(self, id: ItemId) -> Bool {
   id < @items.size and @items[id].fate is :current
 }
 
