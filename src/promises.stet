@@ -1,7 +1,7 @@
-// The spec's promises about merging and splitting, from an edit through to what a student is
-// charged. Nothing calls these functions. They're here to be proved, for every rubric and any
-// marks.
+// The promises in NOTES.md, from an edit or a run of edits through to what a student is charged.
+// Nothing calls these functions. They're here to be proved, for every rubric and any marks.
 import ./edits { Merging, Splitting, Edit }
+import ./price { Proposal }
 import ./rubric { ItemId, Rubric }
 
 // However many of the sources a submission carried, it's charged for the merged item exactly once,
@@ -38,4 +38,137 @@ pub fn splitting_flags_without_guessing(
   first_part = rubric.items.size
   assessment = Edit.split(splitting).applied_to(rubric, by).assess(marks)
   assessment.needs_second_look() and assessment.charged.all(id => id < first_part)
+}
+
+// An edit that someone sends. If it's refused, the run goes on without it.
+pub data Attempt { by: Text, change: Edit }
+
+fn Attempt.made_on(self, take rubric: Rubric) -> Rubric {
+  spec before = old rubric
+  claim result.items.size >= before.items.size
+  claim every mark in 0..before.items.size {
+    every value in before.price_of(mark).proposals {
+      @may_replace_value(before.translate(mark), value.by)
+        or result.price_of(mark).proposals.has(value)
+    }
+  }
+
+  claim every mark in 0..before.items.size {
+    every value in before.price_of(mark).proposals {
+      if @by != value.by and not @may_replace_value(before.translate(mark), value.by) {
+        result.price_of(mark).points <= max(before.price_of(mark).points, value.points)
+      }
+    }
+  }
+
+  @change.applied_to(rubric, @by) catch _ { rubric }
+}
+
+// Whether this settles the item, or is `person`'s own reweighting of it.
+fn Attempt.may_replace_value(self, item: ItemId, person: Str) -> Bool {
+  match @change {
+    :settle(new) => new.item == item
+    :reweight(new) => new.item == item and @by == person
+    else => false
+  }
+}
+
+// Someone's value for an item follows its marks through any run of edits, until it's settled or
+// they change it themselves. If it's not in force, the item is listed as disputed, or the marks
+// are listed for a second look.
+pub fn no_value_is_overruled_unseen(
+  take rubric: Rubric,
+  mark: ItemId,
+  value: Proposal,
+  run: [Attempt],
+) -> Bool {
+  require mark < rubric.items.size and rubric.price_of(mark).proposals.has(value)
+  claim result
+
+  for attempt in run {
+    invariant mark < rubric.items.size and rubric.price_of(mark).proposals.has(value)
+
+    if attempt.may_replace_value(rubric.translate(mark), value.by) { return true }
+    rubric = attempt.made_on(rubric)
+  }
+
+  price = rubric.price_of(mark)
+  is_listed =
+    rubric.disputed().has(rubric.translate(mark)) or rubric.assess([mark]).needs_second_look()
+  price.proposals.has(value) and (price.points == value.points or is_listed)
+}
+
+// Once someone's value is in force, no run of other people's edits makes the item cost more, unless
+// one of them settles it.
+pub fn no_value_is_raised_by_others(
+  take rubric: Rubric,
+  mark: ItemId,
+  value: Proposal,
+  run: [Attempt],
+) -> Bool {
+  require mark < rubric.items.size and rubric.price_of(mark).proposals.has(value)
+  require rubric.price_of(mark).points == value.points
+  require every attempt in run { attempt.by != value.by }
+  claim result
+
+  for attempt in run {
+    invariant mark < rubric.items.size and rubric.price_of(mark).proposals.has(value)
+    invariant rubric.price_of(mark).points <= value.points
+
+    if attempt.may_replace_value(rubric.translate(mark), value.by) { return true }
+    rubric = attempt.made_on(rubric)
+  }
+
+  rubric.price_of(mark).points <= value.points
+}
+
+// If someone else has a value for an item, a grader who splits it and merges the parts leaves it
+// at the value that it had, and its marks need no second look.
+pub fn taking_back_a_split_keeps_its_value(
+  rubric: Rubric,
+  splitting: Splitting,
+  merging: Merging,
+  by: Str,
+) -> Bool {
+  require splitting.item < rubric.items.size
+  require any proposal in rubric.price_of(splitting.item).proposals { proposal.by != by }
+  require merging.items.size == splitting.parts.size
+  require every at, id in merging.items { id == rubric.items.size + at }
+  claim if succeeds { result }
+
+  divided = Edit.split(splitting).applied_to(rubric, by)
+  rejoined = Edit.merge(merging).applied_to(copy divided, by)
+  prove every id in merging.items { not divided.items[id].price.has_proposal_by_other_than(by) }
+  prove divided.items[splitting.item].price.has_proposal_by_other_than(by)
+  prove divided.is_taken_back(splitting.item, merging.items)
+  prove every item in rubric.items {
+    if item.fate is :split(split) {
+      any candidate in split.candidates {
+        candidate != splitting.item and not merging.items.has(candidate)
+      }
+    }
+  }
+
+  prove every id in 0..divided.items.size {
+    if divided.is_taken_back(id, merging.items) { id == splitting.item }
+  }
+
+  prove rejoined.translate(splitting.item) == divided.items.size
+  prove every id, item in divided.items {
+    if divided.joins(id, merging.items) and item.price.has_proposal_by_other_than(by) {
+      id == splitting.item
+    }
+  }
+
+  prove any id, item in divided.items {
+    divided.joins(id, merging.items)
+      and item.price.has_proposal_by_other_than(by)
+      and item.price.points == rejoined.items[divided.items.size].price.points
+  }
+
+  prove rejoined.items[divided.items.size].price.points
+    == divided.items[splitting.item].price.points
+  prove divided.items[splitting.item].price.points == rubric.price_of(splitting.item).points
+  rejoined.price_of(splitting.item).points == rubric.price_of(splitting.item).points
+    and not rejoined.assess([splitting.item]).needs_second_look()
 }

@@ -82,18 +82,12 @@ fn show(caller: SignedIn<Text>, request: Request, id: Str) -> RubricView {
   })
 }
 
-data Disputes is Json { items: List<ItemView> = [] }
+data Disputes is Json { items: List<ItemView> }
 
 fn list_disputes(caller: SignedIn<Text>, request: Request, id: Str) -> Disputes {
   database.read(request, state => {
-    var disputes = Disputes {}
-    for at, item in access.viewer_for(state, caller, id).rubric(state).items {
-      if item.fate is :current and item.price.is_disputed() {
-        disputes.items.push(item_view(at, item))
-      }
-    }
-
-    disputes
+    current = access.viewer_for(state, caller, id).rubric(state)
+    Disputes { items: current.disputed().map(item => item_view(item, current.items[item])) }
   })
 }
 

@@ -67,6 +67,8 @@ pub fn Refusal.error(self) -> error.Error { error.new(@status, "{@message}", cod
 
 pub fn Rubric.new(maximum: Points) -> Rubric { Rubric { maximum } }
 
+fn Rubric.ids(self) -> List<ItemId> { List.filled_by(@items.size, id => id) }
+
 pub fn Rubric.check_known(self, id: ItemId) {
   if id >= @items.size { fail Refusal.unknown_item }
 }
@@ -180,12 +182,28 @@ pub fn Rubric.merge(edit self, sources: [ItemId], take description: Label, by: S
     }
   }
 
-  // The new item is in the first source's group, and its price is that of `merged_price`.
+  // It's in the first source's group, and has the price that's due.
   claim if succeeds {
-    @items[old @items.size] == Item {
-      description: old description,
-      group: old @items[sources[0]].group,
-      price: (old self).merged_price(sources, by),
+    @items.last() is some(new)
+      and new.description == old description
+      and new.group == old @items[sources[0]].group
+  }
+
+  claim if succeeds {
+    (old self).pools_proposals(sources, @items[old @items.size].price)
+  }
+
+  claim if succeeds {
+    (old self).is_least_value(sources, by, @items[old @items.size].price.points)
+  }
+
+  // No mark loses a proposal, and none costs more if someone else has a value for it.
+  claim if succeeds {
+    every mark in 0..old @items.size {
+      every proposal in (old self).price_of(mark).proposals {
+        @price_of(mark).proposals.has(proposal)
+          and (proposal.by == by or @price_of(mark).points <= (old self).price_of(mark).points)
+      }
     }
   }
 
@@ -208,14 +226,44 @@ pub fn Rubric.merge(edit self, sources: [ItemId], take description: Label, by: S
   @items.push(Item { description, group: @items[sources[0]].group, price })
 }
 
-spec fn Rubric.is_taken_back(self, id: Int, sources: [ItemId]) -> Bool {
+pub spec fn Rubric.is_taken_back(self, id: Int, sources: [ItemId]) -> Bool {
   @items.get(id)?.fate is some(:split(split))
     and every candidate in split.candidates { sources.has(candidate) }
 }
 
 // Whether this item's price has a part in a merge of the sources.
-spec fn Rubric.joins(self, id: Int, sources: [ItemId]) -> Bool {
+pub spec fn Rubric.joins(self, id: Int, sources: [ItemId]) -> Bool {
   @is_taken_back(id, sources) or any source in sources { source == id }
+}
+
+// Whether the price has the proposals of every item that joins the merge, and no others.
+spec fn Rubric.pools_proposals(self, sources: [ItemId], price: Price) -> Bool {
+  keeps_all = every id, item in @items {
+    if @joins(id, sources) {
+      every proposal in item.price.proposals { price.proposals.has(proposal) }
+    }
+  }
+
+  keeps_all and every proposal in price.proposals {
+    any id, item in @items { @joins(id, sources) and item.price.proposals.has(proposal) }
+  }
+}
+
+// Whether this is the least of the values that count in a merge by `by`.
+spec fn Rubric.is_least_value(self, sources: [ItemId], by: Str, points: Points) -> Bool {
+  is_contested = any id, item in @items {
+    @is_taken_back(id, sources) and item.price.has_proposal_by_other_than(by)
+  }
+
+  none_is_less = every id, item in @items {
+    counts = not is_contested or item.price.has_proposal_by_other_than(by)
+    if @joins(id, sources) and counts { points <= item.price.points }
+  }
+
+  none_is_less and any id, item in @items {
+    counts = not is_contested or item.price.has_proposal_by_other_than(by)
+    @joins(id, sources) and counts and points == item.price.points
+  }
 }
 
 // The least value is in force, and every proposal stands. A split item whose candidates are all
@@ -224,32 +272,8 @@ spec fn Rubric.joins(self, id: Int, sources: [ItemId]) -> Bool {
 // Otherwise a grader could set any item's value, by splitting it and merging the parts.
 fn Rubric.merged_price(self, sources: [ItemId], by: Str) -> Price {
   require not sources.is_empty() and every id in sources { id < @items.size }
-
-  // It has all of their proposals, and no others.
-  claim every id, item in @items {
-    if @joins(id, sources) {
-      every proposal in item.price.proposals { result.proposals.has(proposal) }
-    }
-  }
-
-  claim every proposal in result.proposals {
-    any id, item in @items { @joins(id, sources) and item.price.proposals.has(proposal) }
-  }
-
-  // Its value is the least of those that count.
-  spec is_contested = any id, item in @items {
-    @is_taken_back(id, sources) and item.price.has_proposal_by_other_than(by)
-  }
-
-  claim every id, item in @items {
-    counts = not is_contested or item.price.has_proposal_by_other_than(by)
-    if @joins(id, sources) and counts { result.points <= item.price.points }
-  }
-
-  claim any id, item in @items {
-    counts = not is_contested or item.price.has_proposal_by_other_than(by)
-    @joins(id, sources) and counts and result.points == item.price.points
-  }
+  claim @pools_proposals(sources, result)
+  claim @is_least_value(sources, by, result.points)
 
   taken_back = @taken_back_by(sources)
   contested = taken_back.first_where(id => @items[id].price.has_proposal_by_other_than(by))
@@ -268,7 +292,7 @@ fn Rubric.merged_price(self, sources: [ItemId], by: Str) -> Price {
     }
 
     invariant every each in joined[..at] {
-      counts = not is_contested or @items[each].price.has_proposal_by_other_than(by)
+      counts = contested is none or @items[each].price.has_proposal_by_other_than(by)
       if counts { price.points <= @items[each].price.points }
     }
 
@@ -287,8 +311,7 @@ fn Rubric.merged_price(self, sources: [ItemId], by: Str) -> Price {
 fn Rubric.taken_back_by(self, sources: [ItemId]) -> List<ItemId> {
   claim every id: ItemId { result.has(id) == @is_taken_back(id, sources) }
 
-  ids: List<ItemId> = List.filled_by(@items.size, id => id)
-  ids.filter(id => @items[id].fate is :split(_) and @is_among(id, sources))
+  @ids().filter(id => @items[id].fate is :split(_) and @is_among(id, sources))
 }
 
 fn Rubric.fate_after_merge(self, id: ItemId, sources: [ItemId], merged: ItemId) -> Fate {
@@ -402,6 +425,12 @@ pub fn Rubric.translate(self, mark: ItemId) -> ItemId {
   if @items[mark].fate is :merged(into) { into } else { mark }
 }
 
+pub fn Rubric.price_of(self, mark: ItemId) -> read Price {
+  require mark < @items.size
+
+  @items[@translate(mark)].price
+}
+
 fn Rubric.translate_all(self, marks: [ItemId]) -> List<ItemId> {
   require every mark in marks { mark < @items.size }
   claim every mark in marks { result.has(@translate(mark)) }
@@ -416,6 +445,18 @@ fn Rubric.translate_all(self, marks: [ItemId]) -> List<ItemId> {
   var ids = marks.map(mark => @translate(mark)).sorted()
   ids.dedup()
   ids
+}
+
+// The current items with a proposal that isn't in force.
+pub fn Rubric.disputed(self) -> List<ItemId> {
+  claim every id: ItemId {
+    result.has(id)
+      == (@is_current(id) and any proposal in @items[id].price.proposals {
+        proposal.points != @items[id].price.points
+      })
+  }
+
+  @ids().filter(id => @items[id].fate is :current and @items[id].price.is_disputed())
 }
 
 // What a rubric makes of a submission's marks.
