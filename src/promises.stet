@@ -2,7 +2,7 @@
 // Nothing calls these functions. They're here to be proved, for every rubric and any marks.
 import ./edits { Merging, Splitting, Edit }
 import ./price { Proposal }
-import ./rubric { ItemId, Rubric }
+import ./rubric { Item, ItemId, Rubric }
 
 // However many of the sources a submission carried, it's charged for the merged item exactly once,
 // and for none of the sources.
@@ -47,6 +47,17 @@ fn Attempt.made_on(self, take rubric: Rubric) -> Rubric {
   spec before = old rubric
   claim result.items.size >= before.items.size
   claim every mark in 0..before.items.size {
+    result.translate(mark) == result.translate(before.translate(mark))
+  }
+
+  claim every id, was in before.items {
+    if was.fate is :split(_) and not @takes_back(was) {
+      now = result.items[id]
+      now.fate is :split(_) and now.price == was.price and now.group == was.group
+    }
+  }
+
+  claim every mark in 0..before.items.size {
     every value in before.price_of(mark).proposals {
       @may_replace_value(before.translate(mark), value.by)
         or result.price_of(mark).proposals.has(value)
@@ -62,6 +73,57 @@ fn Attempt.made_on(self, take rubric: Rubric) -> Rubric {
   }
 
   @change.applied_to(rubric, @by) catch _ { rubric }
+}
+
+// Two marks that have been merged stand for one item through any later edits. `Rubric.assess`
+// charges no item twice.
+pub fn merged_marks_stay_one(take rubric: Rubric, a: ItemId, b: ItemId, run: [Attempt]) -> Bool {
+  require a < rubric.items.size and b < rubric.items.size
+  require rubric.translate(a) == rubric.translate(b)
+  claim result
+
+  for attempt in run {
+    invariant a < rubric.items.size and b < rubric.items.size
+    invariant rubric.translate(a) == rubric.translate(b)
+
+    rubric = attempt.made_on(rubric)
+  }
+
+  rubric.translate(a) == rubric.translate(b)
+}
+
+// Whether this merges all of a split item's candidates.
+fn Attempt.takes_back(self, item: Item) -> Bool {
+  @change is :merge(new)
+    and item.fate is :split(split)
+    and split.candidates.all(id => new.items.has(id))
+}
+
+// A submission stays flagged through any run of edits, until its split is taken back. Meanwhile
+// the split item keeps its price and its group.
+pub fn a_flag_outlasts_edits(
+  take rubric: Rubric,
+  marks: [ItemId],
+  mark: ItemId,
+  run: [Attempt],
+) -> Bool {
+  require every each in marks { each < rubric.items.size }
+  require marks.has(mark) and rubric.items[rubric.translate(mark)].fate is :split(_)
+  claim result
+
+  id = rubric.translate(mark)
+  was = copy rubric.items[id]
+  for attempt in run {
+    invariant every each in marks { each < rubric.items.size }
+    invariant rubric.translate(mark) == id and rubric.items[id].fate is :split(_)
+    invariant rubric.items[id].price == was.price and rubric.items[id].group == was.group
+
+    if attempt.takes_back(rubric.items[id]) { return true }
+    rubric = attempt.made_on(rubric)
+  }
+
+  now = rubric.items[id]
+  rubric.assess(marks).needs_second_look() and now.price == was.price and now.group == was.group
 }
 
 // Whether this settles the item, or is `person`'s own reweighting of it.

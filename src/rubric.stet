@@ -160,6 +160,11 @@ pub fn Rubric.merge(edit self, sources: [ItemId], take description: Label, by: S
     every id in sources { id < old @items.size and @items[id].fate is :merged(_) }
   }
 
+  // A mark goes wherever the item that it stood for does.
+  claim if succeeds {
+    every mark in 0..old @items.size { @translate(mark) == @translate((old self).translate(mark)) }
+  }
+
   // Marks of the other current items stay as they are.
   claim if succeeds {
     every mark in 0..old @items.size {
@@ -478,6 +483,10 @@ pub spec fn Rubric.could_be(self, id: Int, mistake: Int) -> Bool {
   }
 }
 
+spec fn Rubric.could_be_the_same(self, a: Int, b: Int) -> Bool {
+  any mistake in 0..@items.size { @could_be(a, mistake) and @could_be(b, mistake) }
+}
+
 // Whether no two of these items could be the same mistake.
 pub spec fn Rubric.are_apart(self, ids: [ItemId]) -> Bool {
   every i in 0..ids.size {
@@ -501,6 +510,25 @@ pub fn Rubric.assess(self, marks: [ItemId]) -> Assessment {
     if @items[@translate(mark)].fate is :current { result.charged.has(@translate(mark)) }
   }
 
+  // An undecided mark is charged too, unless it could be the same mistake as another of the marks.
+  claim every id in result.undecided {
+    result.charged.has(id)
+      or any other in result.carried { other != id and @could_be_the_same(id, other) }
+  }
+
+  claim every id: ItemId {
+    result.carried.has(id) == any mark in marks { @translate(mark) == id }
+  }
+
+  claim every id: ItemId {
+    result.undecided.has(id) == (result.carried.has(id) and @items[id].fate is :split(_))
+  }
+
+  // Nothing is charged twice, and no two charges could be for the same mistake.
+  claim every i in 0..result.charged.size {
+    every j in 0..i { result.charged[j] != result.charged[i] }
+  }
+
   claim @are_apart(result.charged)
   claim result.needs_second_look()
     == any mark in marks { @items[@translate(mark)].fate is :split(_) }
@@ -514,6 +542,9 @@ pub fn Rubric.assess(self, marks: [ItemId]) -> Assessment {
   decided = carried.filter(id => @items[id].fate is :current)
   undecided = carried.filter(id => @items[id].fate is :split(_))
   charged = @charged_among(decided, undecided)
+  prove every id in undecided { @could_be(id, @split_of(id).candidates[0]) }
+  prove every id in decided { @could_be(id, id) }
+  prove every id in charged { @could_be_the_same(id, id) }
   score = scoring.score(@maximum, @groups, charged.map(id => @items[id].deduction()))
   Assessment { carried, undecided, charged, score }
 }
@@ -524,13 +555,38 @@ pub fn Rubric.assess(self, marks: [ItemId]) -> Assessment {
 fn Rubric.charged_among(self, decided: [ItemId], undecided: [ItemId]) -> List<ItemId> {
   proved require every id in decided { id < @items.size and @items[id].fate is :current }
   proved require @are_apart(decided)
+  proved require every i in 0..undecided.size {
+    every j in 0..i { undecided[j] != undecided[i] }
+  }
+
+  proved require every id in undecided { id < @items.size and @items[id].fate is :split(_) }
   claim every id in decided { result.has(id) }
   claim every id in result { decided.has(id) or undecided.has(id) }
   claim @are_apart(result)
+  claim every id in undecided {
+    result.has(id)
+      or any other in decided + undecided { other != id and @could_be_the_same(id, other) }
+  }
 
   var is_covered = List.filled(@items.size, false), charged = copy decided
   cover(edit is_covered, decided)
-  for id in undecided.sorted_by(each => -@split_of(each).order) {
+  latest_first = undecided.sorted_by(each => -@split_of(each).order)
+  prove every i in 0..latest_first.size {
+    every j in 0..i { latest_first[j] != latest_first[i] }
+  }
+
+  for at, id in latest_first {
+    invariant every mistake in 0..@items.size {
+      if is_covered[mistake] {
+        decided.has(mistake) or any each in latest_first[..at] { @could_be(each, mistake) }
+      }
+    }
+
+    invariant every each in latest_first[..at] {
+      charged.has(each)
+        or any other in decided + undecided { other != each and @could_be_the_same(each, other) }
+    }
+
     invariant every each in charged {
       every mistake in 0..@items.size {
         if @could_be(each, mistake) { is_covered[mistake] }
@@ -538,6 +594,12 @@ fn Rubric.charged_among(self, decided: [ItemId], undecided: [ItemId]) -> List<It
     }
 
     candidates = @split_of(id).candidates
+    prove every mistake in candidates {
+      if is_covered[mistake] {
+        any other in decided + undecided { other != id and @could_be(other, mistake) }
+      }
+    }
+
     if not candidates.any(candidate => is_covered[candidate]) { charged.push(id) }
     cover(edit is_covered, candidates)
   }
