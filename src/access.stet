@@ -3,19 +3,28 @@
 import error
 import server/http { SignedIn }
 import server/private_rows { Private, Reader }
+import server/saved_state { Tx }
 import ./rubric { Rubric }
 import ./state { Role, Seat, State, Submission }
 
 // Someone on one assignment's staff.
 pub check Viewer { reader: Reader, seat: Seat }
 
-// Anyone else gets 404, as if the assignment didn't exist.
 pub fn viewer_for(state: State, caller: SignedIn<Text>, assignment: Str) -> Viewer {
-  claim if succeeds {
-    state.seats.row((result.reader.owner, caller.id)) is not none
-  }
+  admit(state, caller.id, assignment)
+}
 
-  stored = error.found(state.seats.get((assignment, caller.id)))
+// The same for a write. The store's rules are about `tx.user_id`, so their proofs need this one.
+pub fn writer_for(state: State, tx: Tx, assignment: Str) -> Viewer {
+  admit(state, tx.user_id, assignment)
+}
+
+// Anyone who isn't on the staff gets 404, as if the assignment didn't exist.
+fn admit(state: State, member: Str, assignment: Str) -> Viewer {
+  claim succeeds == (state.seats.row((assignment, member)) is not none)
+  claim if succeeds { result.reader.owner == assignment }
+
+  stored = error.found(state.seats.get((assignment, member)))
   reader = private_rows.read_as(assignment)
   seat = stored.read(reader) else panic("a seat belongs to the assignment in its key")
   Viewer { reader, seat }

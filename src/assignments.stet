@@ -53,7 +53,7 @@ fn create(caller: SignedIn<Text>, request: Request, new: NewAssignment) -> Respo
     state.assignments.insert(id, Private(id, Assignment { title: new.title }))
     state.rubrics.insert(id, Private(id, Rubric(new.maximum)))
     state.seats.insert((id, member.id), Private(id, Seat { name: member.name, role: :instructor }))
-    Created(view(state, access.viewer_for(state, caller, id))).respond()
+    Created(view(state, access.writer_for(state, tx, id))).respond()
   })
 }
 
@@ -74,7 +74,7 @@ data NewGrader is Json { name: Text }
 
 fn add_grader(caller: SignedIn<Text>, request: Request, id: Str, new: NewGrader) -> Response {
   database.write(request, caller, (state, tx) => {
-    viewer = access.viewer_for(state, caller, id)
+    viewer = access.writer_for(state, tx, id)
     viewer.permit(:choose_staff)
     member = error.check_field("name", tx.members.by_name(new.name), "has no account")
     if state.seats.has((id, member.id)) { fail error.conflict(code: "already_on_staff") }
@@ -87,7 +87,7 @@ fn add_grader(caller: SignedIn<Text>, request: Request, id: Str, new: NewGrader)
 
 fn remove_grader(caller: SignedIn<Text>, request: Request, id: Str, name: Str) -> Response {
   database.write(request, caller, (state, tx) => {
-    viewer = access.viewer_for(state, caller, id)
+    viewer = access.writer_for(state, tx, id)
     viewer.permit(:choose_staff)
     member = error.found(tx.members.by_name(name))
     stored = error.found(state.seats.get((id, member.id)))

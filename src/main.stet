@@ -19,7 +19,7 @@ import ./revising
 import ./state { database }
 
 // A stored row can only be read for someone on its assignment's staff, or by the store's own rules.
-claim never uses private_rows.read_as except [access.viewer_for, state.State.rules]
+claim never uses private_rows.read_as except [access.admit, state.State.rules]
 
 fn add_routes(edit router: http.Router<Text>) {
   accounts.add_routes(edit router)

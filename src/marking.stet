@@ -69,7 +69,7 @@ fn mark(
   new: Marking,
 ) -> Response {
   database.write(request, caller, (state, tx) => {
-    viewer = access.viewer_for(state, caller, id)
+    viewer = access.writer_for(state, tx, id)
     current = viewer.rubric(state)
     for item in new.marks {
       current.check_known(item) catch Refusal(refusal) { fail refusal.error() }

@@ -93,7 +93,7 @@ fn list_disputes(caller: SignedIn<Text>, request: Request, id: Str) -> Disputes 
 
 fn revise(caller: SignedIn<Text>, request: Request, id: Str, change: Edit) -> Response {
   database.write(request, caller, (state, tx) => {
-    viewer = access.viewer_for(state, caller, id)
+    viewer = access.writer_for(state, tx, id)
     if change is :settle(_) { viewer.permit(:settle) }
     version = state.version(id) + 1
     if version > max_edits { fail error.conflict(code: "too_many_edits") }

@@ -97,13 +97,16 @@ pub State is saved_state.Stored {
     // A new table won't compile until it's listed here.
     State { assignments, rubrics, seats, edits, submissions, score_changes } = after
 
-    tx.guard_rule("an assignment is kept", assignments.all_old_rows(before.assignments, _ => false))
+    is_fixed = assignments.all_old_rows(before.assignments, _ => false)
+    kept_is_fixed = tx.keeps_rule("an assignment is kept", is_fixed)
+    proved require kept_is_fixed
 
     by_instructor = seats.all_changes(before.seats, ((id, _), _, _) => {
       not before.assignments.has(id) or before.role(id, tx.user_id) == :instructor
     })
 
-    tx.guard_rule("only the instructor chooses the staff", by_instructor)
+    kept_by_instructor = tx.keeps_rule("only the instructor chooses the staff", by_instructor)
+    proved require kept_by_instructor
 
     by_right = edits.all_changes(before.edits, ((id, _), _, stored) => {
       role = before.role(id, tx.user_id)
@@ -111,19 +114,23 @@ pub State is saved_state.Stored {
       if is_settling { role == :instructor } else { role is not none }
     })
 
-    tx.guard_rule("only staff edit a rubric, and only the instructor settles", by_right)
+    kept_by_right =
+      tx.keeps_rule("only staff edit a rubric, and only the instructor settles", by_right)
+    proved require kept_by_right
 
     is_recorded = rubrics.all_changes(before.rubrics, (id, was, _) => {
       was is none or after.version(id) == before.version(id) + 1
     })
 
-    tx.guard_rule("each change to a rubric is on record", is_recorded)
+    kept_is_recorded = tx.keeps_rule("each change to a rubric is on record", is_recorded)
+    proved require kept_is_recorded
 
     by_staff = submissions.all_changes(before.submissions, ((id, _), _, _) => {
       before.role(id, tx.user_id) is not none
     })
 
-    tx.guard_rule("only staff mark a submission", by_staff)
+    kept_by_staff = tx.keeps_rule("only staff mark a submission", by_staff)
+    proved require kept_by_staff
 
     marking_is_recorded = submissions.all_changes(
       before.submissions,
@@ -134,11 +141,13 @@ pub State is saved_state.Stored {
       },
     )
 
-    tx.guard_rule("each marking is on record", marking_is_recorded)
+    kept_marking_is_recorded = tx.keeps_rule("each marking is on record", marking_is_recorded)
+    proved require kept_marking_is_recorded
 
     only_grows = edits.all_old_rows(before.edits, _ => false)
       and score_changes.all_old_rows(before.score_changes, _ => false)
 
-    tx.guard_rule("the record is never rewritten", only_grows)
+    kept_only_grows = tx.keeps_rule("the record is never rewritten", only_grows)
+    proved require kept_only_grows
   }
 }
