@@ -83,9 +83,16 @@ pub State is store.Tables
 // A new rubric is version 0, and each edit adds 1.
 pub fn State.version(self, assignment: Str) -> Int { @edits.count_under(assignment) }
 
-fn State.role(self, assignment: Str, member: Str) -> Role? {
+fn State.seat(self, assignment: Str, member: Str) -> Seat? {
   stored = try @seats.get((assignment, member))
-  stored.read(private_rows.read_as(assignment))?.role
+  stored.read(private_rows.read_as(assignment))
+}
+
+fn State.role(self, assignment: Str, member: Str) -> Role? { @seat(assignment, member)?.role }
+
+fn State.rubric(self, assignment: Str) -> Rubric? {
+  stored = try @rubrics.get(assignment)
+  stored.read(private_rows.read_as(assignment))
 }
 
 pub const database = saved_state.Database<State>.new()
@@ -100,6 +107,12 @@ pub State is saved_state.Stored {
     is_fixed = assignments.all_old_rows(before.assignments, _ => false)
     kept_is_fixed = tx.keeps_rule("an assignment is kept", is_fixed)
     proved require kept_is_fixed
+
+    only_grows = edits.all_old_rows(before.edits, _ => false)
+      and score_changes.all_old_rows(before.score_changes, _ => false)
+
+    kept_only_grows = tx.keeps_rule("the record is never rewritten", only_grows)
+    proved require kept_only_grows
 
     by_instructor = seats.all_changes(before.seats, ((id, _), _, _) => {
       not before.assignments.has(id) or before.role(id, tx.user_id) == :instructor
@@ -125,6 +138,20 @@ pub State is saved_state.Stored {
     kept_is_recorded = tx.keeps_rule("each change to a rubric is on record", is_recorded)
     proved require kept_is_recorded
 
+    // This is what ties the stored rubrics to the claims about `Edit.applied_to`.
+    is_as_recorded = edits.all_changes(before.edits, ((id, version), _, stored) => {
+      record = stored?.read(private_rows.read_as(id)) else return false
+      was = before.rubric(id) else return false
+      due = record.change.applied_to(was, record.by) catch _ { return false }
+      version == before.version(id) + 1
+        and before.seat(id, tx.user_id)?.name == record.by
+        and after.rubric(id) == due
+    })
+
+    kept_is_as_recorded =
+      tx.keeps_rule("a rubric changes as its record says, in its author's name", is_as_recorded)
+    proved require kept_is_as_recorded
+
     by_staff = submissions.all_changes(before.submissions, ((id, _), _, _) => {
       before.role(id, tx.user_id) is not none
     })
@@ -132,22 +159,30 @@ pub State is saved_state.Stored {
     kept_by_staff = tx.keeps_rule("only staff mark a submission", by_staff)
     proved require kept_by_staff
 
+    // A grader is refused unless they send the latest revision, so each marking has to make a new
+    // one.
+    is_next = submissions.all_changes(before.submissions, ((id, _), was, now) => {
+      reader = private_rows.read_as(id)
+      now?.read(reader)?.revision == (was?.read(reader)?.revision else 0) + 1
+    })
+
+    kept_is_next = tx.keeps_rule("each marking makes the next revision", is_next)
+    proved require kept_is_next
+
     marking_is_recorded = submissions.all_changes(
       before.submissions,
       ((id, student), _, stored) => {
-        revision = stored?.read(private_rows.read_as(id))?.revision else return false
+        reader = private_rows.read_as(id)
+        Submission { marks, revision, by } = stored?.read(reader) else return false
         key = (id, student, after.version(id), revision)
-        score_changes.has(key) and not before.score_changes.has(key)
+        entry = score_changes.get(key) else return false
+        not before.score_changes.has(key)
+          and before.seat(id, tx.user_id)?.name == by
+          and entry.read(reader)?.cause == :marked(by, tx.now, marks)
       },
     )
 
     kept_marking_is_recorded = tx.keeps_rule("each marking is on record", marking_is_recorded)
     proved require kept_marking_is_recorded
-
-    only_grows = edits.all_old_rows(before.edits, _ => false)
-      and score_changes.all_old_rows(before.score_changes, _ => false)
-
-    kept_only_grows = tx.keeps_rule("the record is never rewritten", only_grows)
-    proved require kept_only_grows
   }
 }
