@@ -51,6 +51,40 @@ pub spec fn Rubric.are_apart(self, ids: [ItemId]) -> Bool {
   }
 }
 
+spec fn Rubric.carries(self, marks: [ItemId], id: Int) -> Bool {
+  any mark in marks {
+    if @items.get(mark)?.fate is some(:merged(into)) { into == id } else { mark == id }
+  }
+}
+
+// A current item outranks any that was split, and a later split outranks an earlier one.
+spec fn Rubric.rank(self, id: Int) -> Int {
+  if @items.get(id)?.fate is some(:split(split)) { split.order } else { @items.size }
+}
+
+// An item that's carried is charged, unless it could be the same mistake as one that outranks it.
+spec fn Rubric.charges(self, marks: [ItemId], id: Int) -> Bool {
+  opaque
+  @carries(marks, id) and not any other in 0..@items.size {
+    @carries(marks, other) and @rank(other) > @rank(id) and @could_be_the_same(id, other)
+  }
+}
+
+spec fn Rubric.deduction_for(self, id: Int) -> Deduction {
+  item = @items.get(id) else return Deduction { group: none, points: 0 }
+  Deduction { group: item.group, points: item.price.points }
+}
+
+spec fn Rubric.due_charges(self, marks: [ItemId]) -> [Int] {
+  range_list(0, @items.size).filter(id => @charges(marks, id))
+}
+
+// The score for these marks, in hundredths of a point.
+pub spec fn Rubric.due_score(self, marks: [ItemId]) -> Int {
+  opaque
+  scoring.due_score(@maximum, @groups, @due_charges(marks).map(id => @deduction_for(id)))
+}
+
 pub fn Rubric.assess(self, marks: [ItemId]) -> Assessment {
   require every mark in marks { mark < @items.size }
 
@@ -63,11 +97,7 @@ pub fn Rubric.assess(self, marks: [ItemId]) -> Assessment {
     if @items[@translate(mark)].fate is :current { result.charged.has(@translate(mark)) }
   }
 
-  // An undecided mark is charged too, unless it could be the same mistake as another of the marks.
-  claim every id in result.undecided {
-    result.charged.has(id)
-      or any other in result.carried { other != id and @could_be_the_same(id, other) }
-  }
+  claim every id: ItemId { result.charged.has(id) == @charges(marks, id) }
 
   claim every id: ItemId {
     result.carried.has(id) == any mark in marks { @translate(mark) == id }
@@ -89,15 +119,16 @@ pub fn Rubric.assess(self, marks: [ItemId]) -> Assessment {
     Deduction { group: @items[id].group, points: @items[id].price.points }
   }))
 
+  claim result.score.units == @due_score(marks)
   claim 0 <= result.score <= @maximum
 
   carried = @translate_all(marks)
   decided = carried.filter(id => @items[id].fate is :current)
   undecided = carried.filter(id => @items[id].fate is :split(_))
   charged = @charged_among(decided, undecided)
-  prove every id in undecided { @could_be(id, @split_of(id).candidates[0]) }
-  prove every id in decided { @could_be(id, id) }
-  prove every id in charged { @could_be_the_same(id, id) }
+  prove every id: ItemId { carried.has(id) == @carries(marks, id) }
+  prove every id: ItemId { charged.has(id) == @charges(marks, id) }
+  proof score_ignores_order(self, marks, charged)
   score = scoring.score(@maximum, @groups, charged.map(id => @items[id].deduction()))
   Assessment { carried, undecided, charged, score }
 }
@@ -108,6 +139,10 @@ pub fn Rubric.assess(self, marks: [ItemId]) -> Assessment {
 fn Rubric.charged_among(self, decided: [ItemId], undecided: [ItemId]) -> List<ItemId> {
   proved require every id in decided { id < @items.size and @items[id].fate is :current }
   proved require @are_apart(decided)
+  proved require every i in 0..decided.size {
+    every j in 0..i { decided[j] != decided[i] }
+  }
+
   proved require every i in 0..undecided.size {
     every j in 0..i { undecided[j] != undecided[i] }
   }
@@ -117,8 +152,13 @@ fn Rubric.charged_among(self, decided: [ItemId], undecided: [ItemId]) -> List<It
   claim every id in result { decided.has(id) or undecided.has(id) }
   claim @are_apart(result)
   claim every id in undecided {
-    result.has(id)
-      or any other in decided + undecided { other != id and @could_be_the_same(id, other) }
+    result.has(id) == not any other in decided + undecided {
+      @rank(other) > @rank(id) and @could_be_the_same(id, other)
+    }
+  }
+
+  claim every i in 0..result.size {
+    every j in 0..i { result[j] != result[i] }
   }
 
   var is_covered = List.filled(@items.size, false), charged = copy decided
@@ -128,16 +168,25 @@ fn Rubric.charged_among(self, decided: [ItemId], undecided: [ItemId]) -> List<It
     every j in 0..i { latest_first[j] != latest_first[i] }
   }
 
+  prove every i in 0..latest_first.size {
+    every j in 0..i { @rank(latest_first[j]) > @rank(latest_first[i]) }
+  }
+
   for at, id in latest_first {
     invariant every mistake in 0..@items.size {
-      if is_covered[mistake] {
-        decided.has(mistake) or any each in latest_first[..at] { @could_be(each, mistake) }
-      }
+      is_covered[mistake]
+        == (decided.has(mistake) or any each in latest_first[..at] { @could_be(each, mistake) })
+    }
+
+    invariant every each in charged { decided.has(each) or latest_first[..at].has(each) }
+    invariant every i in 0..charged.size {
+      every j in 0..i { charged[j] != charged[i] }
     }
 
     invariant every each in latest_first[..at] {
-      charged.has(each)
-        or any other in decided + undecided { other != each and @could_be_the_same(each, other) }
+      charged.has(each) == not any other in decided + undecided {
+        @rank(other) > @rank(each) and @could_be_the_same(each, other)
+      }
     }
 
     invariant every each in charged {
@@ -147,10 +196,15 @@ fn Rubric.charged_among(self, decided: [ItemId], undecided: [ItemId]) -> List<It
     }
 
     candidates = @split_of(id).candidates
+    prove every other in undecided { (@rank(other) > @rank(id)) == latest_first[..at].has(other) }
     prove every mistake in candidates {
-      if is_covered[mistake] {
-        any other in decided + undecided { other != id and @could_be(other, mistake) }
+      is_covered[mistake] == any other in decided + undecided {
+        @rank(other) > @rank(id) and @could_be(other, mistake)
       }
+    }
+
+    prove candidates.any(candidate => is_covered[candidate]) == any other in decided + undecided {
+      @rank(other) > @rank(id) and @could_be_the_same(id, other)
     }
 
     if not candidates.any(candidate => is_covered[candidate]) { charged.push(id) }
@@ -172,3 +226,35 @@ pub fn Rubric.split_of(self, id: ItemId) -> read Split {
 }
 
 fn Item.deduction(self) -> Deduction { Deduction { group: @group, points: @price.points } }
+
+proof fn score_ignores_order(rubric: Rubric, marks: [ItemId], charged: [ItemId]) {
+  require every id: ItemId { charged.has(id) == rubric.charges(marks, id) }
+  require every id in charged { id < rubric.items.size }
+  require charged.size <= Size.max_items()
+  require every i in 0..charged.size {
+    every j in 0..i { charged[j] != charged[i] }
+  }
+
+  claim rubric.due_score(marks)
+    == scoring.due_score(rubric.maximum, rubric.groups, charged.map(id => rubric.deduction_for(id)))
+
+  ids = charged.map(id => Int(id))
+  due = rubric.due_charges(marks)
+  prove every id in charged { rubric.charges(marks, id) }
+  prove every id in 0..rubric.items.size { range_list(0, rubric.items.size)[id] == id }
+  prove every id in 0..rubric.items.size { due.has(id) == rubric.charges(marks, id) }
+  prove every id in ids { due.has(id) }
+  prove every id in due { ids.has(id) }
+  prove due.strictly_sorted((a, b) => a < b)
+  prove ids.sorted().strictly_sorted((a, b) => a < b)
+  same_members_sorted(ids.sorted(), due, (a, b) => a < b)
+  prove is_permutation(ids, due)
+  permutation_map(ids, due, id => rubric.deduction_for(id))
+  prove ids.map(id => rubric.deduction_for(id)) == charged.map(id => rubric.deduction_for(id))
+  scoring.order_is_ignored(
+    rubric.maximum,
+    rubric.groups,
+    charged.map(id => rubric.deduction_for(id)),
+    due.map(id => rubric.deduction_for(id)),
+  )
+}

@@ -42,6 +42,15 @@ pub type Rubric {
   claim every item in @items {
     if item.fate is :split(split) { has_several(split.candidates) }
   }
+  // Each split has its own place in the order, and the next will come after them all.
+  // allow(slow-guard): A rubric has at most `max_items` items.
+  claim every id, item in @items {
+    if item.fate is :split(split) {
+      split.order < @items.size and every earlier in @items[..id] {
+        if earlier.fate is :split(other) { other.order != split.order }
+      }
+    }
+  }
   // An item's group exists.
   claim every item in @items {
     if item.group is some(group) { group < @groups.size }
