@@ -258,3 +258,70 @@ proof fn score_ignores_order(rubric: Rubric, marks: [ItemId], charged: [ItemId])
     due.map(id => rubric.deduction_for(id)),
   )
 }
+
+// Whether this is `before`, as it is once `source` has been split into the items that it lacks.
+pub spec fn Rubric.is_split_of(self, before: Rubric, source: ItemId) -> Bool {
+  parts = range_list(before.items.size, @items.size)
+  @only_changes_fates_of(before) and before.is_current(source) and every id, item in before.items {
+    match item.fate {
+      :split(was) => @items[id].fate is :split(now) and now.follows(was, [source], parts)
+      :current if id == source => @items[id].fate is :split(now)
+        and now.order == before.items.size
+        and now.candidates == parts
+      else => @items[id].fate == item.fate
+    }
+  }
+}
+
+pub proof fn split_keeps_score(before: Rubric, after: Rubric, source: ItemId, marks: [ItemId]) {
+  require after.is_split_of(before, source)
+  require every mark in marks { mark < before.items.size }
+  claim after.due_score(marks) == before.due_score(marks)
+
+  size = before.items.size
+  prove size < after.items.size
+  parts = range_list(size, after.items.size)
+  prove every part in size..after.items.size { parts[part - size] == part and parts.has(part) }
+  prove every id in 0..after.items.size { after.carries(marks, id) == before.carries(marks, id) }
+  prove every id in size..after.items.size { not before.carries(marks, id) }
+  prove every id in 0..size {
+    every mistake in 0..size {
+      after.could_be(id, mistake) == (mistake != source and before.could_be(id, mistake))
+    }
+  }
+
+  prove every id in 0..size {
+    every mistake in size..after.items.size {
+      after.could_be(id, mistake) == before.could_be(id, source)
+    }
+  }
+
+  prove every a in 0..size {
+    every b in 0..size {
+      after.could_be_the_same(a, b) == before.could_be_the_same(a, b)
+    }
+  } by {
+    prove after.could_be(a, size) == before.could_be(a, source)
+    prove after.could_be(b, size) == before.could_be(b, source)
+  }
+
+  prove every a in 0..size {
+    every b in 0..size {
+      if before.could_be_the_same(a, b) {
+        (after.rank(a) > after.rank(b)) == (before.rank(a) > before.rank(b))
+      }
+    }
+  }
+
+  prove every id in 0..size { after.charges(marks, id) == before.charges(marks, id) }
+  prove every id in size..after.items.size { not after.charges(marks, id) }
+  range_list_join(0, size, after.items.size)
+  filter_same(range_list(0, size), id => after.charges(marks, id), id => before.charges(marks, id))
+  filter_none(range_list(size, after.items.size), id => after.charges(marks, id))
+  prove after.due_charges(marks) == before.due_charges(marks)
+  prove every id in before.due_charges(marks) {
+    after.deduction_for(id) == before.deduction_for(id)
+  }
+
+  map_same(before.due_charges(marks), id => after.deduction_for(id), id => before.deduction_for(id))
+}

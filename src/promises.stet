@@ -2,7 +2,7 @@
 // Nothing calls these functions. They're here to be proved, for every rubric and any marks.
 import ./edits { Merging, Splitting, Edit }
 import ./price { Proposal }
-import ./rubric { Item, ItemId, Rubric }
+import ./rubric { Item, ItemId, Rubric, split_keeps_score }
 
 // However many of the sources a submission carried, it's charged for the merged item exactly once,
 // and for none of the sources.
@@ -38,6 +38,20 @@ pub fn splitting_flags_without_guessing(
   first_part = rubric.items.size
   assessment = Edit.split(splitting).applied_to(rubric, by).assess(marks)
   assessment.needs_second_look() and assessment.charged.all(id => id < first_part)
+}
+
+pub fn splitting_moves_no_score(
+  before: Rubric,
+  splitting: Splitting,
+  by: Str,
+  marks: [ItemId],
+) -> Bool {
+  require every mark in marks { mark < before.items.size }
+  claim if succeeds { result }
+
+  after = Edit.split(splitting).applied_to(before, by)
+  proof split_keeps_score(before, after, splitting.item, marks)
+  after.assess(marks).score == before.assess(marks).score
 }
 
 // An edit that someone sends. If it's refused, the run goes on without it.

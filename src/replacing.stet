@@ -223,7 +223,9 @@ pub fn Rubric.split(edit self, source: ItemId, parts: [Part], by: Str) {
   // The source's candidates are the parts, which also take its place as a candidate of other items.
   spec part_ids = range_list(old @items.size, old @items.size + parts.size)
   claim if succeeds {
-    @items[source].fate is :split(now) and now.candidates == part_ids
+    @items[source].fate is :split(now)
+      and now.order == old @items.size
+      and now.candidates == part_ids
   }
 
   claim if succeeds {
