@@ -9,7 +9,7 @@ import ./edits { Edit }
 import ./paging { Page, PageSize, Wanted }
 import ./rubric { ItemId, Rubric }
 import ./scoring { GroupId, Points }
-import ./state { database, EditRecord, ScoreChange, State, Student }
+import ./state { ChangeKey, database, EditRecord, opened, ScoreChange, State, Student }
 
 const max_score_changes = 1_000_000  // for one assignment
 
@@ -36,9 +36,73 @@ pub fn record(
   state.score_changes.insert((id, student, state.version(id), revision), Private(id, change))
 }
 
+// Whether the edit that turned the rubric `before` into `after` is owed an entry under this key.
+spec fn is_owed(state: State, id: Str, before: Rubric, after: Rubric, key: ChangeKey) -> Bool {
+  key.0 == id
+    and key.2 == state.edit_count(id)
+    and opened(state.submissions.row((key.0, key.1)), id) is some(submission)
+    and key.3 == submission.revision
+    and before.due_score(submission.marks) != after.due_score(submission.marks)
+}
+
+// Whether this entry says what that edit did to the score of the submission that `key` names.
+spec fn is_true_entry(
+  stored: Private<ScoreChange>?,
+  state: State,
+  before: Rubric,
+  after: Rubric,
+  key: ChangeKey,
+) -> Bool {
+  opened(state.submissions.row((key.0, key.1)), key.0) is some(submission)
+    and opened(stored, key.0) is some(entry)
+    and entry.cause is :edited
+    and entry.from?.units == before.due_score(submission.marks)
+    and entry.to.units == after.due_score(submission.marks)
+}
+
 // Records each score that the latest edit changed, by turning the rubric `before` into `after`.
 pub fn record_edit(edit state: State, viewer: Viewer, before: Rubric, after: Rubric) {
-  for ((_, student), stored) in state.submissions.all().under(viewer.assignment()).to_list() {
+  spec was = old state
+  spec id = viewer.assignment()
+  claim if succeeds {
+    every key: ChangeKey {
+      if is_owed(was, id, before, after, key) {
+        was.score_changes.row(key) is none
+          and is_true_entry(state.score_changes.row(key), was, before, after, key)
+      } else {
+        identical(state.score_changes.row(key), was.score_changes.row(key))
+      }
+    }
+  }
+
+  rows = state.submissions.all().under(viewer.assignment()).to_list()
+  prove every i in 0..rows.size {
+    rows[i].0.0 == id and identical(was.submissions.row(rows[i].0), some(rows[i].1))
+  }
+
+  prove every name: Text {
+    if was.submissions.row((id, name)) is not none {
+      any i in 0..rows.size { rows[i].0.1 == name }
+    }
+  }
+
+  for at, ((_, student), stored) in rows {
+    invariant identical(state.edits, was.edits)
+    invariant every key: ChangeKey {
+      identical(state.score_changes.row(key), was.score_changes.row(key))
+        or (is_owed(was, id, before, after, key)
+          and was.score_changes.row(key) is none
+          and is_true_entry(state.score_changes.row(key), was, before, after, key))
+    }
+
+    invariant every i in 0..at {
+      every key: ChangeKey {
+        if key.1 == rows[i].0.1 and is_owed(was, id, before, after, key) {
+          was.score_changes.row(key) is none and state.score_changes.row(key) is not none
+        }
+      }
+    }
+
     submission = viewer.open(stored)
     (from, to) = (before.assess(submission.marks).score, after.assess(submission.marks).score)
     if from != to {

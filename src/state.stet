@@ -95,6 +95,60 @@ fn State.rubric(self, assignment: Str) -> Rubric? {
   stored.read(private_rows.read_as(assignment))
 }
 
+pub spec fn opened<T: Copy + Owned>(stored: Private<T>?, assignment: Str) -> T? {
+  (try stored).read(private_rows.read_as(assignment))
+}
+
+pub spec fn State.edit_count(self, id: Str) -> Int { @edits.count_in(:under(id)) }
+
+// The student's score in hundredths of a point, if they've been marked.
+spec fn State.due_score(self, id: Str, student: Str) -> Int? {
+  rubric = try opened(@rubrics.row(id), id)
+  submission = try opened(@submissions.row((id, student)), id)
+  rubric.due_score(submission.marks)
+}
+
+// Whether the key has today's version of the rubric, and today's revision of the submission.
+spec fn State.is_latest(self, key: ChangeKey) -> Bool {
+  (id, student, version, revision) = key
+  version == @edit_count(id)
+    and revision == (opened(@submissions.row((id, student)), id)?.revision else 0)
+}
+
+spec fn State.has_new_entry(self, before: State, key: ChangeKey) -> Bool {
+  @score_changes.row(key) is not none and before.score_changes.row(key) is none
+}
+
+// Whether every score that has moved since `before` has a new entry in its student's history.
+spec fn State.records_every_move(self, before: State) -> Bool {
+  every key: ChangeKey {
+    (id, student, _, _) = key
+    has_moved = @due_score(id, student) != before.due_score(id, student)
+    if before.rubrics.row(id) is not none and has_moved and @is_latest(key) {
+      @has_new_entry(before, key)
+    }
+  }
+}
+
+// Whether each new entry has the scores from before and after. One that's put down to an edit needs
+// a new edit and a score that moved, and any other needs a new marking.
+spec fn State.records_only_what_happened(self, before: State) -> Bool {
+  every key: ChangeKey {
+    (id, student, _, _) = key
+    if @has_new_entry(before, key) {
+      @is_latest(key)
+        and opened(@score_changes.row(key), id) is some(entry)
+        and entry.from?.units == before.due_score(id, student)
+        and entry.to.units == @due_score(id, student)
+        and if entry.cause is :edited {
+          entry.from != entry.to and @edit_count(id) > before.edit_count(id)
+        } else {
+          @submissions.row((id, student)) != before.submissions.row((id, student))
+        }
+    }
+  }
+}
+
 pub const database = saved_state.Database<State>.new()
 
 pub State is saved_state.Stored {
@@ -184,5 +238,11 @@ pub State is saved_state.Stored {
 
     kept_marking_is_recorded = tx.keeps_rule("each marking is on record", marking_is_recorded)
     proved require kept_marking_is_recorded
+
+    // These two are proved, but not checked as well, since that would score every submission again.
+    if not tx.skips_proof {
+      proved require after.records_every_move(before)
+      proved require after.records_only_what_happened(before)
+    }
   }
 }
