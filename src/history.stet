@@ -27,11 +27,10 @@ pub fn record(
   student: Str,
   revision: Int,
   take change: ScoreChange,
+  limit: Int = max_score_changes,
 ) {
   id = viewer.assignment()
-  if state.score_changes.count_under(id) >= max_score_changes {
-    fail error.conflict(code: "history_is_full")
-  }
+  if state.score_changes.count_under(id) >= limit { fail error.conflict(code: "history_is_full") }
 
   state.score_changes.insert((id, student, state.version(id), revision), Private(id, change))
 }

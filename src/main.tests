@@ -63,6 +63,24 @@ test "an instructor has at most 100 assignments, which don't count against a gra
   })
 }
 
+test "an assignment has at most 100 staff, counting its instructor" with scenarios {
+  with_server(() => {
+    course = Course()
+    for number in 3..100 {
+      expect course.add_grader(sign_up("grader{number}").name).status() == 201
+    }
+
+    last = sign_up("last")
+    expect course.add_grader("last").text_at("error") == "too_many_graders"
+    expect last.get(course.path).status() == 404
+
+    // Another assignment has its own limit, and a removed grader makes room.
+    expect Course("other").add_grader("last").status() == 201
+    _ = course.ines.delete("{course.path}/graders/bo")
+    expect course.add_grader("last").int_at("staff.size") == 100
+  })
+}
+
 test "graders revise one rubric" with scenarios {
   with_server(() => {
     course = Course()
