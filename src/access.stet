@@ -23,6 +23,7 @@ pub fn writer_for(state: State, tx: Tx, assignment: Str) -> Viewer {
 fn admit(state: State, member: Str, assignment: Str) -> Viewer {
   claim succeeds == (state.seats.row((assignment, member)) is not none)
   claim if succeeds { result.reader.owner == assignment }
+  claim if fails refusal { identical(refusal, error.not_found()) }
 
   stored = error.found(state.seats.get((assignment, member)))
   reader = private_rows.read_as(assignment)

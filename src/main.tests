@@ -3,6 +3,7 @@ import tasks
 import server/access_test { Customer }
 import server/request_search
 import server/scenarios { Reply, anonymous, kill, start }
+import server/two_worlds
 import ./course { Course, halving, sign_up }
 import ./model { Model, Step, opening, students }
 
@@ -396,6 +397,42 @@ test "the server's scores, flags and history agree with the plain model" (steps:
         if version is some(number) { expect shown.int_at("results.{at}.edited.version") == number }
       }
     }
+  })
+}
+
+test "nobody off the staff can tell what's been done in an assignment" with scenarios {
+  set_time_limit(5m)
+
+  secret = each("marking", "edit")
+  two_worlds.run(with_server, worlds => {
+    (course, other) = (Course(), Course("other"))
+    course.add_items([2, 3])
+    other.add_items([2, 3])
+    expect course.ines.delete("{course.path}/graders/bo").status() == 204
+    _ = course.mark(course.ann, "tia", [0])
+    _ = worlds.secretly(owner: course.ines, outsiders: [course.bo, other.ines, anonymous()], () => {
+      if secret == "edit" {
+        course.revise(course.ann, halving(0))
+      } else {
+        course.mark(course.ann, "sam", [1])
+      }
+    })
+
+    worlds.also_get(["{course.path}/submissions/sam", "{other.path}/submissions/sam/history"])
+  })
+}
+
+test "nobody off the staff can tell that an assignment exists" with scenarios {
+  set_time_limit(5m)
+
+  two_worlds.run(with_server, worlds => {
+    (ines, eve) = (sign_up("ines"), sign_up("eve"))
+    created = worlds.secretly(
+      owner: ines,
+      outsiders: [eve, anonymous()],
+      () => ines.post("/assignments", `{"title":"Lists","maximum":20}`),
+    )
+    worlds.also_get(["/assignments/{created.text_at("id")}"])
   })
 }
 
