@@ -40,6 +40,7 @@ pub fn splitting_flags_without_guessing(
   assessment.needs_second_look() and assessment.charged.all(id => id < first_part)
 }
 
+// A split leaves every score as it was.
 pub fn splitting_moves_no_score(
   before: Rubric,
   splitting: Splitting,

@@ -175,6 +175,15 @@ pub State is saved_state.Stored {
     kept_by_instructor = tx.keeps_rule("only the instructor chooses the staff", by_instructor)
     proved require kept_by_instructor
 
+    only_graders = seats.all_changes(before.seats, ((id, member), _, _) => {
+      is_instructor =
+        before.role(id, member) == :instructor or after.role(id, member) == :instructor
+      not (is_instructor and before.assignments.has(id))
+    })
+
+    kept_only_graders = tx.keeps_rule("an assignment keeps its one instructor", only_graders)
+    proved require kept_only_graders
+
     by_right = edits.all_changes(before.edits, ((id, _), _, stored) => {
       role = before.role(id, tx.user_id)
       is_settling = stored?.read(private_rows.read_as(id))?.change is some(:settle(_))

@@ -67,6 +67,13 @@ test "only the instructor chooses the staff" {
   expect broken_rule("bo", state => seat(edit state, "bo", :grader)) == rule
 }
 
+test "an assignment keeps its one instructor" {
+  rule = "an assignment keeps its one instructor"
+  expect broken_rule("ines", state => state.seats.remove(("lists", "ann"))) == ""
+  expect broken_rule("ines", state => state.seats.remove(("lists", "ines"))) == rule
+  expect broken_rule("ines", state => seat(edit state, "ann", :instructor)) == rule
+}
+
 test "only staff edit a rubric, and only the instructor settles" {
   rule = "only staff edit a rubric, and only the instructor settles"
   expect broken_rule("ann", state => revise(edit state, reweighting, "ann")) == ""
@@ -85,6 +92,9 @@ test "a rubric changes as its record says, in its author's name" {
   rule = "a rubric changes as its record says, in its author's name"
   expect broken_rule("ann", state => record(edit state, 2, reweighting, "ann")) == rule
   expect broken_rule("ann", state => revise(edit state, reweighting, "ines")) == rule
+
+  impossible: Edit = :reweight(Valuation { item: 9, points: 1 })
+  expect broken_rule("ann", state => record(edit state, 2, impossible, "ann")) == rule
 
   // Ann settles a value, and records that as something that she may do.
   disguised = broken_rule("ann", state => {
