@@ -179,9 +179,6 @@ fn Rubric.charged_among(self, decided: [ItemId], undecided: [ItemId]) -> List<It
     }
 
     invariant every each in charged { decided.has(each) or latest_first[..at].has(each) }
-    invariant every i in 0..charged.size {
-      every j in 0..i { charged[j] != charged[i] }
-    }
 
     invariant every each in latest_first[..at] {
       charged.has(each) == not any other in decided + undecided {
@@ -189,6 +186,7 @@ fn Rubric.charged_among(self, decided: [ItemId], undecided: [ItemId]) -> List<It
       }
     }
 
+    // An item with no covered candidate can't be the same mistake as one that's charged.
     invariant every each in charged {
       every mistake in 0..@items.size {
         if @could_be(each, mistake) { is_covered[mistake] }
@@ -196,7 +194,6 @@ fn Rubric.charged_among(self, decided: [ItemId], undecided: [ItemId]) -> List<It
     }
 
     candidates = @split_of(id).candidates
-    prove every other in undecided { (@rank(other) > @rank(id)) == latest_first[..at].has(other) }
     prove every mistake in candidates {
       is_covered[mistake] == any other in decided + undecided {
         @rank(other) > @rank(id) and @could_be(other, mistake)
@@ -227,6 +224,7 @@ pub fn Rubric.split_of(self, id: ItemId) -> read Split {
 
 fn Item.deduction(self) -> Deduction { Deduction { group: @group, points: @price.points } }
 
+// `assess` charges the same items as `due_score` does, but in another order.
 proof fn score_ignores_order(rubric: Rubric, marks: [ItemId], charged: [ItemId]) {
   require every id: ItemId { charged.has(id) == rubric.charges(marks, id) }
   require every id in charged { id < rubric.items.size }
@@ -240,16 +238,11 @@ proof fn score_ignores_order(rubric: Rubric, marks: [ItemId], charged: [ItemId])
 
   ids = charged.map(id => Int(id))
   due = rubric.due_charges(marks)
-  prove every id in charged { rubric.charges(marks, id) }
-  prove every id in 0..rubric.items.size { range_list(0, rubric.items.size)[id] == id }
   prove every id in 0..rubric.items.size { due.has(id) == rubric.charges(marks, id) }
   prove every id in ids { due.has(id) }
-  prove every id in due { ids.has(id) }
   prove due.strictly_sorted((a, b) => a < b)
   prove ids.sorted().strictly_sorted((a, b) => a < b)
   same_members_sorted(ids.sorted(), due, (a, b) => a < b)
-  prove is_permutation(ids, due)
-  permutation_map(ids, due, id => rubric.deduction_for(id))
   prove ids.map(id => rubric.deduction_for(id)) == charged.map(id => rubric.deduction_for(id))
   scoring.order_is_ignored(
     rubric.maximum,

@@ -99,6 +99,8 @@ pub fn merged_marks_stay_one(take rubric: Rubric, a: ItemId, b: ItemId, run: [At
 
   for attempt in run {
     invariant a < rubric.items.size and b < rubric.items.size
+
+    // Each edit takes a mark wherever it takes the item that the mark stood for.
     invariant rubric.translate(a) == rubric.translate(b)
 
     rubric = attempt.made_on(rubric)
@@ -129,9 +131,7 @@ pub fn a_flag_outlasts_edits(
   id = rubric.translate(mark)
   was = copy rubric.items[id]
   for attempt in run {
-    invariant every each in marks { each < rubric.items.size }
     invariant rubric.translate(mark) == id and rubric.items[id].fate is :split(_)
-    invariant rubric.items[id].price == was.price and rubric.items[id].group == was.group
 
     if attempt.takes_back(rubric.items[id]) { return true }
     rubric = attempt.made_on(rubric)
@@ -163,6 +163,7 @@ pub fn no_value_is_overruled_unseen(
   claim result
 
   for attempt in run {
+    // A merge pools the proposals of every item whose marks it takes over, even a split one.
     invariant mark < rubric.items.size and rubric.price_of(mark).proposals.has(value)
 
     if attempt.may_replace_value(rubric.translate(mark), value.by) { return true }
@@ -215,8 +216,6 @@ pub fn taking_back_a_split_keeps_its_value(
 
   divided = Edit.split(splitting).applied_to(rubric, by)
   rejoined = Edit.merge(merging).applied_to(copy divided, by)
-  prove every id in merging.items { not divided.items[id].price.has_proposal_by_other_than(by) }
-  prove divided.items[splitting.item].price.has_proposal_by_other_than(by)
   prove divided.is_taken_back(splitting.item, merging.items)
   prove every item in rubric.items {
     if item.fate is :split(split) {
@@ -231,21 +230,7 @@ pub fn taking_back_a_split_keeps_its_value(
   }
 
   prove rejoined.translate(splitting.item) == divided.items.size
-  prove every id, item in divided.items {
-    if divided.joins(id, merging.items) and item.price.has_proposal_by_other_than(by) {
-      id == splitting.item
-    }
-  }
 
-  prove any id, item in divided.items {
-    divided.joins(id, merging.items)
-      and item.price.has_proposal_by_other_than(by)
-      and item.price.points == rejoined.items[divided.items.size].price.points
-  }
-
-  prove rejoined.items[divided.items.size].price.points
-    == divided.items[splitting.item].price.points
-  prove divided.items[splitting.item].price.points == rubric.price_of(splitting.item).points
   rejoined.price_of(splitting.item).points == rubric.price_of(splitting.item).points
     and not rejoined.assess([splitting.item]).needs_second_look()
 }

@@ -158,11 +158,6 @@ fn Rubric.merged_price(self, sources: [ItemId], by: Str) -> Price {
 
   var price = @items[contested else sources[0]].price
   joined = sources + taken_back
-  prove every id, _ in @items {
-    if @joins(id, sources) {
-      any each in joined { each == id }
-    }
-  }
 
   for at, id in joined {
     invariant every each in joined[..at] {

@@ -57,7 +57,4 @@ pub fn score(maximum: Points, groups: [Group], deductions: [Deduction]) -> Point
 pub proof fn order_is_ignored(maximum: Points, groups: [Group], a: [Deduction], b: [Deduction]) {
   require is_permutation(a, b)
   claim due_score(maximum, groups, a) == due_score(maximum, groups, b)
-
-  prove total_in(none, a) == total_in(none, b)
-  prove every id in 0..groups.size { total_in(id, a) == total_in(id, b) }
 }

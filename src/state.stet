@@ -95,6 +95,7 @@ fn State.rubric(self, assignment: Str) -> Rubric? {
   stored.read(private_rows.read_as(assignment))
 }
 
+// The spec functions from here on are for the two rules about scores, at the end of `State.rules`.
 pub spec fn opened<T: Copy + Owned>(stored: Private<T>?, assignment: Str) -> T? {
   (try stored).read(private_rows.read_as(assignment))
 }
