@@ -103,6 +103,24 @@ pub fn Edit.applied_to(self, take rubric: Rubric, by: Str) -> Rubric {
       and item.fate is :current
   }
 
+  claim if succeeds and self is :merge(new) {
+    result.items.last() is some(item)
+      and item.description == new.description
+      and item.group == before.items[new.items[0]].group
+      and before.pools_proposals(new.items, item.price)
+      and before.is_least_value(new.items, by, item.price.points)
+  }
+
+  claim if succeeds and self is :split(new) {
+    every at, part in new.parts {
+      item = result.items[before.items.size + at]
+      item.description == part.description
+        and item.group == before.items[new.item].group
+        and item.price.is_only(by, part.points)
+        and item.fate is :current
+    }
+  }
+
   // Only a merge or a split changes what marks stand for. promises.stet says how they do.
   claim if succeeds and self is not :merge(_) and self is not :split(_) {
     every id, was in before.items { result.items[id].fate == was.fate }

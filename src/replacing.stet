@@ -115,7 +115,7 @@ pub spec fn Rubric.joins(self, id: Int, sources: [ItemId]) -> Bool {
 }
 
 // Whether the price has the proposals of every item that joins the merge, and no others.
-spec fn Rubric.pools_proposals(self, sources: [ItemId], price: Price) -> Bool {
+pub spec fn Rubric.pools_proposals(self, sources: [ItemId], price: Price) -> Bool {
   keeps_all = every id, item in @items {
     if @joins(id, sources) {
       every proposal in item.price.proposals { price.proposals.has(proposal) }
@@ -128,7 +128,7 @@ spec fn Rubric.pools_proposals(self, sources: [ItemId], price: Price) -> Bool {
 }
 
 // Whether this is the least of the values that count in a merge by `by`.
-spec fn Rubric.is_least_value(self, sources: [ItemId], by: Str, points: Points) -> Bool {
+pub spec fn Rubric.is_least_value(self, sources: [ItemId], by: Str, points: Points) -> Bool {
   is_contested = any id, item in @items {
     @is_taken_back(id, sources) and item.price.has_proposal_by_other_than(by)
   }
