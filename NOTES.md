@@ -18,6 +18,8 @@
 - **Should adding an item send earlier submissions back for a second look?** We say no, since
   nearly every submission would then be listed nearly all the time. Only a split does.
 - **Are caps "point values" for the instructor to settle?** We say no. Any grader may change a cap.
+  So a grader can make a settled item cost nothing, by moving it to a group that's capped at 0. That
+  opens no dispute, and only the history shows it.
 
 ## Rules that must always hold
 1. Merging items never charges a student twice for the merged mistake.
@@ -39,6 +41,8 @@
 - If two undecided marks could be the same mistake, the one that was split later is charged.
 - If all of a split item's candidates are merged into one, its marks become that item and need no
   second look.
+- Once a history is full, nothing more can be marked, and an edit is refused unless all of the
+  scores that it moves fit. An edit that moves none is still made.
 - Student names are compared exactly, so `Sam` and `sam` are two submissions.
 - Nothing can be deleted but a grader's seat: not an account, an assignment, a submission, an item
   or a group. An assignment's title, maximum and instructor, and a group's name, can't be changed.

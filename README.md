@@ -89,24 +89,59 @@ and 1,000,000 entries in its students' histories. A write past one of those gets
 
 ## What's proved, and what isn't
 
-Proved, for every rubric and any marks (src/promises.stet, rubric.stet, scoring.stet and price.stet):
-- After a merge, a submission that carried any of the sources is charged for the merged item exactly
-  once, and for none of the sources. No two of a submission's deductions could be the same item.
-- After a split, a submission that carried the item needs a second look, and is charged for none of
-  the parts. A submission needs a second look exactly when it carries a split item.
-- A student is charged for each current item that their marks stand for, and for nothing that they
-  don't stand for.
-- A score is the maximum minus the capped deductions, or zero if that would be less.
-- A proposal changes an item's value only if nobody else's differs, and never removes theirs.
-- Stored rows are opened only for someone on that assignment's staff, or by the store's indexes and
-  the checks below. This trusts the library's sign-in and store.
+The numbers are those of the rules in NOTES.md.
 
-Checked on every write: only the instructor chooses graders or records a settlement, only staff edit
-or mark, each edit and marking is on record, and the record is never rewritten.
+Proved, for every rubric and any marks (src/promises.stet, edits.stet, and the modules they call):
+- An edit is made exactly when it names current items and existing groups, has two or more sources
+  or parts if it needs them, and fits the rubric. It does what the table above says, and changes no
+  other item's wording, group, value or proposals, no other cap, and not the maximum.
+- (1) After a merge, a submission that carried any of the sources is charged for the merged item
+  exactly once, and for none of the sources. Merged marks stay one item through any later edits. No
+  two of a submission's deductions could be the same item.
+- (2) After a split, a submission that carried the item needs a second look and is charged for none
+  of the parts, and no score moves. It stays flagged through any later edits, until one merges all
+  of the item's candidates. Those are its parts, and they follow later merges and splits.
+- (2) A submission needs a second look exactly when it carries a split item.
+- (3) A student is charged for each current item that their marks stand for, and for each split one
+  unless it could be the same mistake as another of theirs that's current or was split later.
+  They're charged for nothing else. Their score is the maximum minus the capped deductions, or zero
+  if that would be less.
+- (4) A proposal changes an item's value only if nobody else's differs. Through any run of edits,
+  someone's value stays with the item's marks until it's settled or they reweight it. If it isn't in
+  force, the item is listed as disputed, or its marks need a second look. Once it's in force, other
+  people can't raise the item's value, except by settling it.
+- (4) If someone else has a value for an item, a grader who splits it and then merges the parts
+  leaves it at the value that it had.
+
+Rule 4 is about an item's value, and not a student's score. A merge with a cheaper item does lower
+the value while the dispute is open. A cap, a regrouping or new marks can change a score with no
+dispute at all, though each is on record.
+
+Proved for every route that writes, including any that's added later (src/state.stet). All but the
+last are also checked on every write:
+- (4, 6) Only staff edit or mark. Only the instructor chooses graders or settles, and an assignment
+  keeps its one instructor.
+- (5) A stored rubric changes only by one recorded edit, exactly as that edit says, and in the name
+  of whoever sent it. So the promises above apply to it.
+- (5, 7) Each marking is on record with its author and its marks, and raises the revision by one. No
+  assignment, rubric or submission is removed, and the record is never rewritten.
+- (5) Every score that a write moves gets an entry in its student's history. Each entry has the true
+  scores from before and after, and an edit has none for a score that it didn't move.
+
+Also proved (src/access.stet and main.stet):
+- (6) Stored rows are opened only for a member with a seat on that assignment, or by the store's
+  indexes and rules. The check for a seat gives everyone else the same 404, whatever is stored.
+
+The proofs trust the library's sign-in and store. They say nothing of a request that panics or runs
+out of time, or of rows that were saved before a rule was added.
 
 Only tested, mostly against a plain model in src/model.tests:
-- That the routes pass the right things to the proved functions, and send back their answers.
-- Which candidates a split item has, when an undecided mark is charged, and that a split moves no score.
-- A merged item's value and group, and that the history has exactly the scores that an edit moved.
-- That only the instructor sees the history, that graders who act at once don't overwrite each other's
-  marks, and that acknowledged work survives a crash or a power failure.
+- That the routes save the edit or the marks that were sent, accept valid requests, and send back
+  what's stored and what the proved functions answer.
+- (6) That each read asks for its own caller's seat, that only the instructor sees the history, and
+  that no route tells an outsider anything about an assignment, even that it exists. How long a
+  reply takes isn't tested.
+- (7) That marks with a stale revision are refused, even when graders act at once, and that
+  acknowledged work survives a crash or a power failure.
+- The limits on assignments, staff, submissions, edits and history entries. The gate tries the last
+  with a small limit, and `slow/run.sh` tries the real one.
