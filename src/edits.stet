@@ -111,6 +111,16 @@ pub fn Edit.applied_to(self, take rubric: Rubric, by: Str) -> Rubric {
       and before.is_least_value(new.items, by, item.price.points)
   }
 
+  claim if succeeds and self is :merge(new) {
+    result.is_current(before.items.size) and every mark in 0..before.items.size {
+      id = before.translate(mark)
+      if new.items.has(id) or before.is_taken_back(id, new.items) {
+        result.translate(mark) == before.items.size
+      }
+    }
+  }
+
+  claim if succeeds and self is :split(new) { result.is_split_of(before, new.item) }
   claim if succeeds and self is :split(new) {
     every at, part in new.parts {
       item = result.items[before.items.size + at]
@@ -121,7 +131,7 @@ pub fn Edit.applied_to(self, take rubric: Rubric, by: Str) -> Rubric {
     }
   }
 
-  // Only a merge or a split changes what marks stand for. promises.stet says how they do.
+  // Only a merge or a split changes what marks stand for.
   claim if succeeds and self is not :merge(_) and self is not :split(_) {
     every id, was in before.items { result.items[id].fate == was.fate }
   }

@@ -15,13 +15,21 @@ pub fn merging_charges_once(rubric: Rubric, merging: Merging, by: Str, marks: [I
   after = Edit.merge(merging).applied_to(rubric, by)
   charged = after.assess(marks).charged
   prove charged.has(merged)
-  prove after.could_be(merged, merged)
-  prove every i in 0..charged.size {
-    every j in 0..i { not (charged[i] == merged and charged[j] == merged) }
+  times = charged.count(id => id == merged)
+  prove times == 1 by { distinct_count(charged, merged) }
+  prove every id in charged { after.items[id].fate is not :merged(_) }
+  prove every id in charged { not merging.items.has(id) }
+  times == 1 and not charged.any(id => merging.items.has(id))
+}
+
+proof fn distinct_count(ids: [ItemId], wanted: Int) {
+  require every i in 0..ids.size {
+    every j in 0..i { ids[j] != ids[i] }
   }
 
-  prove charged.count(id => id == merged) == 1
-  charged.count(id => id == merged) == 1 and not charged.any(id => merging.items.has(id))
+  claim ids.count(id => id == wanted) == if ids.any(id => id == wanted) { 1 } else { 0 }
+
+  if ids.size > 0 { distinct_count(ids[..ids.size - 1], wanted) }
 }
 
 // A submission that carried the source needs a second look, and isn't charged for any of the parts.
@@ -223,6 +231,22 @@ pub fn taking_back_a_split_keeps_its_value(
         candidate != splitting.item and not merging.items.has(candidate)
       }
     }
+  }
+
+  // Any other split item still has a candidate that isn't a part, so only this one is taken back.
+  prove every id in merging.items { id >= rubric.items.size }
+  prove every id in rubric.items.size..divided.items.size { divided.items[id].fate is :current }
+  prove every id, item in rubric.items {
+    if item.fate is :split(was) {
+      every candidate in was.candidates {
+        candidate == splitting.item
+          or (divided.items[id].fate is :split(now) and now.candidates.has(candidate))
+      }
+    }
+  }
+
+  prove every id, item in rubric.items {
+    if item.fate is :split(_) { not divided.is_taken_back(id, merging.items) }
   }
 
   prove every id in 0..divided.items.size {
