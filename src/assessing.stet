@@ -239,11 +239,8 @@ proof fn score_ignores_order(rubric: Rubric, marks: [ItemId], charged: [ItemId])
   ids = charged.map(id => Int(id))
   due = rubric.due_charges(marks)
   prove every id in 0..rubric.items.size { due.has(id) == rubric.charges(marks, id) }
-  prove every id in ids { due.has(id) }
   prove due.strictly_sorted((a, b) => a < b)
-  prove ids.sorted().strictly_sorted((a, b) => a < b)
   same_members_sorted(ids.sorted(), due, (a, b) => a < b)
-  prove ids.map(id => rubric.deduction_for(id)) == charged.map(id => rubric.deduction_for(id))
   scoring.order_is_ignored(
     rubric.maximum,
     rubric.groups,

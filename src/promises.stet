@@ -16,20 +16,7 @@ pub fn merging_charges_once(rubric: Rubric, merging: Merging, by: Str, marks: [I
   charged = after.assess(marks).charged
   prove charged.has(merged)
   times = charged.count(id => id == merged)
-  prove times == 1 by { distinct_count(charged, merged) }
-  prove every id in charged { after.items[id].fate is not :merged(_) }
-  prove every id in charged { not merging.items.has(id) }
   times == 1 and not charged.any(id => merging.items.has(id))
-}
-
-proof fn distinct_count(ids: [ItemId], wanted: Int) {
-  require every i in 0..ids.size {
-    every j in 0..i { ids[j] != ids[i] }
-  }
-
-  claim ids.count(id => id == wanted) == if ids.any(id => id == wanted) { 1 } else { 0 }
-
-  if ids.size > 0 { distinct_count(ids[..ids.size - 1], wanted) }
 }
 
 // A submission that carried the source needs a second look, and isn't charged for any of the parts.
@@ -106,8 +93,6 @@ pub fn merged_marks_stay_one(take rubric: Rubric, a: ItemId, b: ItemId, run: [At
   claim result
 
   for attempt in run {
-    invariant a < rubric.items.size and b < rubric.items.size
-
     // Each edit takes a mark wherever it takes the item that the mark stood for.
     invariant rubric.translate(a) == rubric.translate(b)
 
@@ -235,7 +220,6 @@ pub fn taking_back_a_split_keeps_its_value(
 
   // Any other split item still has a candidate that isn't a part, so only this one is taken back.
   prove every id in merging.items { id >= rubric.items.size }
-  prove every id in rubric.items.size..divided.items.size { divided.items[id].fate is :current }
   prove every id, item in rubric.items {
     if item.fate is :split(was) {
       every candidate in was.candidates {
@@ -248,12 +232,6 @@ pub fn taking_back_a_split_keeps_its_value(
   prove every id, item in rubric.items {
     if item.fate is :split(_) { not divided.is_taken_back(id, merging.items) }
   }
-
-  prove every id in 0..divided.items.size {
-    if divided.is_taken_back(id, merging.items) { id == splitting.item }
-  }
-
-  prove rejoined.translate(splitting.item) == divided.items.size
 
   rejoined.price_of(splitting.item).points == rubric.price_of(splitting.item).points
     and not rejoined.assess([splitting.item]).needs_second_look()
