@@ -176,6 +176,36 @@ test "a grader can't get round a settled value by splitting the item and merging
   })
 }
 
+test "a split doesn't hide a dispute, or keep the instructor from settling it" with scenarios {
+  with_server(() => {
+    course = Course()
+    Course { path, ines, ann, .. } = course
+    course.add_items([2, 0])
+    _ = course.revise(ines, `{"type":"settle","item":0,"points":5}`)
+    _ = course.mark(ann, "sam", [0])
+    _ = course.revise(ann, `{"type":"merge","items":[0,1],"description":"Both"}`)
+    _ = course.revise(ann, halving(2))
+
+    // Sam is still charged Ann's value, and not the one that Ines settled.
+    expect course.submission("sam").text_at("score") == "20.00"
+    disputes = ines.get("{path}/disputes")
+    expect disputes.int_at("items.size") == 1
+    expect disputes.json_at("items.0.proposals")
+      == `[{"by":"ines","points":5.00},{"by":"ann","points":0.00}]`
+    expect disputes.json_at("items.0.candidates") == "[3,4]"
+
+    settlement = `{"type":"settle","item":2,"points":5}`
+    expect course.revise(ann, settlement).status() == 403
+    expect course.revise(ines, settlement).int_at("scores_changed") == 1
+    expect ines.get("{path}/disputes").int_at("items.size") == 0
+
+    // That doesn't decide which half applies, or what the halves cost.
+    sam = course.submission("sam")
+    expect sam.text_at("score") == "15.00" and sam.json_at("needs_second_look") == "true"
+    expect ines.get("{path}/rubric").text_at("items.1.points") == "6.00"
+  })
+}
+
 test "marks are carried through a merge and a reweighting" with scenarios {
   with_server(() => {
     course = Course()
