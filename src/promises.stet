@@ -1,8 +1,9 @@
 // The promises in NOTES.md, from an edit or a run of edits through to what a student is charged.
 // Nothing calls these functions. They're here to be proved, for every rubric and any marks.
-import ./edits { Merging, Splitting, Edit }
+import ./edits { Edit, Merging, Splitting, Valuation }
 import ./price { Proposal }
 import ./rubric { Item, ItemId, Rubric, split_keeps_score }
+import ./scoring { Points }
 
 // However many of the sources a submission carried, it's charged for the merged item exactly once,
 // and for none of the sources.
@@ -144,8 +145,7 @@ fn Attempt.may_replace_value(self, item: ItemId, person: Str) -> Bool {
 }
 
 // Someone's value for an item follows its marks through any run of edits, until it's settled or
-// they change it themselves. If it's not in force, the item is listed as disputed, or the marks
-// are listed for a second look.
+// they change it themselves. If it's not in force, the item is listed as disputed.
 pub fn no_value_is_overruled_unseen(
   take rubric: Rubric,
   mark: ItemId,
@@ -164,9 +164,19 @@ pub fn no_value_is_overruled_unseen(
   }
 
   price = rubric.price_of(mark)
-  is_listed =
-    rubric.disputed().has(rubric.translate(mark)) or rubric.assess([mark]).needs_second_look()
+  is_listed = rubric.disputed().has(rubric.translate(mark))
   price.proposals.has(value) and (price.points == value.points or is_listed)
+}
+
+// Whatever graders have done to the rubric, the instructor can settle what any mark costs. Her
+// value is then in force, and the dispute is over.
+pub fn any_mark_can_be_settled(rubric: Rubric, mark: ItemId, by: Str, points: Points) -> Bool {
+  require mark < rubric.items.size
+  claim succeeds and result
+
+  item = rubric.translate(mark)
+  after = Edit.settle(Valuation { item, points }).applied_to(rubric, by)
+  after.price_of(mark).points == points and not after.disputed().has(item)
 }
 
 // Once someone's value is in force, no run of other people's edits makes the item cost more, unless
