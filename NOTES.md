@@ -8,8 +8,8 @@
   its old value, and a merged item costs the least of its sources.
 - **Should a settled value survive a merge or a split?** We say that it stays as a proposal, since
   those make new items. A merge with a cheaper item lowers it and opens a dispute, even if the
-  grader has just added that item. A split's parts cost what its author says, and a dispute about
-  the old item isn't listed while it's split. The instructor can settle the new items.
+  grader has just added that item. A split's parts cost what its author says. The instructor can
+  settle the new items.
 - **What does an item cost once its split is taken back, by merging all of its candidates?** We
   count the split item as one of the merge's sources, with its value and its proposals. If anyone
   but the merge's author had a value for it, then the sources that only the author has valued don't
@@ -36,8 +36,9 @@
 - Someone who merges two of their own items with different values opens a dispute, which they can
   end by reweighting the merged item.
 - A removed grader's marks, edits and proposals stay.
-- A split item can't be edited, so until its second look it keeps the points and the group that it
-  had. That group's cap still applies, as it is today.
+- A split item can be settled, but not edited in any other way, so it keeps the group that it had.
+  That group's cap still applies, as it is today. Settling it doesn't change what its parts cost.
+- A split item's dispute is listed until it's settled, even if no submission carries the item now.
 - If two undecided marks could be the same mistake, the one that was split later is charged.
 - If all of a split item's candidates are merged into one, its marks become that item and need no
   second look.

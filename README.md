@@ -47,7 +47,7 @@ who isn't on its staff.
 | `DELETE /graders/:name` | instructor | Removes a grader |
 | `GET /rubric` | staff | Shows its version, groups and items, and what became of replaced items |
 | `POST /edits` | staff | Makes one of the edits below, and returns the ids of what it added |
-| `GET /disputes` | staff | Lists the items with competing point values |
+| `GET /disputes` | staff | Lists the items with competing point values. One that has been split has its `candidates` |
 | `PUT /submissions/:student` | staff | Sets the `marks`, a list of item ids |
 | `GET /submissions/:student` | staff | Shows the translated marks, the deductions before caps, and the score |
 | `GET /submissions` | staff | Lists them all |
@@ -65,7 +65,7 @@ repeats an `Idempotency-Key` header is done once.
 | `add_item` | `description`, `points`, `group` | `group` is optional |
 | `reword` | `item`, `description` | |
 | `reweight` | `item`, `points` | Replaces the caller's proposal. It takes effect if nobody else's differs, and otherwise the item is disputed and keeps its value |
-| `settle` | `item`, `points` | For the instructor. It takes effect, and replaces all proposals |
+| `settle` | `item`, `points` | For the instructor. It takes effect, and replaces all proposals. The item may be a split one |
 | `merge` | `items`, `description` | The new item is in the first one's group. It costs the least of them, and is disputed if their values differ. Merging all of a split item's candidates takes the split back, and that item's value then competes too (see NOTES.md) |
 | `split` | `item`, `parts` | Each part has a `description` and `points`, and joins the item's group |
 | `regroup` | `item`, `group` | With no `group`, the item leaves its group |
@@ -75,12 +75,12 @@ repeats an `Idempotency-Key` header is done once.
 ## Marks
 
 Item ids are never reused, so marks may name items from any version of the rubric. An edit may only
-name current items, and otherwise gets 409. To replace a submission's marks, send the `revision`
-that you read. If someone else has marked it since, you get 409.
+name current items, or settle a split one, and otherwise gets 409. To replace a submission's marks,
+send the `revision` that you read. If someone else has marked it since, you get 409.
 
 A mark of a split item is `undecided`, and lists the `candidates` that it may mean. To take the
 second look, send the marks again with that item replaced by the candidates that apply, if any.
-Until then it costs what it did before the split, unless it could be the same mistake as another of
+Until then it costs the split item's own points, unless it could be the same mistake as another of
 the student's marks.
 
 Points run from 0 to 10,000, with two decimal places. An instructor may have 100 assignments. Each
@@ -92,9 +92,10 @@ and 1,000,000 entries in its students' histories. A write past one of those gets
 The numbers are those of the rules in NOTES.md.
 
 Proved, for every rubric and any marks (src/promises.stet, edits.stet, and the modules they call):
-- An edit is made exactly when it names current items and existing groups, has two or more sources
-  or parts if it needs them, and fits the rubric. It does what the table above says, and changes no
-  other item's wording, group, value or proposals, no other cap, and not the maximum.
+- A rubric accepts an edit exactly when it names current items (or settles a split one) and existing
+  groups, has two or more sources or parts if it needs them, and fits. It does what the table above
+  says, and changes no other item's wording, group, value or proposals, no other cap, and not the
+  maximum.
 - (1) After a merge, a submission that carried any of the sources is charged for the merged item
   exactly once, and for none of the sources. Merged marks stay one item through any later edits. No
   two of a submission's deductions could be the same item.
@@ -108,8 +109,9 @@ Proved, for every rubric and any marks (src/promises.stet, edits.stet, and the m
   if that would be less.
 - (4) A proposal changes an item's value only if nobody else's differs. Through any run of edits,
   someone's value stays with the item's marks until it's settled or they reweight it. If it isn't in
-  force, the item is listed as disputed, or its marks need a second look. Once it's in force, other
-  people can't raise the item's value, except by settling it.
+  force, the item is listed as disputed, even after a split. Once it's in force, other people can't
+  raise the item's value, except by settling it.
+- (4) The value behind any mark can be settled, which puts the new value in force and ends the dispute.
 - (4) If someone else has a value for an item, a grader who splits it and then merges the parts
   leaves it at the value that it had.
 

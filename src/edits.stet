@@ -38,13 +38,15 @@ spec fn Edit.new_item_count(self) -> Int {
   }
 }
 
-// Whether it names only current items and existing groups, and the rubric has room for it.
+// Whether it names only current items and existing groups, and the rubric has room for it. A
+// settlement may also name a split item.
 spec fn Edit.suits(self, rubric: Rubric) -> Bool {
   has_room = rubric.items.size + @new_item_count() <= max_items
   match self {
     :add_item(new) => has_group(rubric, new.group) and has_room
     :reword(new) => rubric.is_current(new.item)
-    :reweight(new) | :settle(new) => rubric.is_current(new.item)
+    :reweight(new) => rubric.is_current(new.item)
+    :settle(new) => rubric.has_own_price(new.item)
     :merge(new) => has_several(new.items)
       and has_room
       and every id in new.items { rubric.is_current(id) }

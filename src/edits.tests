@@ -26,9 +26,8 @@ fn compare_with_model(steps: List<Step>) {
       expect assessment.carried.map(id => Int(id)) == plain.carried(student)
     }
 
-    disputed = plain.disputed()
+    expect real.disputed().map(id => Int(id)) == plain.disputed()
     for id, item in real.items {
-      expect (item.fate is :current and item.price.is_disputed()) == disputed.has(id)
       expect item.price.points.units == plain.points(id) * 100
       expect item.price.proposals.map(each => (each.by, each.points.units / 100)).sorted()
         == plain.proposals(id)
@@ -47,6 +46,7 @@ test "they agree on every short run that ends by taking back a split" {
     :reweight(:ann, 4, 1),
     :reweight(:bo, 4, 1),
     :settle(4, 1),
+    :settle_split(0, 1),
     :split(:ann, 4, 0, 0),
     :split(:bo, 0, 1, 1),
     :merge(:ann, 0, 4, 4),

@@ -11,6 +11,7 @@ pub type Step =
   | add(Grader, Whole)
   | reweight(Grader, Pick, Whole)
   | settle(Pick, Whole)
+  | settle_split(Pick, Whole)
   | merge(Grader, Pick, Pick, Pick)
   | take_back(Grader, Pick)
   | split(Grader, Pick, Whole, Whole)
@@ -63,6 +64,7 @@ pub fn Model.take_step(edit self, step: Step) -> Call? {
     :reweight(grader, item, points) =>
       (copy grader.name, @reweight(grader.name, @pick(item), points))
     :settle(item, points) => ("ines", @settle(@pick(item), points))
+    :settle_split(split, points) => ("ines", @settle(try @pick_split(split)?.item, points))
     :merge(grader, a, b, c) =>
       (copy grader.name, try @merge(grader.name, Set.of([@pick(a), @pick(b), @pick(c)]).keys()))
     :take_back(grader, split) => (copy grader.name, try @take_back(grader.name, split))
@@ -115,10 +117,14 @@ fn Model.undecided(self) -> List<Mark> {
   List.filled_by(@items.size, id => copy @marks["#{id}"][0]).filter(mark => mark.could_be.size > 1)
 }
 
-fn Model.take_back(edit self, by: Str, pick: Pick) -> Text? {
+fn Model.pick_split(self, pick: Pick) -> Mark? {
   splits = @undecided()
   if splits.is_empty() { return none }
-  @merge(by, splits[pick % splits.size].could_be.keys())
+  splits[pick % splits.size]
+}
+
+fn Model.take_back(edit self, by: Str, pick: Pick) -> Text? {
+  @merge(by, (try @pick_split(pick)).could_be.keys())
 }
 
 fn Item.is_only_valued_by(self, person: Str) -> Bool {
@@ -189,7 +195,12 @@ fn Model.is_disputed(self, id: Int) -> Bool {
   Set.of(@items[id].proposals.map(proposal => proposal.1)).size > 1
 }
 
-pub fn Model.disputed(self) -> List<Int> { @current.filter(id => @is_disputed(id)) }
+pub fn Model.disputed(self) -> List<Int> {
+  Set.of(@current + @undecided().map(mark => mark.item))
+    .keys()
+    .filter(id => @is_disputed(id))
+    .sorted()
+}
 
 pub fn Model.points(self, id: Int) -> Int { @items[id].points }
 

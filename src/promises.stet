@@ -64,7 +64,7 @@ fn Attempt.made_on(self, take rubric: Rubric) -> Rubric {
   claim every id, was in before.items {
     if was.fate is :split(_) and not @takes_back(was) {
       now = result.items[id]
-      now.fate is :split(_) and now.price == was.price and now.group == was.group
+      now.fate is :split(_) and now.group == was.group and (now.price == was.price or @settles(id))
     }
   }
 
@@ -110,8 +110,10 @@ fn Attempt.takes_back(self, item: Item) -> Bool {
     and split.candidates.all(id => new.items.has(id))
 }
 
+fn Attempt.settles(self, item: Int) -> Bool { @change is :settle(new) and new.item == item }
+
 // A submission stays flagged through any run of edits, until its split is taken back. Meanwhile
-// the split item keeps its price and its group.
+// the split item keeps its group, and only a settlement changes its price.
 pub fn a_flag_outlasts_edits(
   take rubric: Rubric,
   marks: [ItemId],
@@ -123,25 +125,23 @@ pub fn a_flag_outlasts_edits(
   claim result
 
   id = rubric.translate(mark)
-  was = copy rubric.items[id]
+  group = rubric.items[id].group
+  var price = copy rubric.items[id].price
   for attempt in run {
     invariant rubric.translate(mark) == id and rubric.items[id].fate is :split(_)
 
     if attempt.takes_back(rubric.items[id]) { return true }
     rubric = attempt.made_on(rubric)
+    if attempt.settles(id) { price = rubric.items[id].price }
   }
 
   now = rubric.items[id]
-  rubric.assess(marks).needs_second_look() and now.price == was.price and now.group == was.group
+  rubric.assess(marks).needs_second_look() and now.price == price and now.group == group
 }
 
 // Whether this settles the item, or is `person`'s own reweighting of it.
 fn Attempt.may_replace_value(self, item: ItemId, person: Str) -> Bool {
-  match @change {
-    :settle(new) => new.item == item
-    :reweight(new) => new.item == item and @by == person
-    else => false
-  }
+  @settles(item) or (@change is :reweight(new) and new.item == item and @by == person)
 }
 
 // Someone's value for an item follows its marks through any run of edits, until it's settled or

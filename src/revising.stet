@@ -24,6 +24,7 @@ pub fn add_routes(edit router: http.Router<Text>) {
 
 data GroupView is Json { id: GroupId, name: Text, cap: Points? }
 
+// Only a split item has `candidates`.
 data ItemView is Json {
   id: ItemId,
   description: Text,
@@ -31,6 +32,7 @@ data ItemView is Json {
   points: Points,
   proposals: List<Proposal>,
   is_disputed: Bool,
+  candidates: List<ItemId>?,
 }
 
 data ReplacedView is Json {
@@ -49,7 +51,7 @@ data RubricView is Json {
 }
 
 fn item_view(id: ItemId, item: Item) -> ItemView {
-  Item { description, group, price, .. } = item
+  Item { description, group, price, fate } = item
   ItemView {
     id,
     description,
@@ -57,6 +59,7 @@ fn item_view(id: ItemId, item: Item) -> ItemView {
     points: price.points,
     proposals: price.proposals,
     is_disputed: price.is_disputed(),
+    candidates: if fate is :split(split) { split.candidates } else { none },
   }
 }
 

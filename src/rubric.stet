@@ -88,6 +88,11 @@ pub spec fn Rubric.is_current(self, id: ItemId) -> Bool {
   id < @items.size and @items[id].fate is :current
 }
 
+// Whether marks are charged this item's own price. A split item's are, until their second look.
+pub spec fn Rubric.has_own_price(self, id: ItemId) -> Bool {
+  id < @items.size and @items[id].fate is not :merged(_)
+}
+
 fn Rubric.check_current(self, id: ItemId) {
   @check_known(id)
   if @items[id].fate is not :current { fail Refusal.replaced_item }
@@ -133,9 +138,11 @@ pub fn Rubric.reweight(edit self, id: ItemId, by: Str, points: Points) {
   @items[id].price.propose(by, points)
 }
 
-// The instructor's value is then the only proposal, so no grader's can take effect against it.
+// The instructor's value is then the only proposal, so no grader's can take effect against it. She
+// can settle a split item too, since its marks are still charged.
 pub fn Rubric.settle(edit self, id: ItemId, instructor: Str, points: Points) {
-  @check_current(id)
+  @check_known(id)
+  if @items[id].fate is :merged(_) { fail Refusal.replaced_item }
   @items[id].price = Price(instructor, points)
 }
 
@@ -154,14 +161,14 @@ pub fn Rubric.price_of(self, mark: ItemId) -> read Price {
   @items[@translate(mark)].price
 }
 
-// The current items with a proposal that isn't in force.
+// The current and split items with a proposal that isn't in force.
 pub fn Rubric.disputed(self) -> List<ItemId> {
   claim every id: ItemId {
     result.has(id)
-      == (@is_current(id) and any proposal in @items[id].price.proposals {
+      == (@has_own_price(id) and any proposal in @items[id].price.proposals {
         proposal.points != @items[id].price.points
       })
   }
 
-  @ids().filter(id => @items[id].fate is :current and @items[id].price.is_disputed())
+  @ids().filter(id => @items[id].fate is not :merged(_) and @items[id].price.is_disputed())
 }

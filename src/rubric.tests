@@ -104,6 +104,7 @@ test "a merge needs two different items that are both current" {
   _ = rubric.merged([a, b])
   expect rubric.merged([c, a]) fails :replaced_item
   expect rubric.reweight(b, "ann", 1) fails :replaced_item
+  expect rubric.settle(b, "ines", 1) fails :replaced_item
 }
 
 test "a split flags the mark, charges neither half, and moves no score" {
