@@ -266,6 +266,15 @@ test "marks have to name known items, and the revision that they replace" with s
   })
 }
 
+test "a student's number may have slashes" with scenarios {
+  with_server(() => {
+    course = Course()
+    course.add_items([4])
+    expect course.mark(course.ann, "2027%2FCS%2F001", [0]).status() == 200
+    expect course.submission("2027%2FCS%2F001").text_at("student") == "2027/CS/001"
+  })
+}
+
 test "the instructor sees which edits changed whose scores" with scenarios {
   with_server(() => {
     course = Course()
