@@ -6,6 +6,7 @@ import server/scenarios { Reply, anonymous, kill, start }
 import server/two_worlds
 import ./course { Course, halving, sign_up }
 import ./model { Model, Step, opening, students }
+import ./state { Student }
 
 fn with_server(scene: fn()) { scenarios.run(main, scene) }
 
@@ -272,6 +273,41 @@ test "a student's number may have slashes" with scenarios {
     course.add_items([4])
     expect course.mark(course.ann, "2027%2FCS%2F001", [0]).status() == 200
     expect course.submission("2027%2FCS%2F001").text_at("student") == "2027/CS/001"
+  })
+}
+
+// The server refuses any path with a control character, or with a part that's `.` or `..`.
+fn is_ambiguous_in_a_path(name: Str) -> Bool {
+  name.bytes.any(byte => byte < ' ' or byte == 127)
+    or name.split_in(ascii_set("/\\;")).any(part => part == "." or part == "..")
+}
+
+test "any student can be marked and found again, under exactly their name" (student: Student)
+    with scenarios {
+  with_server(() => {
+    course = Course()
+    Course { path, ines, ann, .. } = course
+    course.add_items([4])
+    if is_ambiguous_in_a_path(student) {
+      expect course.mark(ann, student.percent_encode(), [0]).text_at("error") == "odd_path"
+      return
+    }
+
+    // The longer name has to be a different submission, and not a way into the first one's history.
+    var names: List<Student> = [student]
+    if Student.of("{student}/history") is some(longer) { names.push(longer) }
+    for name in names {
+      expect course.mark(ann, name.percent_encode(), [0]).status() == 200
+    }
+
+    listed = ines.get("{path}/submissions")
+    expect listed.int_at("results.size") == names.size
+    for at, name in names {
+      expect listed.text_at("results.{at}.student") == name
+      expect course.submission(name.percent_encode()).text_at("student") == name
+      expect ines.get("{path}/submissions/{name.percent_encode()}/history").int_at("results.size")
+        == 1
+    }
   })
 }
 
