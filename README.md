@@ -78,6 +78,9 @@ Item ids are never reused, so marks may name items from any version of the rubri
 name current items, or settle a split one, and otherwise gets 409. To replace a submission's marks,
 send the `revision` that you read. If someone else has marked it since, you get 409.
 
+A student's name is up to 100 bytes of text, percent-encoded in the path, as in `2027%2FCS%2F001`. It
+can't have a control character, or a part that's just `.` or `..`.
+
 A mark of a split item is `undecided`, and lists the `candidates` that it may mean. To take the
 second look, send the marks again with that item replaced by the candidates that apply, if any.
 Until then it costs the split item's own points, unless it could be the same mistake as another of

@@ -9,14 +9,14 @@ import ./edits { Edit }
 import ./paging { Page, PageSize, Wanted }
 import ./rubric { ItemId, Rubric }
 import ./scoring { GroupId, Points }
-import ./state { ChangeKey, database, EditRecord, opened, ScoreChange, State, Student }
+import ./state { ChangeKey, database, EditRecord, opened, ScoreChange, State, student_named }
 
 const max_score_changes = 1_000_000  // for one assignment
 
 pub fn add_routes(edit router: http.Router<Text>) {
   router.read("GET /assignments/:id/edits", list_edits)
   router.read("GET /assignments/:id/edits/:version/scores", list_scores_changed)
-  router.read("GET /assignments/:id/submissions/:student/history", list_changes)
+  router.read("GET /assignments/:id/submissions/:student*/history", list_changes)
 }
 
 // Records a change to the score of the submission with this revision, under the rubric's latest
@@ -196,14 +196,15 @@ fn list_changes(
   caller: SignedIn<Text>,
   request: Request,
   id: Str,
-  student: Student,
+  student: http.WithSlashes,
   wanted: Wanted,
 ) -> Page<ChangeView> {
+  name = student_named(student)
   database.read(request, state => {
     viewer = instructor_for(state, caller, id)
-    if not state.submissions.has((id, student)) { fail error.not_found() }
+    if not state.submissions.has((id, name)) { fail error.not_found() }
 
-    rows = state.score_changes.all().under((id, student))
+    rows = state.score_changes.all().under((id, name))
     Page(rows.page(wanted.from, wanted.limit, ((_, _, version, revision), stored) => {
       ScoreChange { from, to, cause } = viewer.open(stored)
       match cause {

@@ -536,7 +536,7 @@ fn set_up_customer(name: Str) -> Customer {
     refused: [
       (ann, "POST DELETE /assignments/:id/graders/*"),
       (ann, "GET /assignments/:id/edits/*"),
-      (ann, "GET /assignments/:id/submissions/:student/history"),
+      (ann, "GET /assignments/:id/submissions/:student*/history"),
     ],
     leavers: [(bo, ines.new_request("DELETE", "{path}/graders/{bo.name}", ""))],
   }

@@ -10,13 +10,13 @@ import ./history
 import ./paging { Page, Wanted }
 import ./rubric { ItemId, max_items, Refusal, Rubric }
 import ./scoring { GroupId, Points }
-import ./state { database, ScoreChange, Student, Submission }
+import ./state { database, ScoreChange, student_named, Submission }
 
 const max_submissions = 5_000
 
 pub fn add_routes(edit router: http.Router<Text>) {
-  router.write("PUT /assignments/:id/submissions/:student", mark)
-  router.read("GET /assignments/:id/submissions/:student", show)
+  router.write("PUT /assignments/:id/submissions/:student*", mark)
+  router.read("GET /assignments/:id/submissions/:student*", show)
   router.read("GET /assignments/:id/submissions", list_all)
   router.read("GET /assignments/:id/second-look", list_flagged)
 }
@@ -65,9 +65,10 @@ fn mark(
   caller: SignedIn<Text>,
   request: Request,
   id: Str,
-  student: Student,
+  student: http.WithSlashes,
   new: Marking,
 ) -> Response {
+  name = student_named(student)
   database.write(request, caller, (state, tx) => {
     viewer = access.writer_for(state, tx, id)
     current = viewer.rubric(state)
@@ -75,7 +76,7 @@ fn mark(
       current.check_known(item) catch Refusal(refusal) { fail refusal.error() }
     }
 
-    earlier = viewer.submission(state, student)
+    earlier = viewer.submission(state, name)
     if new.revision != (earlier?.revision else 0) {
       fail error.conflict("These marks have changed. Read them again.", code: "stale_revision")
     }
@@ -85,24 +86,30 @@ fn mark(
     }
 
     submission = Submission { marks: new.marks, revision: new.revision + 1, by: viewer.name() }
-    state.submissions.put((id, student), Private(id, submission))
+    state.submissions.put((id, name), Private(id, submission))
 
-    shown = view(current, student, submission)
+    shown = view(current, name, submission)
     change = ScoreChange {
       from: earlier.map(replaced => current.assess(replaced.marks).score),
       to: shown.score,
       cause: :marked(by: viewer.name(), at: tx.now, marks: new.marks),
     }
 
-    history.record(edit state, viewer, student, submission.revision, change)
+    history.record(edit state, viewer, name, submission.revision, change)
     http.json_of(200, shown)
   })
 }
 
-fn show(caller: SignedIn<Text>, request: Request, id: Str, student: Student) -> SubmissionView {
+fn show(
+  caller: SignedIn<Text>,
+  request: Request,
+  id: Str,
+  student: http.WithSlashes,
+) -> SubmissionView {
+  name = student_named(student)
   database.read(request, state => {
     viewer = access.viewer_for(state, caller, id)
-    view(viewer.rubric(state), student, error.found(viewer.submission(state, student)))
+    view(viewer.rubric(state), name, error.found(viewer.submission(state, name)))
   })
 }
 
