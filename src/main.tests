@@ -40,6 +40,15 @@ test "the instructor chooses the graders" with scenarios {
   })
 }
 
+test "nobody joins under an email address, which no instructor could add as a grader"
+    with scenarios {
+  with_server(() => {
+    form = "name=cy@example.edu&password=a+long+password"
+    expect anonymous().post("/join", form, :form).status() == 400
+    expect anonymous().post("/login", form, :form).status() == 401
+  })
+}
+
 // The access test below can't repeat a merge or a split, since each replaces its items.
 test "a grader who was removed can't merge or split" with scenarios {
   with_server(() => {
