@@ -1,8 +1,9 @@
 // These tests run the real server on a simulated network, disk and clock.
+import json
 import tasks
 import server/access_test { Customer }
 import server/request_search
-import server/scenarios { Reply, anonymous, kill, start }
+import server/scenarios { Reply, anonymous, as_user, kill, start }
 import server/two_worlds
 import ./course { Course, halving, sign_up }
 import ./model { Model, Step, opening, students }
@@ -46,6 +47,25 @@ test "nobody joins under an email address, which no instructor could add as a gr
     form = "name=cy@example.edu&password=a+long+password"
     expect anonymous().post("/join", form, :form).status() == 400
     expect anonymous().post("/login", form, :form).status() == 401
+  })
+}
+
+test "whoever can join can be made a grader, and removed again" (rest: Text) with scenarios {
+  name = "cy{rest}{each("", "@", "@example.edu")}"
+  with_server(() => {
+    course = Course()
+    login = json.object().put("name", name).put("password", "a long password").finish()
+    joined = anonymous().post("/join", login)
+    if joined.status() != 200 {
+      expect joined.text_at("error") == "bad_name"
+      return
+    }
+
+    newcomer = as_user("newcomer").with_login(joined)
+    expect course.add_grader(name).status() == 201
+    expect newcomer.get(course.path).text_at("your_role") == "grader"
+    expect course.ines.delete("{course.path}/graders/{name.percent_encode()}").status() == 204
+    expect newcomer.get(course.path).status() == 404
   })
 }
 
