@@ -44,6 +44,8 @@
   second look.
 - Once a history is full, nothing more can be marked, and an edit is refused unless all of the
   scores that it moves fit. An edit that moves none is still made.
+- An older account that's named by an email address can log in and be an instructor, but can't be
+  added as a grader.
 - Student names are compared exactly, so `Sam` and `sam` are two submissions.
 - Nothing can be deleted but a grader's seat: not an account, an assignment, a submission, an item
   or a group. An assignment's title, maximum and instructor, and a group's name, can't be changed.

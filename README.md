@@ -34,7 +34,8 @@ call GET $a/submissions/sam/history
 ## Routes
 
 Anyone can make an account with `POST /join`, which takes a `name` and a `password`, as `POST /login`
-does. Both return a bearer token, and `POST /logout` ends it. Students have no accounts.
+does. Both return a bearer token, and `POST /logout` ends it. A name can't be an email address, or
+have an `@` after its first character. Students have no accounts.
 
 `POST /assignments` takes a `title` and a `maximum`, and makes the caller its instructor.
 `GET /assignments` lists the caller's. The rest are under `/assignments/:id`, and give 404 to anyone

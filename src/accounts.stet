@@ -1,5 +1,6 @@
 // Signing up, and logging in and out. An account can't be renamed or deleted, so a name in a rubric
 // or in a score's history always means the same person.
+import error
 import server/http { Anyone, NoLimit, Request, Response, SignedIn }
 import server/members
 import server/verbs { Verbs }
@@ -17,7 +18,14 @@ pub fn add_routes(edit router: http.Router<Text>) {
 
 // server/members limits the rate of these two itself.
 fn join(_: Anyone<NoLimit>, request: Request) -> Response {
-  members.sign_up_by_name(request, database)
+  members.sign_up_and_log_in(request, members.login_in(request, "name"), database, (_, member) => {
+    // We send no mail, so an address would stay unconfirmed, and couldn't be added as a grader.
+    if member.unconfirmed {
+      fail error.bad_request("Choose a name that isn't an email address.", code: "bad_name")
+    }
+
+    member.to_member().to_response()
+  })
 }
 
 fn log_in(_: Anyone<NoLimit>, request: Request) -> Response {
