@@ -69,17 +69,29 @@ test "whoever can join can be made a grader, and removed again" (rest: Text) wit
   })
 }
 
-// The access test below can't repeat a merge or a split, since each replaces its items.
-test "a grader who was removed can't merge or split" with scenarios {
+// The access test below misses a kind of edit, since it can't repeat one that replaces its items.
+test "nobody off the staff can make any kind of edit" with scenarios {
   with_server(() => {
-    course = Course()
-    course.add_items([2, 2])
+    (course, other) = (Course(), Course("other"))
+    course.add_items([2, 2, 2])
     _ = course.ines.delete("{course.path}/graders/bo")
-    for change in [`{"type":"merge","items":[0,1],"description":"Both"}`, halving(0)] {
-      expect course.revise(course.bo, change).status() == 404
-    }
+    for made, change in [
+      `{"type":"add_item","description":"Slip","points":1}`,
+      `{"type":"add_group","name":"Style"}`,
+      `{"type":"set_cap","group":0,"cap":3}`,
+      `{"type":"regroup","item":0,"group":0}`,
+      `{"type":"reword","item":0,"description":"Long lines"}`,
+      `{"type":"reweight","item":0,"points":5}`,
+      `{"type":"settle","item":0,"points":1}`,
+      `{"type":"merge","items":[0,1],"description":"Both"}`,
+      halving(2),
+    ] {
+      for outsider in [course.bo, other.ines] {
+        expect course.revise(outsider, change).status() == 404
+      }
 
-    expect course.ines.get("{course.path}/rubric").int_at("version") == 2
+      expect course.revise(course.ines, change).int_at("version") == 4 + made
+    }
   })
 }
 
