@@ -8,18 +8,31 @@
   its old value, and a merged item costs the least of its sources.
 - **Should a settled value survive a merge or a split?** We say that it stays as a proposal, since
   those make new items. A merge with a cheaper item lowers it and opens a dispute, even if the
-  grader has just added that item. A split's parts cost what its author says. The instructor can
-  settle the new items.
+  grader has just added that item. A split's parts cost what its author says, with no dispute, so a
+  grader can lower a settled value by splitting it and taking the second looks. The instructor can
+  settle the new items. We could instead keep a settled value in force until she does.
 - **What does an item cost once its split is taken back, by merging all of its candidates?** We
   count the split item as one of the merge's sources, with its value and its proposals. If anyone
   but the merge's author had a value for it, then the sources that only the author has valued don't
   count toward the least. So a grader who splits an item and merges the parts has only proposed a
   value. If someone else merges them, it costs the least, and is disputed if the values differ.
+  This goes for the instructor too. If she settles both parts of a grader's 10-point item at 1 and
+  merges them, it costs 10 until she settles again. Her own merge could instead count as settling.
 - **Should adding an item send earlier submissions back for a second look?** We say no, since
   nearly every submission would then be listed nearly all the time. Only a split does.
 - **Are caps "point values" for the instructor to settle?** We say no. Any grader may change a cap.
   So a grader can make a settled item cost nothing, by moving it to a group that's capped at 0. That
   opens no dispute, and only the history shows it.
+- **Should an edit be refused if the rubric has changed since its author read it?** We say only if
+  it names a replaced item. So the later of two caps, wordings or regroupings wins without warning,
+  and a settlement ends proposals that the instructor hadn't seen. The record has them all, which is
+  as far as rule 7 goes for edits. An edit could instead send the version, as marks send a revision.
+- **Should some of an assignment's room be kept for its instructor?** We keep none. One grader can
+  use all 500 items with one split, or all of the edits or the history with a runaway script, and
+  that can't be undone. Once the edits are used, not even a dispute can be settled.
+- **May anyone make an account?** We say yes, which only suits a trusted network. An assignment with
+  a full history takes about 110 MB of memory, and each account may have 100. An edit to the largest
+  assignment also holds up everyone's writes for most of a second. Joining could need an invitation.
 
 ## Rules that must always hold
 1. Merging items never charges a student twice for the merged mistake.
@@ -39,7 +52,8 @@
 - A split item can be settled, but not edited in any other way, so it keeps the group that it had.
   That group's cap still applies, as it is today. Settling it doesn't change what its parts cost.
 - A split item's dispute is listed until it's settled, even if no submission carries the item now.
-- If two undecided marks could be the same mistake, the one that was split later is charged.
+- If two undecided marks could be the same mistake, the one that was split earlier isn't charged,
+  even if the later one isn't either, because of a third mark.
 - If all of a split item's candidates are merged into one, its marks become that item and need no
   second look.
 - Once a history is full, nothing more can be marked, and an edit is refused unless all of the

@@ -115,13 +115,16 @@ Proved, for every rubric and any marks (src/promises.stet, edits.stet, and the m
   someone's value stays with the item's marks until it's settled or they reweight it. If it isn't in
   force, the item is listed as disputed, even after a split. Once it's in force, other people can't
   raise the item's value, except by settling it.
-- (4) The value behind any mark can be settled, which puts the new value in force and ends the dispute.
-- (4) If someone else has a value for an item, a grader who splits it and then merges the parts
-  leaves it at the value that it had.
+- (4) Whatever a mark stands for today can be settled. That puts the value in force, and ends the
+  dispute.
+- (4) If someone else has a value for an item, a grader who splits it and merges the parts, with no
+  edit in between, leaves it at the value that it had.
 
 Rule 4 is about an item's value, and not a student's score. A merge with a cheaper item does lower
-the value while the dispute is open. A cap, a regrouping or new marks can change a score with no
-dispute at all, though each is on record.
+the value while the dispute is open, and someone's own merge can raise their value. A cap, a
+regrouping, new marks or a merge of a split item's part can change a score with no dispute at all,
+though each is on record. And once an assignment's edits or history are full, the service can refuse
+an edit that the rubric would accept, even a settlement.
 
 Proved for every route that writes, including any that's added later (src/state.stet). All but the
 last are also checked on every write:
@@ -148,6 +151,7 @@ Only tested, mostly against a plain model in src/model.tests:
   that no route tells an outsider anything about an assignment, even that it exists. How long a
   reply takes isn't tested.
 - (7) That marks with a stale revision are refused, even when graders act at once, and that
-  acknowledged work survives a crash or a power failure.
+  acknowledged work survives a crash or a power failure. Edits have no revision, so the later of two
+  caps, wordings or regroupings wins.
 - The limits on assignments, staff, submissions, edits and history entries. The gate tries the last
   with a small limit, and `slow/run.sh` tries the real one.

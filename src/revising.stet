@@ -18,7 +18,7 @@ pub fn add_routes(edit router: http.Router<Text>) {
   router.read("GET /assignments/:id/rubric", show)
   router.read("GET /assignments/:id/disputes", list_disputes)
 
-  // An edit scores every submission twice, which takes about 0.3 s on the largest assignment.
+  // An edit scores every submission twice, which takes up to 0.8 s on the largest assignment.
   router.with(http.Options { cpu: 3s }, group => group.write("POST /assignments/:id/edits", revise))
 }
 
