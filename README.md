@@ -33,9 +33,9 @@ call GET $a/submissions/sam/history
 
 ## Routes
 
-Anyone can make an account with `POST /join`, which takes a `name` and a `password`, as `POST /login`
-does. Both return a bearer token, and `POST /logout` ends it. A name can't be an email address, or
-have an `@` after its first character. Students have no accounts.
+Anyone can make an account with `POST /join`, which takes a `name` and a `password`, as `POST
+/login` does. Both return a bearer token, and `POST /logout` ends it. A name can't be an email
+address, or have an `@` after its first character. Students have no accounts.
 
 `POST /assignments` takes a `title` and a `maximum`, and makes the caller its instructor.
 `GET /assignments` lists the caller's. The rest are under `/assignments/:id`, and give 404 to anyone
@@ -57,9 +57,9 @@ who isn't on its staff.
 | `GET /edits/:version/scores` | instructor | Lists the scores that one edit moved |
 | `GET /submissions/:student/history` | instructor | Lists a student's markings, and the edits that moved their score |
 
-Lists other than `/disputes` have `results` and `next`. Pass `next` as `?from=` for the following page,
-and `?limit=` for up to 500 at a time. An error is `{"error": code, "message": text}`. A write that
-repeats an `Idempotency-Key` header is done once.
+Lists other than `/disputes` have `results` and `next`. Pass `next` as `?from=` for the following
+page, and `?limit=` for up to 500 at a time. An error is `{"error": code, "message": text}`. A write
+that repeats an `Idempotency-Key` header is done once.
 
 | An edit's `type` | Its fields | Notes |
 |-|-|-|
@@ -79,8 +79,8 @@ Item ids are never reused, so marks may name items from any version of the rubri
 name current items, or settle a split one, and otherwise gets 409. To replace a submission's marks,
 send the `revision` that you read. If someone else has marked it since, you get 409.
 
-A student's name is up to 100 bytes of text, percent-encoded in the path, as in `2027%2FCS%2F001`. It
-can't have a control character, or a part that's just `.` or `..`.
+A student's name is up to 100 bytes of text, percent-encoded in the path, as in `2027%2FCS%2F001`.
+It can't have a control character, or a part that's just `.` or `..`.
 
 A mark of a split item is `undecided`, and lists the `candidates` that it may mean. To take the
 second look, send the marks again with that item replaced by the candidates that apply, if any.
