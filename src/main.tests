@@ -334,6 +334,12 @@ test "any student can be marked and found again, under exactly their name" (stud
       return
     }
 
+    // The server uses this one character in place of a parameter that it can't read.
+    if student == "\u{FFFD}" {
+      expect course.mark(ann, student.percent_encode(), [0]).status() == 404
+      return
+    }
+
     // The longer name has to be a different submission, and not a way into the first one's history.
     var names: List<Student> = [student]
     if Student.of("{student}/history") is some(longer) { names.push(longer) }
