@@ -323,6 +323,21 @@ fn is_ambiguous_in_a_path(name: Str) -> Bool {
     or name.split_in(ascii_set("/\\;")).any(part => part == "." or part == "..")
 }
 
+// The server puts this in place of a parameter that it can't read.
+const unreadable = "\u{FFFD}"
+
+test "a student's name can't be blank, too long or unreadable" with scenarios {
+  with_server(() => {
+    course = Course()
+    for name in [" ", "a".repeat(101), unreadable] {
+      expect course.mark(course.ann, name.percent_encode(), []).status() == 404
+    }
+
+    expect course.mark(course.ann, "a".repeat(100), []).status() == 200
+    expect course.ines.get("{course.path}/submissions").int_at("results.size") == 1
+  })
+}
+
 test "any student can be marked and found again, under exactly their name" (student: Student)
     with scenarios {
   with_server(() => {
@@ -334,11 +349,7 @@ test "any student can be marked and found again, under exactly their name" (stud
       return
     }
 
-    // The server uses this one character in place of a parameter that it can't read.
-    if student == "\u{FFFD}" {
-      expect course.mark(ann, student.percent_encode(), [0]).status() == 404
-      return
-    }
+    if student == unreadable { return }  // The test above has this one.
 
     // The longer name has to be a different submission, and not a way into the first one's history.
     var names: List<Student> = [student]
