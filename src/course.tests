@@ -27,18 +27,27 @@ pub fn Course.revise(self, person: TestClient, change: Str) -> Reply {
   person.post("{@path}/edits", change)
 }
 
-// Ann adds an item for each of these values. On a new rubric, their ids count from 0.
-pub fn Course.add_items(self, values: [Int]) {
-  for points in values {
-    item = json.object().put("type", "add_item").put("description", "Mistake").put("points", points)
-    expect @revise(@ann, item.finish()).status() == 201
-  }
+// On a new rubric, the items' ids count from 0.
+pub fn Course.add_item(self, person: TestClient, points: Int) {
+  item = json.object().put("type", "add_item").put("description", "Mistake").put("points", points)
+  expect @revise(person, item.finish()).status() == 201
 }
 
-// Splits an item into halves that cost 1 and 6.
-pub fn halving(item: Int) -> Text {
-  parts = `[{"description":"Mild","points":1},{"description":"Grave","points":6}]`
-  "\{\"type\":\"split\",\"item\":{item},\"parts\":{parts}}"
+// Ann adds an item for each of these values.
+pub fn Course.add_items(self, values: [Int]) {
+  for points in values { @add_item(@ann, points) }
+}
+
+data Half is json.Json { description: Text, points: Int }
+
+// Splits an item into halves with these values.
+pub fn halving(item: Int, mild: Int = 1, grave: Int = 6) -> Text {
+  parts = [Half { description: "Mild", points: mild }, Half { description: "Grave", points: grave }]
+  json.object().put("type", "split").put("item", item).put("parts", parts).finish()
+}
+
+pub fn merging(items: [Int]) -> Text {
+  json.object().put("type", "merge").put("items", items).put("description", "Merged").finish()
 }
 
 pub fn Course.mark(

@@ -5,7 +5,7 @@ import server/access_test { Customer }
 import server/request_search
 import server/scenarios { Reply, anonymous, as_user, kill, start }
 import server/two_worlds
-import ./course { Course, halving, sign_up }
+import ./course { Course, halving, merging, sign_up }
 import ./model { Model, Step, opening, students }
 import ./state { Student }
 
@@ -215,6 +215,101 @@ test "a grader can't get round a settled value by splitting the item and merging
     expect ines.get("{path}/second-look").int_at("results.size") == 0
     expect ines.get("{path}/disputes").json_at("items.0.proposals")
       == `[{"by":"ines","points":5.00},{"by":"ann","points":0.00}]`
+  })
+}
+
+// Expects this item to be the only one in dispute. `proposals` is in JSON.
+fn expect_dispute(course: Course, item: Int, points: Str, proposals: Str) {
+  disputes = course.ines.get("{course.path}/disputes")
+  expect disputes.int_at("items.size") == 1 and disputes.int_at("items.0.id") == item
+  expect disputes.text_at("items.0.points") == points
+  expect disputes.json_at("items.0.proposals") == proposals
+}
+
+test "a merge with a cheaper item keeps the instructor's value" with scenarios {
+  with_server(() => {
+    course = Course()
+    Course { ines, ann, bo, .. } = course
+    course.add_item(ann, 3)
+    _ = course.revise(ines, `{"type":"settle","item":0,"points":5}`)
+    course.add_item(bo, 0)
+    expect course.mark(ann, "sam", [0]).text_at("score") == "15.00"
+    expect course.mark(ann, "tia", [1]).text_at("score") == "20.00"
+
+    merge = course.revise(bo, merging([1, 0]))
+    expect_dispute(course, 2, "5.00", `[{"by":"bo","points":0.00},{"by":"ines","points":5.00}]`)
+    for student in ["sam", "tia"] {
+      expect course.submission(student).text_at("score") == "15.00"
+    }
+
+    expect merge.int_at("scores_changed") == 1
+  })
+}
+
+test "a merge of parts that the instructor has settled keeps her value" with scenarios {
+  with_server(() => {
+    course = Course()
+    Course { ines, ann, .. } = course
+    course.add_item(ann, 10)
+    _ = course.mark(ann, "sam", [0])
+    _ = course.revise(ann, halving(0, 4, 6))
+    _ = course.revise(ines, `{"type":"settle","item":1,"points":1}`)
+    _ = course.revise(ines, `{"type":"settle","item":2,"points":1}`)
+
+    _ = course.revise(ines, merging([1, 2]))
+    expect_dispute(course, 3, "1.00", `[{"by":"ann","points":10.00},{"by":"ines","points":1.00}]`)
+    sam = course.submission("sam")
+    expect sam.text_at("score") == "19.00" and sam.json_at("needs_second_look") == "false"
+  })
+}
+
+test "a merge that takes back a split keeps the instructor's value, whoever sends it"
+    with scenarios {
+  with_server(() => {
+    course = Course()
+    Course { ines, ann, bo, .. } = course
+    course.add_item(ines, 5)
+    _ = course.mark(ann, "sam", [0])
+    _ = course.revise(bo, halving(0, 2, 3))
+
+    merge = course.revise(if each(true, false) { ann } else { ines }, merging([1, 2]))
+    disputes = ines.get("{course.path}/disputes")
+    expect disputes.int_at("items.0.id") == 3 and disputes.text_at("items.0.points") == "5.00"
+    expect disputes.int_at("items.0.proposals.size") == 3
+    expect course.submission("sam").text_at("score") == "15.00"
+    expect merge.int_at("scores_changed") == 0
+  })
+}
+
+test "a merge costs the least of the instructor's values" with scenarios {
+  with_server(() => {
+    course = Course()
+    Course { ines, ann, bo, .. } = course
+    course.add_item(ines, 5)
+    course.add_item(ines, 4)
+    course.add_item(ann, 1)
+    expect course.mark(ann, "sam", [0, 1, 2]).text_at("score") == "10.00"
+
+    _ = course.revise(bo, merging([2, 0, 1]))
+    proposals =
+      `[{"by":"ann","points":1.00},{"by":"ines","points":5.00},{"by":"ines","points":4.00}]`
+    expect_dispute(course, 3, "4.00", proposals)
+    expect course.submission("sam").text_at("score") == "16.00"
+  })
+}
+
+test "a merge doesn't favor a proposal of the instructor's that isn't in force" with scenarios {
+  with_server(() => {
+    course = Course()
+    Course { ines, ann, bo, .. } = course
+    course.add_item(ann, 3)
+    _ = course.revise(ines, `{"type":"reweight","item":0,"points":6}`)
+    expect_dispute(course, 0, "3.00", `[{"by":"ann","points":3.00},{"by":"ines","points":6.00}]`)
+    course.add_item(bo, 2)
+
+    _ = course.revise(bo, merging([0, 1]))
+    proposals = `[{"by":"ann","points":3.00},{"by":"ines","points":6.00},{"by":"bo","points":2.00}]`
+    expect_dispute(course, 2, "2.00", proposals)
   })
 }
 
