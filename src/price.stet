@@ -26,6 +26,11 @@ pub fn Price.has_proposal_by_other_than(self, person: Str) -> Bool {
   @proposals.any(proposal => proposal.by != person)
 }
 
+// Whether one of this person's proposals is the value in force.
+pub spec fn Price.has_value_of(self, person: Str) -> Bool {
+  any proposal in @proposals { proposal.by == person and proposal.points == @points }
+}
+
 pub spec fn Price.is_against(self, by: Str, points: Points) -> Bool {
   any other in @proposals { other.by != by and other.points != points }
 }

@@ -179,6 +179,48 @@ pub fn any_mark_can_be_settled(rubric: Rubric, mark: ItemId, by: Str, points: Po
   after.price_of(mark).points == points and not after.disputed().has(item)
 }
 
+// If an item with the instructor's value joins a merge, the merged item has her value too.
+pub fn merging_keeps_the_instructors_value(
+  rubric: Rubric,
+  merging: Merging,
+  by: Str,
+  instructor: Str,
+) -> Rubric {
+  proved require any id, item in rubric.items {
+    rubric.joins(id, merging.items) and item.price.has_value_of(instructor)
+  }
+
+  claim if succeeds {
+    result.items[rubric.items.size].price.has_value_of(instructor)
+  }
+
+  Edit.merge(merging).applied_to(rubric, by)
+}
+
+// Once the instructor's value is in force for a mark, then whatever anyone does to the rubric, the
+// mark costs a value that she has named, and no more than it did, until she decides otherwise.
+pub fn the_instructors_value_outlasts_edits(
+  take rubric: Rubric,
+  mark: ItemId,
+  instructor: Str,
+  run: [Attempt],
+) -> Bool {
+  proved require mark < rubric.items.size and rubric.price_of(mark).has_value_of(instructor)
+  claim result
+
+  points = rubric.price_of(mark).points
+  for attempt in run {
+    invariant mark < rubric.items.size and rubric.price_of(mark).has_value_of(instructor)
+    invariant rubric.price_of(mark).points <= points
+
+    if attempt.may_replace_value(rubric.translate(mark), instructor) { return true }
+    rubric = attempt.made_on(rubric)
+  }
+
+  price = rubric.price_of(mark)
+  price.proposals.has(Proposal { by: instructor, points: price.points }) and price.points <= points
+}
+
 // Once someone's value is in force, no run of other people's edits makes the item cost more, unless
 // one of them settles it.
 pub fn no_value_is_raised_by_others(
