@@ -5,19 +5,10 @@
   guessing. We keep charging the old item's points in its old group, so a split moves no score.
 - **When do point values compete?** We say: whenever the values that people have named for one item
   differ, whether by reweighting it or by merging items. Until that ends, a reweighted item keeps
-  its old value, and a merged item costs the least of its sources.
-- **Should a settled value survive a merge or a split?** We say that it stays as a proposal, since
-  those make new items. A merge with a cheaper item lowers it and opens a dispute, even if the
-  grader has just added that item. A split's parts cost what its author says, with no dispute, so a
-  grader can lower a settled value by splitting it and taking the second looks. The instructor can
-  settle the new items. We could instead keep a settled value in force until she does.
-- **What does an item cost once its split is taken back, by merging all of its candidates?** We
-  count the split item as one of the merge's sources, with its value and its proposals. If anyone
-  but the merge's author had a value for it, then the sources that only the author has valued don't
-  count toward the least. So a grader who splits an item and merges the parts has only proposed a
-  value. If someone else merges them, it costs the least, and is disputed if the values differ.
-  This goes for the instructor too. If she settles both parts of a grader's 10-point item at 1 and
-  merges them, it costs 10 until she settles again. Her own merge could instead count as settling.
+  its old value, and a merged item costs what the rules below say.
+- **Should a settled value survive a split?** A split's parts cost what its author says, with no
+  dispute, so a grader can lower a settled value by splitting it and taking the second looks. The
+  instructor can settle the new items.
 - **Should adding an item send earlier submissions back for a second look?** We say no, since
   nearly every submission would then be listed nearly all the time. Only a split does.
 - **Are caps "point values" for the instructor to settle?** We say no. Any grader may change a cap.
@@ -39,13 +30,19 @@
 2. Splitting an item flags every submission that carried it, and nobody is charged for a part that
    no grader chose.
 3. A score is the maximum minus its capped deductions, and is never below zero.
-4. No grader overrules someone else's point value for an item. Only the instructor settles it.
+4. No grader overrules someone else's point value for an item. Only the instructor settles it. If
+   an item with the instructor's value joins a merge, the merged item has the instructor's value
+   too, even if that raises a grader's.
 5. Every change to a score is on record with what caused it, and the record is never rewritten.
 6. Only an assignment's instructor and graders see or change its rubric and marks.
 7. Work that was acknowledged is never lost, whether to a crash or to a grader who hadn't seen it.
 
 ## Other rules
-- A value that the instructor sends as `reweight` competes like anyone's. Only `settle` overrules.
+- A value that the instructor sends as `reweight` competes like anyone's, and has no weight in a
+  merge unless it's in force. Only `settle` ends other people's proposals.
+- If a merge without the instructor's value takes back a split item that anyone but its author had a
+  value for, then the joining items that only the author has valued don't count toward the least. So
+  a grader who splits an item and merges the parts has only proposed a value.
 - Someone who merges two of their own items with different values opens a dispute, which they can
   end by reweighting the merged item.
 - A removed grader's marks, edits and proposals stay.

@@ -67,11 +67,22 @@ that repeats an `Idempotency-Key` header is done once.
 | `reword` | `item`, `description` | |
 | `reweight` | `item`, `points` | Replaces the caller's proposal. It takes effect if nobody else's differs, and otherwise the item is disputed and keeps its value |
 | `settle` | `item`, `points` | For the instructor. It takes effect, and replaces all proposals. The item may be a split one |
-| `merge` | `items`, `description` | The new item is in the first one's group. It costs the least of them, and is disputed if their values differ. Merging all of a split item's candidates takes the split back, and that item's value then competes too (see NOTES.md) |
+| `merge` | `items`, `description` | The new item is in the first one's group. What it costs is below |
 | `split` | `item`, `parts` | Each part has a `description` and `points`, and joins the item's group |
 | `regroup` | `item`, `group` | With no `group`, the item leaves its group |
 | `add_group` | `name`, `cap` | `cap` is optional |
 | `set_cap` | `group`, `cap` | With no `cap`, the group has none |
+
+### What a merged item costs
+
+The items that join a merge are its sources, and any split item that it takes back by merging all of
+its candidates. An item has the instructor's value when one of her proposals for it equals its
+points in force, however she named that value.
+
+If any joining item has the instructor's value, the merged item costs the least of those that have
+it, whoever sends the merge. Otherwise it costs the least of the joining items (NOTES.md has an
+exception, for taking back a split). Either way it keeps every proposal, and is disputed if they
+differ. A merge is never a settlement.
 
 ## Marks
 
@@ -97,9 +108,9 @@ The numbers are those of the rules in NOTES.md.
 
 Proved, for every rubric and any marks (src/promises.stet, edits.stet, and the modules they call):
 - A rubric accepts an edit exactly when it names current items (or settles a split one) and existing
-  groups, has two or more sources or parts if it needs them, and fits. It does what the table above
-  says, and changes no other item's wording, group, value or proposals, no other cap, and not the
-  maximum.
+  groups, has two or more sources or parts if it needs them, and fits. It does what's said above,
+  including what a merged item costs, and changes no other item's wording, group, value or
+  proposals, no other cap, and not the maximum.
 - (1) After a merge, a submission that carried any of the sources is charged for the merged item
   exactly once, and for none of the sources. Merged marks stay one item through any later edits. No
   two of a submission's deductions could be the same item.
@@ -114,24 +125,29 @@ Proved, for every rubric and any marks (src/promises.stet, edits.stet, and the m
 - (4) A proposal changes an item's value only if nobody else's differs. Through any run of edits,
   someone's value stays with the item's marks until it's settled or they reweight it. If it isn't in
   force, the item is listed as disputed, even after a split. Once it's in force, other people can't
-  raise the item's value, except by settling it.
+  raise the item's value, except by settling it, or by a merge that gives it the instructor's value.
+- (4) If an item with the instructor's value joins a merge, the merged item has her value too.
+  Through any run of edits, its marks cost a value that she has named, and no more than they did,
+  until the item is settled or she reweights it.
 - (4) Whatever a mark stands for today can be settled. That puts the value in force, and ends the
   dispute.
 - (4) If someone else has a value for an item, a grader who splits it and merges the parts, with no
   edit in between, leaves it at the value that it had.
 
-Rule 4 is about an item's value, and not a student's score. A merge with a cheaper item does lower
-the value while the dispute is open, and someone's own merge can raise their value. A cap, a
-regrouping, new marks or a merge of a split item's part can change a score with no dispute at all,
-though each is on record. And once an assignment's edits or history are full, the service can refuse
-an edit that the rubric would accept, even a settlement.
+Rule 4 is about an item's value, and not a student's score. A merge with a cheaper item does lower a
+grader's value while the dispute is open, or the instructor's if the cheaper value is hers too, and
+a grader's own merge can raise their value. A cap, a regrouping, new marks or a merge of a split
+item's part can change a score with no dispute at all, though each is on record. And once an
+assignment's edits or history are full, the service can refuse an edit that the rubric would accept,
+even a settlement.
 
 Proved for every route that writes, including any that's added later (src/state.stet). All but the
 last are also checked on every write:
 - (4, 6) Only staff edit or mark. Only the instructor chooses graders or settles, and an assignment
   keeps its one instructor.
 - (5) A stored rubric changes only by one recorded edit, exactly as that edit says, and in the name
-  of whoever sent it. So the promises above apply to it.
+  of whoever sent it, with that assignment's instructor as the one whose values are kept. So the
+  promises above apply to it.
 - (5, 7) Each marking is on record with its author and its marks, and raises the revision by one. No
   assignment, rubric or submission is removed, and the record is never rewritten.
 - (5) Every score that a write moves gets an entry in its student's history. Each entry has the true

@@ -48,6 +48,10 @@ pub fn Viewer.rubric(self, state: State) -> Rubric {
   @open(state.rubrics.get(@assignment()) else panic("every assignment has a rubric"))
 }
 
+pub fn Viewer.instructor(self, state: State) -> Text {
+  @open(state.instructors_seat(@assignment())).name
+}
+
 pub fn Viewer.submission(self, state: State, student: Str) -> Submission? {
   @open(try state.submissions.get((@assignment(), student)))
 }

@@ -83,7 +83,7 @@ spec fn Edit.turns(self, by: Str, id: Int, was: Item, now: Item) -> Bool {
 }
 
 // Returns the rubric as it is after `by` makes this edit, or fails with a `rubric.Refusal`.
-pub fn Edit.applied_to(self, take rubric: Rubric, by: Str) -> Rubric {
+pub fn Edit.applied_to(self, take rubric: Rubric, by: Str, instructor: Str) -> Rubric {
   spec before = old rubric
   claim succeeds == @suits(before)
 
@@ -110,7 +110,7 @@ pub fn Edit.applied_to(self, take rubric: Rubric, by: Str) -> Rubric {
       and item.description == new.description
       and item.group == before.items[new.items[0]].group
       and before.pools_proposals(new.items, item.price)
-      and before.is_least_value(new.items, by, item.price.points)
+      and before.is_due_value(new.items, by, instructor, item.price.points)
   }
 
   claim if succeeds and self is :merge(new) {
@@ -143,7 +143,7 @@ pub fn Edit.applied_to(self, take rubric: Rubric, by: Str) -> Rubric {
     :reword(new) => rubric.reword(new.item, new.description)
     :reweight(new) => rubric.reweight(new.item, by, new.points)
     :settle(new) => rubric.settle(new.item, by, new.points)
-    :merge(new) => rubric.merge(new.items, new.description, by)
+    :merge(new) => rubric.merge(new.items, new.description, by, instructor)
     :split(new) => rubric.split(new.item, new.parts, by)
     :regroup(new) => rubric.regroup(new.item, new.group)
     :add_group(new) => rubric.add_group(Group { name: new.name, cap: new.cap })

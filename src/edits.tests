@@ -1,5 +1,5 @@
 import json
-import ./model { Grader, Model, Step, opening, students }
+import ./model { Model, Person, Step, opening, students }
 
 type Steps = List<Step> where it.size <= 200
 
@@ -13,9 +13,9 @@ fn compare_with_model(steps: List<Step>) {
   var plain = Model(), real = Rubric(20), given = Map<Text, List<ItemId>>()
   for step in opening + steps {
     match plain.take_step(step) else continue {
-      :revise(by, change) => real = json.decode<Edit>(change).applied_to(real, by)
+      :revise(by, change) => real = json.decode<Edit>(change).applied_to(real, by, "ines")
       :overfill(change) =>
-        expect json.decode<Edit>(change).applied_to(real, "ann") fails :too_many_groups
+        expect json.decode<Edit>(change).applied_to(real, "ann", "ines") fails :too_many_groups
       :mark(student, marks) => given[student] = marks.map(id => ItemId(id))
     }
 
@@ -41,8 +41,9 @@ test "a rubric agrees with the plain model" (steps: Steps) { compare_with_model(
 
 // Generated runs seldom take back a split that several people have valued.
 test "they agree on every short run that ends by taking back a split" {
-  (splitter, merger) = (each(Grader.all), each(Grader.all))
+  (splitter, merger) = (each(Person.all), each(Person.all))
   between: List<Step> = [
+    :reweight(:ines, 4, 1),
     :reweight(:ann, 4, 1),
     :reweight(:bo, 4, 1),
     :settle(4, 1),
@@ -68,7 +69,7 @@ test "no split moves a score, whatever came before" (steps: Steps) {
   var plain = Model(), real = Rubric(10_000)
   for step in opening + steps {
     :revise(by, change) = plain.take_step(step) else continue
-    after = json.decode<Edit>(change).applied_to(real, by)
+    after = json.decode<Edit>(change).applied_to(real, by, "ines")
     if step is :split(..) {
       for stride in 1..=3 {
         marks = List.filled_by(real.items.size / stride, at => ItemId(at * stride))

@@ -313,6 +313,24 @@ test "a merge doesn't favor a proposal of the instructor's that isn't in force" 
   })
 }
 
+test "a merge keeps the value of its own assignment's instructor, and not another's"
+    with scenarios {
+  with_server(() => {
+    course = Course()
+    Course { ines, ann, .. } = course
+    id = ann.post("/assignments", `{"title":"Trees","maximum":20}`).text_at("id")
+    swapped = Course { ..course, path: "/assignments/{id}", ines: ann, ann: ines }
+    expect swapped.add_grader("ines").status() == 201
+
+    for (taught, score) in [(course, "15.00"), (swapped, "17.00")] {
+      taught.add_item(ines, 5)
+      taught.add_item(ann, 3)
+      _ = taught.revise(ines, merging([0, 1]))
+      expect taught.mark(ann, "sam", [0]).text_at("score") == score
+    }
+  })
+}
+
 test "a split doesn't hide a dispute, or keep the instructor from settling it" with scenarios {
   with_server(() => {
     course = Course()
@@ -323,22 +341,22 @@ test "a split doesn't hide a dispute, or keep the instructor from settling it" w
     _ = course.revise(ann, `{"type":"merge","items":[0,1],"description":"Both"}`)
     _ = course.revise(ann, halving(2))
 
-    // Sam is still charged Ann's value, and not the one that Ines settled.
-    expect course.submission("sam").text_at("score") == "20.00"
+    // Sam is still charged the value that Ines settled, and Ann's still competes with it.
+    expect course.submission("sam").text_at("score") == "15.00"
     disputes = ines.get("{path}/disputes")
     expect disputes.int_at("items.size") == 1
     expect disputes.json_at("items.0.proposals")
       == `[{"by":"ines","points":5.00},{"by":"ann","points":0.00}]`
     expect disputes.json_at("items.0.candidates") == "[3,4]"
 
-    settlement = `{"type":"settle","item":2,"points":5}`
+    settlement = `{"type":"settle","item":2,"points":4}`
     expect course.revise(ann, settlement).status() == 403
     expect course.revise(ines, settlement).int_at("scores_changed") == 1
     expect ines.get("{path}/disputes").int_at("items.size") == 0
 
     // That doesn't decide which half applies, or what the halves cost.
     sam = course.submission("sam")
-    expect sam.text_at("score") == "15.00" and sam.json_at("needs_second_look") == "true"
+    expect sam.text_at("score") == "16.00" and sam.json_at("needs_second_look") == "true"
     expect ines.get("{path}/rubric").text_at("items.1.points") == "6.00"
   })
 }

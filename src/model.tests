@@ -2,19 +2,19 @@
 // the real one, and where that translates marks as it reads them, this rewrites them at each edit.
 import json
 
-pub type Grader = ann | bo
+pub type Person = ann | bo | ines  // Ines is the instructor.
 pub type Pick = Int where 0 <= it <= 11
 pub type Whole = Int where 0 <= it <= 6
 
 // A Pick chooses among whatever exists by then, so that nearly every step can be taken.
 pub type Step =
-  | add(Grader, Whole)
-  | reweight(Grader, Pick, Whole)
+  | add(Person, Whole)
+  | reweight(Person, Pick, Whole)
   | settle(Pick, Whole)
   | settle_split(Pick, Whole)
-  | merge(Grader, Pick, Pick, Pick)
-  | take_back(Grader, Pick)
-  | split(Grader, Pick, Whole, Whole)
+  | merge(Person, Pick, Pick, Pick)
+  | take_back(Person, Pick)
+  | split(Person, Pick, Whole, Whole)
   | regroup(Pick, Pick)
   | add_group(Whole)
   | set_cap(Pick, Whole?)
@@ -60,15 +60,15 @@ pub type Call =
 pub fn Model.take_step(edit self, step: Step) -> Call? {
   (by, change) = match step {
     :mark(student, a, b, c) => return @mark(students[student % 3], [a, b, c])
-    :add(grader, points) => (copy grader.name, @add(grader.name, points))
-    :reweight(grader, item, points) =>
-      (copy grader.name, @reweight(grader.name, @pick(item), points))
+    :add(person, points) => (copy person.name, @add(person.name, points))
+    :reweight(person, item, points) =>
+      (copy person.name, @reweight(person.name, @pick(item), points))
     :settle(item, points) => ("ines", @settle(@pick(item), points))
     :settle_split(split, points) => ("ines", @settle(try @pick_split(split)?.item, points))
-    :merge(grader, a, b, c) =>
-      (copy grader.name, try @merge(grader.name, Set.of([@pick(a), @pick(b), @pick(c)]).keys()))
-    :take_back(grader, split) => (copy grader.name, try @take_back(grader.name, split))
-    :split(grader, item, a, b) => (copy grader.name, @split(grader.name, @pick(item), [a, b]))
+    :merge(person, a, b, c) =>
+      (copy person.name, try @merge(person.name, Set.of([@pick(a), @pick(b), @pick(c)]).keys()))
+    :take_back(person, split) => (copy person.name, try @take_back(person.name, split))
+    :split(person, item, a, b) => (copy person.name, @split(person.name, @pick(item), [a, b]))
     :regroup(item, group) => ("ann", @regroup(@pick(item), group % (@caps.size + 1)))
     :add_group(_) if @caps.size == 100 => return :overfill(`{"type":"add_group","name":"Extra"}`)
     :add_group(cap) => ("ann", @add_group(cap))
@@ -131,13 +131,19 @@ fn Item.is_only_valued_by(self, person: Str) -> Bool {
   @proposals.all(proposal => proposal.0 == person)
 }
 
+fn Item.has_instructors_value(self) -> Bool { @proposals.has(("ines", @points)) }
+
 fn Model.merge(edit self, by: Str, ids: [Int]) -> Text? {
   if ids.size < 2 { return none }
   ended = @undecided().filter(mark => Set.of(ids).has_all(mark.could_be))
   wholes = ended.map(mark => @items[mark.item])
   sources = ids.map(id => @items[id]) + wholes
   takes_own_values = wholes.all(item => item.is_only_valued_by(by))
-  counted = sources.filter(item => takes_own_values or not item.is_only_valued_by(by))
+  var counted = sources.filter(item => item.has_instructors_value())
+  if counted.is_empty() {
+    counted = sources.filter(item => takes_own_values or not item.is_only_valued_by(by))
+  }
+
   merged = @new_item(Item {
     points: try counted.map(item => item.points).min(),
     group: @items[ids[0]].group,

@@ -31,6 +31,13 @@ pub spec fn Price.has_value_of(self, person: Str) -> Bool {
   any proposal in @proposals { proposal.by == person and proposal.points == @points }
 }
 
+// The value in force, if it's one that this person stands behind.
+pub fn Price.value_of(self, person: Str) -> Points? {
+  claim result == if @has_value_of(person) { some(@points) } else { none }
+
+  if @proposals.has(Proposal { by: person, points: @points }) { @points } else { none }
+}
+
 pub spec fn Price.is_against(self, by: Str, points: Points) -> Bool {
   any other in @proposals { other.by != by and other.points != points }
 }
@@ -69,6 +76,14 @@ pub fn Price.merge(edit self, other: Price) {
 
   @points = min(@points, other.points)
   @add_proposals(other)
+}
+
+// Puts one of the proposed values in force. The others still stand, so this ends no dispute.
+pub fn Price.put_in_force(edit self, points: Points) {
+  proved require any proposal in @proposals { proposal.points == points }
+  claim @points == points and @proposals == old @proposals
+
+  @points = points
 }
 
 // Takes in the proposals of another price, and keeps the value in force.

@@ -7,13 +7,19 @@ import ./scoring { Points }
 
 // However many of the sources a submission carried, it's charged for the merged item exactly once,
 // and for none of the sources.
-pub fn merging_charges_once(rubric: Rubric, merging: Merging, by: Str, marks: [ItemId]) -> Bool {
+pub fn merging_charges_once(
+  rubric: Rubric,
+  merging: Merging,
+  by: Str,
+  instructor: Str,
+  marks: [ItemId],
+) -> Bool {
   require every mark in marks { mark < rubric.items.size }
   require any mark in marks { merging.items.has(rubric.translate(mark)) }
   claim if succeeds { result }
 
   merged = rubric.items.size
-  after = Edit.merge(merging).applied_to(rubric, by)
+  after = Edit.merge(merging).applied_to(rubric, by, instructor)
   charged = after.assess(marks).charged
   prove charged.has(merged)
   times = charged.count(id => id == merged)
@@ -25,6 +31,7 @@ pub fn splitting_flags_without_guessing(
   rubric: Rubric,
   splitting: Splitting,
   by: Str,
+  instructor: Str,
   marks: [ItemId],
 ) -> Bool {
   require every mark in marks { mark < rubric.items.size }
@@ -32,7 +39,7 @@ pub fn splitting_flags_without_guessing(
   claim if succeeds { result }
 
   first_part = rubric.items.size
-  assessment = Edit.split(splitting).applied_to(rubric, by).assess(marks)
+  assessment = Edit.split(splitting).applied_to(rubric, by, instructor).assess(marks)
   assessment.needs_second_look() and assessment.charged.all(id => id < first_part)
 }
 
@@ -41,12 +48,13 @@ pub fn splitting_moves_no_score(
   before: Rubric,
   splitting: Splitting,
   by: Str,
+  instructor: Str,
   marks: [ItemId],
 ) -> Bool {
   require every mark in marks { mark < before.items.size }
   claim if succeeds { result }
 
-  after = Edit.split(splitting).applied_to(before, by)
+  after = Edit.split(splitting).applied_to(before, by, instructor)
   proof split_keeps_score(before, after, splitting.item, marks)
   after.assess(marks).score == before.assess(marks).score
 }
@@ -54,7 +62,7 @@ pub fn splitting_moves_no_score(
 // An edit that someone sends. If it's refused, the run goes on without it.
 pub data Attempt { by: Text, change: Edit }
 
-fn Attempt.made_on(self, take rubric: Rubric) -> Rubric {
+fn Attempt.made_on(self, take rubric: Rubric, instructor: Str) -> Rubric {
   spec before = old rubric
   claim result.items.size >= before.items.size
   claim every mark in 0..before.items.size {
@@ -79,16 +87,30 @@ fn Attempt.made_on(self, take rubric: Rubric) -> Rubric {
     every value in before.price_of(mark).proposals {
       if @by != value.by and not @may_replace_value(before.translate(mark), value.by) {
         result.price_of(mark).points <= max(before.price_of(mark).points, value.points)
+          or (@change is :merge(_) and result.price_of(mark).has_value_of(instructor))
       }
     }
   }
 
-  @change.applied_to(rubric, @by) catch _ { rubric }
+  claim every mark in 0..before.items.size {
+    was = before.price_of(mark)
+    if was.has_value_of(instructor) and not @may_replace_value(before.translate(mark), instructor) {
+      result.price_of(mark).has_value_of(instructor) and result.price_of(mark).points <= was.points
+    }
+  }
+
+  @change.applied_to(rubric, @by, instructor) catch _ { rubric }
 }
 
 // Two marks that have been merged stand for one item through any later edits. `Rubric.assess`
 // charges no item twice.
-pub fn merged_marks_stay_one(take rubric: Rubric, a: ItemId, b: ItemId, run: [Attempt]) -> Bool {
+pub fn merged_marks_stay_one(
+  take rubric: Rubric,
+  a: ItemId,
+  b: ItemId,
+  instructor: Str,
+  run: [Attempt],
+) -> Bool {
   require a < rubric.items.size and b < rubric.items.size
   require rubric.translate(a) == rubric.translate(b)
   claim result
@@ -97,7 +119,7 @@ pub fn merged_marks_stay_one(take rubric: Rubric, a: ItemId, b: ItemId, run: [At
     // Each edit takes a mark wherever it takes the item that the mark stood for.
     invariant rubric.translate(a) == rubric.translate(b)
 
-    rubric = attempt.made_on(rubric)
+    rubric = attempt.made_on(rubric, instructor)
   }
 
   rubric.translate(a) == rubric.translate(b)
@@ -118,6 +140,7 @@ pub fn a_flag_outlasts_edits(
   take rubric: Rubric,
   marks: [ItemId],
   mark: ItemId,
+  instructor: Str,
   run: [Attempt],
 ) -> Bool {
   require every each in marks { each < rubric.items.size }
@@ -131,7 +154,7 @@ pub fn a_flag_outlasts_edits(
     invariant rubric.translate(mark) == id and rubric.items[id].fate is :split(_)
 
     if attempt.takes_back(rubric.items[id]) { return true }
-    rubric = attempt.made_on(rubric)
+    rubric = attempt.made_on(rubric, instructor)
     if attempt.settles(id) { price = rubric.items[id].price }
   }
 
@@ -150,6 +173,7 @@ pub fn no_value_is_overruled_unseen(
   take rubric: Rubric,
   mark: ItemId,
   value: Proposal,
+  instructor: Str,
   run: [Attempt],
 ) -> Bool {
   require mark < rubric.items.size and rubric.price_of(mark).proposals.has(value)
@@ -160,7 +184,7 @@ pub fn no_value_is_overruled_unseen(
     invariant mark < rubric.items.size and rubric.price_of(mark).proposals.has(value)
 
     if attempt.may_replace_value(rubric.translate(mark), value.by) { return true }
-    rubric = attempt.made_on(rubric)
+    rubric = attempt.made_on(rubric, instructor)
   }
 
   price = rubric.price_of(mark)
@@ -170,12 +194,17 @@ pub fn no_value_is_overruled_unseen(
 
 // Whatever graders have done to the rubric, the instructor can settle what any mark costs. Her
 // value is then in force, and the dispute is over.
-pub fn any_mark_can_be_settled(rubric: Rubric, mark: ItemId, by: Str, points: Points) -> Bool {
+pub fn any_mark_can_be_settled(
+  rubric: Rubric,
+  mark: ItemId,
+  instructor: Str,
+  points: Points,
+) -> Bool {
   require mark < rubric.items.size
   claim succeeds and result
 
   item = rubric.translate(mark)
-  after = Edit.settle(Valuation { item, points }).applied_to(rubric, by)
+  after = Edit.settle(Valuation { item, points }).applied_to(rubric, instructor, instructor)
   after.price_of(mark).points == points and not after.disputed().has(item)
 }
 
@@ -194,7 +223,7 @@ pub fn merging_keeps_the_instructors_value(
     result.items[rubric.items.size].price.has_value_of(instructor)
   }
 
-  Edit.merge(merging).applied_to(rubric, by)
+  Edit.merge(merging).applied_to(rubric, by, instructor)
 }
 
 // Once the instructor's value is in force for a mark, then whatever anyone does to the rubric, the
@@ -214,7 +243,7 @@ pub fn the_instructors_value_outlasts_edits(
     invariant rubric.price_of(mark).points <= points
 
     if attempt.may_replace_value(rubric.translate(mark), instructor) { return true }
-    rubric = attempt.made_on(rubric)
+    rubric = attempt.made_on(rubric, instructor)
   }
 
   price = rubric.price_of(mark)
@@ -222,11 +251,13 @@ pub fn the_instructors_value_outlasts_edits(
 }
 
 // Once someone's value is in force, no run of other people's edits makes the item cost more, unless
-// one of them settles it.
+// one of them settles it. The one exception is a merge that raises it to the instructor's value,
+// which is then the most that it can cost.
 pub fn no_value_is_raised_by_others(
   take rubric: Rubric,
   mark: ItemId,
   value: Proposal,
+  instructor: Str,
   run: [Attempt],
 ) -> Bool {
   require mark < rubric.items.size and rubric.price_of(mark).proposals.has(value)
@@ -234,15 +265,19 @@ pub fn no_value_is_raised_by_others(
   require every attempt in run { attempt.by != value.by }
   claim result
 
+  var most = value.points
   for attempt in run {
     invariant mark < rubric.items.size and rubric.price_of(mark).proposals.has(value)
-    invariant rubric.price_of(mark).points <= value.points
+    invariant rubric.price_of(mark).points <= most and value.points <= most
 
     if attempt.may_replace_value(rubric.translate(mark), value.by) { return true }
-    rubric = attempt.made_on(rubric)
+    rubric = attempt.made_on(rubric, instructor)
+    if attempt.change is :merge(_) and rubric.price_of(mark).value_of(instructor) is some(hers) {
+      most = max(most, hers)
+    }
   }
 
-  rubric.price_of(mark).points <= value.points
+  rubric.price_of(mark).points <= most
 }
 
 // If someone else has a value for an item, a grader who splits it and merges the parts leaves it
@@ -252,15 +287,17 @@ pub fn taking_back_a_split_keeps_its_value(
   splitting: Splitting,
   merging: Merging,
   by: Str,
+  instructor: Str,
 ) -> Bool {
+  require by != instructor
   require splitting.item < rubric.items.size
   require any proposal in rubric.price_of(splitting.item).proposals { proposal.by != by }
   require merging.items.size == splitting.parts.size
   require every at, id in merging.items { id == rubric.items.size + at }
   claim if succeeds { result }
 
-  divided = Edit.split(splitting).applied_to(rubric, by)
-  rejoined = Edit.merge(merging).applied_to(copy divided, by)
+  divided = Edit.split(splitting).applied_to(rubric, by, instructor)
+  rejoined = Edit.merge(merging).applied_to(copy divided, by, instructor)
   prove divided.is_taken_back(splitting.item, merging.items)
   prove every item in rubric.items {
     if item.fate is :split(split) {

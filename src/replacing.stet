@@ -14,7 +14,13 @@ spec fn Rubric.only_changes_fates_of(self, before: Rubric) -> Bool {
 }
 
 // Replaces the sources by one new item, in the group of the first.
-pub fn Rubric.merge(edit self, sources: [ItemId], take description: Label, by: Str) {
+pub fn Rubric.merge(
+  edit self,
+  sources: [ItemId],
+  take description: Label,
+  by: Str,
+  instructor: Str,
+) {
   spec are_current = every id in sources { (old self).is_current(id) }
   claim succeeds == (are_current and has_several(sources) and old @items.size < max_items)
 
@@ -72,15 +78,28 @@ pub fn Rubric.merge(edit self, sources: [ItemId], take description: Label, by: S
   }
 
   claim if succeeds {
-    (old self).is_least_value(sources, by, @items[old @items.size].price.points)
+    (old self).is_due_value(sources, by, instructor, @items[old @items.size].price.points)
   }
 
-  // No mark loses a proposal, and none costs more if someone else has a value for it.
+  // No mark loses a proposal, and none costs more if someone else has a value for it, unless it's
+  // raised to the instructor's.
   claim if succeeds {
     every mark in 0..old @items.size {
       every proposal in (old self).price_of(mark).proposals {
         @price_of(mark).proposals.has(proposal)
-          and (proposal.by == by or @price_of(mark).points <= (old self).price_of(mark).points)
+          and (proposal.by == by
+            or @price_of(mark).points <= (old self).price_of(mark).points
+            or @price_of(mark).has_value_of(instructor))
+      }
+    }
+  }
+
+  // A mark that had the instructor's value still has one of hers, and costs no more.
+  claim if succeeds {
+    every mark in 0..old @items.size {
+      if (old self).price_of(mark).has_value_of(instructor) {
+        @price_of(mark).has_value_of(instructor)
+          and @price_of(mark).points <= (old self).price_of(mark).points
       }
     }
   }
@@ -97,7 +116,9 @@ pub fn Rubric.merge(edit self, sources: [ItemId], take description: Label, by: S
   if sources.all(id => id == sources[0]) { fail Refusal.too_few_items }
   @check_room(1)
 
-  price = @merged_price(sources, by)
+  var price = @merged_price(sources, by)
+  if @least_value_of(instructor, sources) is some(points) { price.put_in_force(points) }
+
   merged = @items.size
   fates = List.filled_by(@items.size, id => @fate_after_merge(id, sources, merged))
   for id, edit item in @items { item.fate = fates[id] }
@@ -127,8 +148,41 @@ pub spec fn Rubric.pools_proposals(self, sources: [ItemId], price: Price) -> Boo
   }
 }
 
-// Whether this is the least of the values that count in a merge by `by`.
-pub spec fn Rubric.is_least_value(self, sources: [ItemId], by: Str, points: Points) -> Bool {
+// Whether an item that joins the merge has this person's value.
+pub spec fn Rubric.joins_value_of(self, person: Str, sources: [ItemId]) -> Bool {
+  any id, item in @items { @joins(id, sources) and item.price.has_value_of(person) }
+}
+
+// Whether this is what a merge by `by` has to cost. If the instructor's value joins it, then only
+// hers count, whoever sends it.
+pub spec fn Rubric.is_due_value(
+  self,
+  sources: [ItemId],
+  by: Str,
+  instructor: Str,
+  points: Points,
+) -> Bool {
+  if @joins_value_of(instructor, sources) {
+    @is_least_value_of(instructor, sources, points)
+  } else {
+    @is_least_value(sources, by, points)
+  }
+}
+
+// Whether this is the least that a joining item with this person's value costs.
+spec fn Rubric.is_least_value_of(self, person: Str, sources: [ItemId], points: Points) -> Bool {
+  none_is_less = every id, item in @items {
+    if @joins(id, sources) and item.price.has_value_of(person) { points <= item.price.points }
+  }
+
+  none_is_less and any id, item in @items {
+    @joins(id, sources) and item.price.has_value_of(person) and points == item.price.points
+  }
+}
+
+// Whether this is the least of the values that count in a merge by `by`, where none is the
+// instructor's.
+spec fn Rubric.is_least_value(self, sources: [ItemId], by: Str, points: Points) -> Bool {
   is_contested = any id, item in @items {
     @is_taken_back(id, sources) and item.price.has_proposal_by_other_than(by)
   }
@@ -178,6 +232,15 @@ fn Rubric.merged_price(self, sources: [ItemId], by: Str) -> Price {
   }
 
   price
+}
+
+// The least of this person's values among the items that join a merge of the sources.
+fn Rubric.least_value_of(self, person: Str, sources: [ItemId]) -> Points? {
+  require every id in sources { id < @items.size }
+  claim (result is not none) == @joins_value_of(person, sources)
+  claim if result is some(points) { @is_least_value_of(person, sources, points) }
+
+  (sources + @taken_back_by(sources)).filter_map(id => @items[id].price.value_of(person)).min()
 }
 
 // The split items that a merge of these sources would leave with one candidate.

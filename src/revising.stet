@@ -102,7 +102,14 @@ fn revise(caller: SignedIn<Text>, request: Request, id: Str, change: Edit) -> Re
     if version > max_edits { fail error.conflict(code: "too_many_edits") }
 
     before = viewer.rubric(state)
-    after = change.applied_to(before, viewer.name()) catch Refusal(refusal) { fail refusal.error() }
+    after = change.applied_to(
+      before,
+      viewer.name(),
+      viewer.instructor(state),
+    ) catch Refusal(refusal) {
+      fail refusal.error()
+    }
+
     record = EditRecord {
       by: viewer.name(),
       at: tx.now,

@@ -4,7 +4,7 @@ fn Rubric.add(edit self, points: Points, group: GroupId? = none) -> ItemId {
 }
 
 fn Rubric.merged(edit self, sources: [ItemId], by: Str = "ann") -> ItemId {
-  @merge(sources, "The same mistake", by)
+  @merge(sources, "The same mistake", by, "ines")
   @items.size - 1
 }
 
@@ -160,9 +160,16 @@ fn settled_rubric() -> Rubric {
   rubric
 }
 
+// Its item 0 costs 5, which is the value of Cy, a grader.
+fn graders_rubric() -> Rubric {
+  var rubric = Rubric(20)
+  rubric.add_item("A mistake", none, Price("cy", 5))
+  rubric
+}
+
 test "a grader who splits an item and merges the parts has only proposed a value" {
   points: Points = each(0, 9)
-  var rubric = settled_rubric()
+  var rubric = each(settled_rubric(), graders_rubric())
   (mild, grave) = rubric.halved(0, points, points)
   again = rubric.merged([mild, grave])
   expect rubric.assess([0])
@@ -175,7 +182,7 @@ test "a grader who splits an item and merges the parts has only proposed a value
 }
 
 test "it's no different if she splits a part as well, and merges in steps" {
-  var rubric = settled_rubric()
+  var rubric = each(settled_rubric(), graders_rubric())
   (mild, grave) = rubric.halved(0, 0, 0)
   (bad, worse) = rubric.halved(grave, 0, 0)
   sources: List<ItemId> = if each(true, false) {
@@ -189,11 +196,35 @@ test "it's no different if she splits a part as well, and merges in steps" {
 }
 
 test "parts that someone else has valued are merged at the least value, in dispute" {
-  var rubric = settled_rubric()
+  var rubric = graders_rubric()
   (mild, grave) = rubric.halved(0, 3, 7)
   again = rubric.merged([mild, grave], by: "bo")
   expect rubric.assess([0]).score == 17
   expect rubric.items[again].price.proposals.map(proposal => proposal.points) == [5, 3, 7]
+}
+
+test "a merge isn't a settlement, even if the instructor sends it" {
+  var rubric = Rubric(20)
+  both = rubric.merged([rubric.add(5), rubric.add(3)], by: "ines")
+  expect rubric.items[both].price.proposals.map(proposal => proposal.by) == ["ann", "ann"]
+  expect rubric.assess([both]).score == 17 and rubric.disputed() == [both]
+}
+
+test "the instructor's value may be one that she agreed to, and lasts through a chain of merges" {
+  var rubric = Rubric(20)
+  agreed = rubric.add(5)
+  rubric.reweight(agreed, "ines", 5)
+  rubric.reweight(agreed, "ann", 1)
+  for by in ["ann", "bo", "ines"] {
+    _ = rubric.merged([rubric.add(0), rubric.translate(agreed)], by)
+    expect rubric.assess([agreed]).score == 15
+  }
+}
+
+test "a split item's value has no part in a merge of only some of its candidates" {
+  var rubric = settled_rubric()
+  (mild, _) = rubric.halved(0, 2, 3)
+  expect rubric.assess([rubric.merged([mild, rubric.add(1)])]).score == 19
 }
 
 test "taking back a split doesn't raise a value that was settled for a part" {

@@ -19,12 +19,20 @@ pub Role is Json
 // A member's place on an assignment's staff.
 pub data Seat { name: Text, role: Role }
 
-pub data SeatIndexes { member: store.Index<Text>, instructor: store.Index<Text> }
+// Only an instructor's seat is in the last two, under her id and under her assignment's.
+pub data SeatIndexes {
+  member: store.Index<Text>,
+  instructor: store.Index<Text>,
+  taught_assignment: store.Index<Text>,
+}
 
 pub SeatIndexes is store.Indexes<(Text, Text), Private<Seat>> {
   fn add_keys(edit self, key: (Text, Text), stored: Private<Seat>) {
     @member.add(key.1)
-    if stored.read_for_index(@instructor).role is :instructor { @instructor.add(key.1) }
+    if stored.read_for_index(@instructor).role is :instructor {
+      @instructor.add(key.1)
+      @taught_assignment.add_unique(key.0)
+    }
   }
 }
 
@@ -94,6 +102,15 @@ fn State.seat(self, assignment: Str, member: Str) -> Seat? {
 }
 
 fn State.role(self, assignment: Str, member: Str) -> Role? { @seat(assignment, member)?.role }
+
+pub fn State.instructors_seat(self, assignment: Str) -> Private<Seat> {
+  claim any member: Text { identical(@seats.row((assignment, member)), some(result)) }
+  claim if opened(some(result), assignment) is some(seat) { seat.role is :instructor }
+
+  (_, stored) = @seats.find(it => it.taught_assignment, assignment)
+    else panic("an assignment keeps its instructor")
+  stored
+}
 
 fn State.rubric(self, assignment: Str) -> Rubric? {
   stored = try @rubrics.get(assignment)
@@ -211,7 +228,9 @@ pub State is saved_state.Stored {
     is_as_recorded = edits.all_changes(before.edits, ((id, version), _, stored) => {
       record = stored?.read(private_rows.read_as(id)) else return false
       was = before.rubric(id) else return false
-      due = record.change.applied_to(was, record.by) catch _ { return false }
+      instructor =
+        before.instructors_seat(id).read(private_rows.read_as(id))?.name else return false
+      due = record.change.applied_to(was, record.by, instructor) catch _ { return false }
       version == before.version(id) + 1
         and before.seat(id, tx.user_id)?.name == record.by
         and after.rubric(id) == due

@@ -16,7 +16,7 @@ fn record(edit state: State, version: Int, change: Edit, by: Str) {
 
 fn apply(edit state: State, change: Edit, by: Str) {
   rubric = state.rubric("lists") else panic("the assignment has a rubric")
-  state.rubrics.put("lists", Private("lists", change.applied_to(rubric, by)))
+  state.rubrics.put("lists", Private("lists", change.applied_to(rubric, by, "ines")))
 }
 
 fn revise(edit state: State, change: Edit, by: Str) {
