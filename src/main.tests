@@ -5,7 +5,7 @@ import server/access_test { Customer }
 import server/request_search
 import server/scenarios { Reply, anonymous, as_user, kill, start }
 import server/two_worlds
-import ./course { Course, halving, merging, sign_up }
+import ./course { at_version, Course, halving, merging, sign_up }
 import ./model { Model, Step, opening, students }
 import ./state { Student }
 
@@ -358,6 +358,69 @@ test "a split doesn't hide a dispute, or keep the instructor from settling it" w
     sam = course.submission("sam")
     expect sam.text_at("score") == "16.00" and sam.json_at("needs_second_look") == "true"
     expect ines.get("{path}/rubric").text_at("items.1.points") == "6.00"
+  })
+}
+
+test "a cap isn't replaced by someone who read an older version" with scenarios {
+  with_server(() => {
+    course = Course()
+    Course { path, ines, ann, bo } = course
+    added = course.revise(ann, `{"type":"add_group","name":"Style","cap":4,"version":0}`)
+    expect added.status() == 201 and added.int_at("version") == 1
+    expect added.json_at("change") == `{"type":"add_group","name":"Style","cap":4.00}`
+    expect course.mark(ann, "sam", []).status() == 200
+    expect course.revise(ann, `{"type":"set_cap","group":0,"cap":2,"version":1}`).status() == 201
+
+    raising = `{"type":"set_cap","group":0,"cap":6}`
+    for version in [1, 9] {
+      refused = course.revise(bo, at_version(version, raising))
+      expect refused.status() == 409 and refused.text_at("error") == "stale_version"
+      expect refused.text_at("message").contains("Read the rubric again.")
+    }
+
+    expect course.revise(bo, at_version(-1, raising)).status() == 400
+    expect bo.get("{path}/rubric").text_at("groups.0.cap") == "2.00"
+    expect ines.get("{path}/edits").int_at("results.size") == 2
+
+    expect course.revise(bo, at_version(2, raising)).status() == 201
+    expect bo.get("{path}/rubric").text_at("groups.0.cap") == "6.00"
+  })
+}
+
+test "a settlement doesn't end a proposal that came after the version that it names"
+    with scenarios {
+  with_server(() => {
+    course = Course()
+    Course { path, ines, ann, bo } = course
+    course.add_item(ann, 3)
+    _ = course.revise(bo, `{"type":"reweight","item":0,"points":4}`)
+    expect ines.get("{path}/disputes").int_at("version") == 2
+    _ = course.revise(ann, `{"type":"reweight","item":0,"points":1}`)
+
+    settlement = `{"type":"settle","item":0,"points":4,"version":2}`
+    refused = course.revise(ines, settlement)
+    expect refused.status() == 409 and refused.text_at("error") == "stale_version"
+    expect_dispute(course, 0, "3.00", `[{"by":"bo","points":4.00},{"by":"ann","points":1.00}]`)
+    expect course.revise(bo, settlement).status() == 403
+  })
+}
+
+test "an edit that's repeated with its key gets its first answer, though its version is now stale"
+    with scenarios {
+  with_server(() => {
+    course = Course()
+    course.add_items([3, 3])
+    merge = at_version(2, merging([0, 1]))
+    with_key = course.ann.with_header("idempotency-key", "merge")
+    first = course.revise(with_key, merge)
+    expect first.status() == 201 and first.int_at("version") == 3
+
+    again = course.revise(with_key, merge)
+    expect again.status() == 201 and again.body == first.body
+    expect course.ines.get("{course.path}/edits").int_at("results.size") == 3
+
+    refused = course.revise(course.ann, merge)
+    expect refused.status() == 409 and refused.text_at("error") == "stale_version"
   })
 }
 
