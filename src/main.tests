@@ -69,23 +69,28 @@ test "whoever can join can be made a grader, and removed again" (rest: Text) wit
   })
 }
 
+// One edit of each kind, which can be made in this order on a rubric with three items.
+fn every_kind_of_edit() -> List<Text> {
+  [
+    `{"type":"add_item","description":"Slip","points":1}`,
+    `{"type":"add_group","name":"Style"}`,
+    `{"type":"set_cap","group":0,"cap":3}`,
+    `{"type":"regroup","item":0,"group":0}`,
+    `{"type":"reword","item":0,"description":"Long lines"}`,
+    `{"type":"reweight","item":0,"points":5}`,
+    `{"type":"settle","item":0,"points":1}`,
+    `{"type":"merge","items":[0,1],"description":"Both"}`,
+    halving(2),
+  ]
+}
+
 // The access test below misses a kind of edit, since it can't repeat one that replaces its items.
 test "nobody off the staff can make any kind of edit" with scenarios {
   with_server(() => {
     (course, other) = (Course(), Course("other"))
     course.add_items([2, 2, 2])
     _ = course.ines.delete("{course.path}/graders/bo")
-    for made, change in [
-      `{"type":"add_item","description":"Slip","points":1}`,
-      `{"type":"add_group","name":"Style"}`,
-      `{"type":"set_cap","group":0,"cap":3}`,
-      `{"type":"regroup","item":0,"group":0}`,
-      `{"type":"reword","item":0,"description":"Long lines"}`,
-      `{"type":"reweight","item":0,"points":5}`,
-      `{"type":"settle","item":0,"points":1}`,
-      `{"type":"merge","items":[0,1],"description":"Both"}`,
-      halving(2),
-    ] {
+    for made, change in every_kind_of_edit() {
       for outsider in [course.bo, other.ines] {
         expect course.revise(outsider, change).status() == 404
       }
@@ -424,6 +429,28 @@ test "an edit that's repeated with its key gets its first answer, though its ver
   })
 }
 
+test "every kind of edit is made on its own version, and on no other" with scenarios {
+  with_server(() => {
+    course = Course()
+    Course { path, ines, ann, .. } = course
+    course.add_items([2, 2, 2])
+    _ = course.mark(ann, "sam", [0, 1, 2])
+    shown = ["{path}/rubric", "{path}/edits", "{path}/submissions/sam/history"]
+    for made, change in every_kind_of_edit() {
+      current = 3 + made
+      before = shown.map(page => copy ines.get(page).body)
+      for version in [0, current - 1, current + 1, Int.max_value()] {
+        expect course.revise(ines, at_version(version, change)).text_at("error") == "stale_version"
+      }
+
+      expect shown.map(page => copy ines.get(page).body) == before
+      accepted = course.revise(ines, at_version(current, change))
+      expect accepted.int_at("version") == current + 1
+      expect not accepted.json_at("change").contains("version")
+    }
+  })
+}
+
 test "marks are carried through a merge and a reweighting" with scenarios {
   with_server(() => {
     course = Course()
@@ -596,6 +623,31 @@ test "when two graders mark one submission at once, one of them is told" with sc
     expect statuses.sorted() == [200, 409]
     expect course.submission("sam").json_at("marks")
       == if statuses[0] == 200 { "[0]" } else { "[1]" }
+  })
+}
+
+test "when several people edit one version at once, one edit is made and the others are told"
+    with scenarios {
+  with_server(() => {
+    course = Course()
+    Course { path, ines, ann, bo } = course
+    _ = course.revise(ann, `{"type":"add_group","name":"Style","cap":4}`)
+    people = [ines, ann, bo]
+    replies = simulate(only: [], () => tasks.map_index(3, i => {
+      capping = json.object().put("type", "set_cap").put("group", 0).put("cap", i).finish()
+      course.revise(people[i], at_version(1, capping))
+    }))
+
+    expect replies.map(reply => reply.status()).sorted() == [201, 409, 409]
+    shown = ines.get("{path}/rubric")
+    expect shown.int_at("version") == 2
+    for i, reply in replies {
+      if reply.status() == 201 {
+        expect shown.text_at("groups.0.cap") == "{i}.00"
+      } else {
+        expect reply.text_at("error") == "stale_version"
+      }
+    }
   })
 }
 

@@ -1,16 +1,17 @@
 // The routes that show a rubric and revise it.
 import error
+import format
 import json { Json }
 import server/http { Created, Reply, Request, Response, SignedIn }
 import server/private_rows { Private }
 import server/verbs { Verbs }
-import ./access
+import ./access { Viewer }
 import ./edits { Edit }
 import ./history
 import ./price { Proposal }
 import ./rubric { Item, ItemId, Refusal }
 import ./scoring { GroupId, Points }
-import ./state { database, EditRecord }
+import ./state { database, EditRecord, State }
 
 const max_edits = 10_000
 
@@ -94,33 +95,52 @@ fn list_disputes(caller: SignedIn<Text>, request: Request, id: Str) -> Disputes 
   })
 }
 
-fn revise(caller: SignedIn<Text>, request: Request, id: Str, change: Edit) -> Response {
+type Version = Int where it >= 0
+
+// An edit as it's sent. `version` is that of the rubric that its author read, and isn't recorded.
+data SentEdit { change: format.Flat<Edit>, version: Version? }
+SentEdit is Json { null_is_none = false }
+
+fn revise(caller: SignedIn<Text>, request: Request, id: Str, sent: SentEdit) -> Response {
   database.write(request, caller, (state, tx) => {
     viewer = access.writer_for(state, tx, id)
-    if change is :settle(_) { viewer.permit(:settle) }
-    version = state.version(id) + 1
-    if version > max_edits { fail error.conflict(code: "too_many_edits") }
-
-    before = viewer.rubric(state)
-    after = change.applied_to(
-      before,
-      viewer.name(),
-      viewer.instructor(state),
-    ) catch Refusal(refusal) {
-      fail refusal.error()
-    }
-
-    record = EditRecord {
-      by: viewer.name(),
-      at: tx.now,
-      change,
-      new_items: List.filled_by(after.items.size - before.items.size, at => before.items.size + at),
-      new_group: if after.groups.size > before.groups.size { before.groups.size } else { none },
-    }
-
-    state.rubrics.put(id, Private(id, after))
-    state.edits.insert((id, version), Private(id, record))
-    history.record_edit(edit state, viewer, before, after)
+    if sent.change.value is :settle(_) { viewer.permit(:settle) }
+    version = make_edit(edit state, viewer, sent, tx.now)
     Created(history.edit_view(state, viewer, version)).respond()
   })
+}
+
+// Makes the edit and records it, and returns the version that it made.
+fn make_edit(edit state: State, viewer: Viewer, sent: SentEdit, now: Moment) -> Int {
+  // An edit that carries a version is made on exactly that version, or not at all.
+  spec current = (old state).edit_count(viewer.assignment())
+  claim if succeeds {
+    result == current + 1 and state.edit_count(viewer.assignment()) == result
+  }
+
+  claim if sent.version is some(seen) and seen != current { fails and identical(state, old state) }
+
+  id = viewer.assignment()
+  version = state.version(id) + 1
+  if version > max_edits { fail error.conflict(code: "too_many_edits") }
+
+  change = sent.change.value
+  before = viewer.rubric(state)
+  instructor = viewer.instructor(state)
+  after = change.applied_to(before, viewer.name(), instructor) catch Refusal(refusal) {
+    fail refusal.error()
+  }
+
+  record = EditRecord {
+    by: viewer.name(),
+    at: now,
+    change,
+    new_items: List.filled_by(after.items.size - before.items.size, at => before.items.size + at),
+    new_group: if after.groups.size > before.groups.size { before.groups.size } else { none },
+  }
+
+  state.rubrics.put(id, Private(id, after))
+  state.edits.insert((id, version), Private(id, record))
+  history.record_edit(edit state, viewer, before, after)
+  version
 }
