@@ -14,10 +14,6 @@
 - **Are caps "point values" for the instructor to settle?** We say no. Any grader may change a cap.
   So a grader can make a settled item cost nothing, by moving it to a group that's capped at 0. That
   opens no dispute, and only the history shows it.
-- **Should an edit be refused if the rubric has changed since its author read it?** We say only if
-  it names a replaced item. So the later of two caps, wordings or regroupings wins without warning,
-  and a settlement ends proposals that the instructor hadn't seen. The record has them all, which is
-  as far as rule 7 goes for edits. An edit could instead send the version, as marks send a revision.
 - **Should some of an assignment's room be kept for its instructor?** We keep none. One grader can
   use all 500 items with one split, or all of the edits or the history with a runaway script, and
   that can't be undone. Once the edits are used, not even a dispute can be settled.
@@ -35,7 +31,10 @@
    too, even if that raises a grader's.
 5. Every change to a score is on record with what caused it, and the record is never rewritten.
 6. Only an assignment's instructor and graders see or change its rubric and marks.
-7. Work that was acknowledged is never lost, whether to a crash or to a grader who hadn't seen it.
+7. Every marking and edit that was acknowledged stays on record, even through a crash. Marks are
+   replaced only by someone who sends their latest revision. An edit that carries a version is made
+   on exactly that version of the rubric or not at all, even when graders act at once. One without a
+   version may replace work that its author hadn't seen, which is then kept only in the record.
 
 ## Other rules
 - A value that the instructor sends as `reweight` competes like anyone's, and has no weight in a
@@ -45,6 +44,8 @@
   a grader who splits an item and merges the parts has only proposed a value.
 - Someone who merges two of their own items with different values opens a dispute, which they can
   end by reweighting the merged item.
+- A `version` of null is malformed, and isn't taken as left out. So is one that has an exponent or
+  doesn't fit in a signed 64-bit integer.
 - A removed grader's marks, edits and proposals stay.
 - A split item can be settled, but not edited in any other way, so it keeps the group that it had.
   That group's cap still applies, as it is today. Settling it doesn't change what its parts cost.

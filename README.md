@@ -48,7 +48,7 @@ who isn't on its staff.
 | `DELETE /graders/:name` | instructor | Removes a grader |
 | `GET /rubric` | staff | Shows its version, groups and items, and what became of replaced items |
 | `POST /edits` | staff | Makes one of the edits below, and returns the ids of what it added |
-| `GET /disputes` | staff | Lists the items with competing point values. One that has been split has its `candidates` |
+| `GET /disputes` | staff | Shows the rubric's `version`, and lists the `items` with competing point values. One that has been split has its `candidates` |
 | `PUT /submissions/:student` | staff | Sets the `marks`, a list of item ids |
 | `GET /submissions/:student` | staff | Shows the translated marks, the deductions before caps, and the score |
 | `GET /submissions` | staff | Lists them all |
@@ -72,6 +72,17 @@ that repeats an `Idempotency-Key` header is done once.
 | `regroup` | `item`, `group` | With no `group`, the item leaves its group |
 | `add_group` | `name`, `cap` | `cap` is optional |
 | `set_cap` | `group`, `cap` | With no `cap`, the group has none |
+
+### Editing the version that you read
+
+A new rubric is version 0, and each edit adds 1. Marking doesn't change the version. Any edit may
+carry the `version` that its author read, from `/rubric` or `/disputes`. If that isn't the current
+one, the edit gets 409 `stale_version`, and nothing changes. An edit without a `version` is made on
+the rubric as it is by then. The recorded `change` doesn't show the `version`.
+
+A `version` has to be a whole number of 0 or more. The 400 for a malformed body, an outsider's 404
+and the 403 for a grader's `settle` come before `stale_version`, and the edit's other refusals come
+after it. A repeated `Idempotency-Key` still gets its first answer.
 
 ### What a merged item costs
 
@@ -153,9 +164,11 @@ last are also checked on every write:
 - (5) Every score that a write moves gets an entry in its student's history. Each entry has the true
   scores from before and after, and an edit has none for a score that it didn't move.
 
-Also proved (src/access.stet and main.stet):
+Also proved (src/access.stet, main.stet and revising.stet):
 - (6) Stored rows are opened only for a member with a seat on that assignment, or by the store's
   indexes and rules. The check for a seat gives everyone else the same 404, whatever is stored.
+- (7) The function that makes an edit refuses one that carries any version but the current one, and
+  changes nothing. An edit that it accepts makes the next version.
 
 The proofs trust the library's sign-in and store. They say nothing of a request that panics or runs
 out of time, or of rows that were saved before a rule was added.
@@ -166,8 +179,8 @@ Only tested, mostly against a plain model in src/model.tests:
 - (6) That each read asks for its own caller's seat, that only the instructor sees the history, and
   that no route tells an outsider anything about an assignment, even that it exists. How long a
   reply takes isn't tested.
-- (7) That marks with a stale revision are refused, even when graders act at once, and that
-  acknowledged work survives a crash or a power failure. Edits have no revision, so the later of two
-  caps, wordings or regroupings wins.
+- (7) That marks with a stale revision are refused, and that the route for edits passes on the
+  `version` that was sent, even when graders act at once. Also the order of an edit's refusals, and
+  that acknowledged work survives a crash or a power failure.
 - The limits on assignments, staff, submissions, edits and history entries. The gate tries the last
   with a small limit, and `slow/run.sh` tries the real one.

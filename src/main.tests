@@ -451,6 +451,34 @@ test "every kind of edit is made on its own version, and on no other" with scena
   })
 }
 
+test "a stale version is refused after a bad body or caller, and before anything else"
+    with scenarios {
+  with_server(() => {
+    (course, other) = (Course(), Course("other"))
+    course.add_items([2, 2])
+    settlement = at_version(0, `{"type":"settle","item":0,"points":1}`)
+    expect course.revise(other.ines, settlement).status() == 404
+    expect course.revise(course.ann, settlement).status() == 403
+    expect course.revise(course.ann, at_version(0, `{"type":"reweight","item":0}`)).status() == 400
+    expect course.revise(course.ann, `{"type":"add_group","name":"Style","verison":0}`).status()
+      == 400
+    for version in ["-1", "1.5", `"2"`, "null", "true", "[2]"] {
+      change = "\{\"type\":\"add_group\",\"name\":\"Style\",\"version\":{version}}"
+      expect course.revise(course.ann, change).status() == 400
+    }
+
+    for (change, code) in [
+      (merging([0, 9]), "unknown_item"),
+      (merging([0, 0]), "too_few_items"),
+      (`{"type":"set_cap","group":0,"cap":null}`, "unknown_group"),
+      (`{"type":"split","item":0,"parts":[]}`, "too_few_parts"),
+    ] {
+      expect course.revise(course.ann, at_version(1, change)).text_at("error") == "stale_version"
+      expect course.revise(course.ann, at_version(2, change)).text_at("error") == code
+    }
+  })
+}
+
 test "marks are carried through a merge and a reweighting" with scenarios {
   with_server(() => {
     course = Course()

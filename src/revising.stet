@@ -86,12 +86,13 @@ fn show(caller: SignedIn<Text>, request: Request, id: Str) -> RubricView {
   })
 }
 
-data Disputes is Json { items: List<ItemView> }
+data Disputes is Json { version: Int, items: List<ItemView> }
 
 fn list_disputes(caller: SignedIn<Text>, request: Request, id: Str) -> Disputes {
   database.read(request, state => {
     current = access.viewer_for(state, caller, id).rubric(state)
-    Disputes { items: current.disputed().map(item => item_view(item, current.items[item])) }
+    items = current.disputed().map(item => item_view(item, current.items[item]))
+    Disputes { version: state.version(id), items }
   })
 }
 
@@ -120,7 +121,15 @@ fn make_edit(edit state: State, viewer: Viewer, sent: SentEdit, now: Moment) -> 
 
   claim if sent.version is some(seen) and seen != current { fails and identical(state, old state) }
 
+  // `State.rules` asks these of every write.
+  claim if succeeds { state.records_every_move(old state) }
+  claim if succeeds { state.records_only_what_happened(old state) }
+
   id = viewer.assignment()
+  if sent.version is some(seen) and seen != state.version(id) {
+    fail error.conflict("The rubric has changed. Read the rubric again.", code: "stale_version")
+  }
+
   version = state.version(id) + 1
   if version > max_edits { fail error.conflict(code: "too_many_edits") }
 

@@ -143,7 +143,7 @@ spec fn State.has_new_entry(self, before: State, key: ChangeKey) -> Bool {
 }
 
 // Whether every score that has moved since `before` has a new entry in its student's history.
-spec fn State.records_every_move(self, before: State) -> Bool {
+pub spec fn State.records_every_move(self, before: State) -> Bool {
   every key: ChangeKey {
     (id, student, _, _) = key
     has_moved = @due_score(id, student) != before.due_score(id, student)
@@ -155,7 +155,7 @@ spec fn State.records_every_move(self, before: State) -> Bool {
 
 // Whether each new entry has the scores from before and after. One that's put down to an edit needs
 // a new edit and a score that moved, and any other needs a new marking.
-spec fn State.records_only_what_happened(self, before: State) -> Bool {
+pub spec fn State.records_only_what_happened(self, before: State) -> Bool {
   every key: ChangeKey {
     (id, student, _, _) = key
     if @has_new_entry(before, key) {

@@ -25,6 +25,8 @@ fn fill_edits(course: Course) {
 
 fn check_edits_are_full(course: Course) {
   check("an edit is refused", course.try_to_revise(rewording) == "too_many_edits")
+  stale = `{"type":"reword","item":0,"description":"Slip","version":0}`
+  check("a stale version is refused first", course.try_to_revise(stale) == "stale_version")
   check("the edits stop at the limit", course.count("edits") == max_edits)
   check("a submission can still be marked", course.mark(0, [0]) is none)
 }
