@@ -1,26 +1,5 @@
 # Notes
 
-## Open questions
-- **What does a split item cost until someone takes the second look?** The spec only forbids
-  guessing. We keep charging the old item's points in its old group, so a split moves no score.
-- **When do point values compete?** We say: whenever the values that people have named for one item
-  differ, whether by reweighting it or by merging items. Until that ends, a reweighted item keeps
-  its old value, and a merged item costs what the rules below say.
-- **Should a settled value survive a split?** A split's parts cost what its author says, with no
-  dispute, so a grader can lower a settled value by splitting it and taking the second looks. The
-  instructor can settle the new items.
-- **Should adding an item send earlier submissions back for a second look?** We say no, since
-  nearly every submission would then be listed nearly all the time. Only a split does.
-- **Are caps "point values" for the instructor to settle?** We say no. Any grader may change a cap.
-  So a grader can make a settled item cost nothing, by moving it to a group that's capped at 0. That
-  opens no dispute, and only the history shows it.
-- **Should some of an assignment's room be kept for its instructor?** We keep none. One grader can
-  use all 500 items with one split, or all of the edits or the history with a runaway script, and
-  that can't be undone. Once the edits are used, not even a dispute can be settled.
-- **May anyone make an account?** We say yes, which only suits a trusted network. An assignment with
-  a full history takes about 110 MB of memory, and each account may have 100. An edit to the largest
-  assignment also holds up everyone's writes for most of a second. Joining could need an invitation.
-
 ## Rules that must always hold
 1. Merging items never charges a student twice for the merged mistake.
 2. Splitting an item flags every submission that carried it, and nobody is charged for a part that
@@ -37,6 +16,17 @@
    version may replace work that its author hadn't seen, which is then kept only in the record.
 
 ## Other rules
+- A split item keeps its cost until the second look, unless it's settled, so a split moves no score.
+- Values compete whenever those that people have named for one item differ, whether by reweighting
+  it or by merging items. Until that ends, a reweighted item keeps its old value.
+- A split's parts cost what its author says, with no dispute, even if the item had been settled. The
+  instructor can settle the parts.
+- Adding an item flags nobody for a second look. Only a split does.
+- Any grader may change caps and groups, with no dispute, even if that makes a settled item cost
+  nothing. The history shows it.
+- No room is kept for the instructor. One grader can use up an assignment's items, edits or history,
+  and once the edits are used, not even a dispute can be settled.
+- Anyone may make an account.
 - A value that the instructor sends as `reweight` competes like anyone's, and has no weight in a
   merge unless it's in force. Only `settle` ends other people's proposals.
 - If a merge without the instructor's value takes back a split item that anyone but its author had a

@@ -4,6 +4,11 @@ An HTTP service where graders revise one rubric while they mark with it. It carr
 through merged, split and reweighted items, recomputes scores, lists the submissions that need a
 second look, and shows the instructor which edits changed whose score.
 
+The service is for a trusted network and trusted staff. Anyone who can reach it may make an account
+and 100 assignments, each of which takes about 110 MB of memory once its history is full. Any grader
+can use up an assignment's limits, and an edit to the largest assignment holds up everyone's writes
+for about a second.
+
 ## Running it
 
     stet build
