@@ -198,10 +198,11 @@ spec fn Rubric.is_least_value(self, sources: [ItemId], by: Str, points: Points) 
   }
 }
 
-// The least value is in force, and every proposal stands. A split item whose candidates are all
-// among the sources is being taken back, so it counts as a source too. If anyone but `by` had a
-// value for it, then values that only `by` has named compete with theirs, as a reweighting would.
-// Otherwise a grader could set any item's value, by splitting it and merging the parts.
+// Every proposal stands, and the least value is in force, unless `merge` then puts the instructor's
+// in its place. A split item whose candidates are all among the sources is being taken back, so it
+// counts as a source too. If anyone but `by` had a value for it, then values that only `by` has
+// named compete with theirs, as a reweighting would. Otherwise a grader could set any item's value,
+// by splitting it and merging the parts.
 fn Rubric.merged_price(self, sources: [ItemId], by: Str) -> Price {
   require not sources.is_empty() and every id in sources { id < @items.size }
   claim @pools_proposals(sources, result)
