@@ -1,19 +1,24 @@
 # Notes
 
 ## Rules that must always hold
-1. Merging items never charges a student twice for the merged mistake.
+1. Merging items never charges a student twice for the merged mistake, unless the merge is undone.
 2. Splitting an item flags every submission that carried it, and nobody is charged for a part that
-   no grader chose.
+   no grader chose. Undoing the split ends those flags.
 3. A score is the maximum minus its capped deductions, and is never below zero.
 4. No grader overrules someone else's point value for an item. Only the instructor settles it. If
    an item with the instructor's value joins a merge, the merged item has the instructor's value
-   too, even if that raises a grader's.
+   too, even if that raises a grader's. An undo puts back the values from before its edit.
 5. Every change to a score is on record with what caused it, and the record is never rewritten.
-6. Only an assignment's instructor and graders see or change its rubric and marks.
+6. Only an assignment's instructor and graders see or change its rubric and marks. Only an edit's
+   author or the instructor undoes it.
 7. Every marking and edit that was acknowledged stays on record, even through a crash. Marks are
    replaced only by someone who sends their latest revision. An edit that carries a version is made
    on exactly that version of the rubric or not at all, even when graders act at once. One without a
    version may replace work that its author hadn't seen, which is then kept only in the record.
+8. Undoing an edit, with no write in between, leaves every current item, cap, dispute, score and
+   second look as it was before that edit.
+9. Undoing a merge never charges a student for a source that no grader chose for them.
+10. The only proposals that the rubric loses by an undo are those of the undone edit's author.
 
 ## Other rules
 - A split item keeps its cost until the second look, unless it's settled, so a split moves no score.
@@ -21,11 +26,12 @@
   it or by merging items. Until that ends, a reweighted item keeps its old value.
 - A split's parts cost what its author says, with no dispute, even if the item had been settled. The
   instructor can settle the parts.
-- Adding an item flags nobody for a second look. Only a split does.
+- Adding an item flags nobody for a second look. Only a split does, or the undo of a merge.
 - Any grader may change caps and groups, with no dispute, even if that makes a settled item cost
   nothing. The history shows it.
 - No room is kept for the instructor. One grader can use up an assignment's items, edits or history,
-  and once the edits are used, not even a dispute can be settled.
+  and once the edits are used, not even a dispute can be settled, or an edit undone.
+  `too_many_edits` comes before an undo's own refusals, as it does before any edit's.
 - Anyone may make an account.
 - A value that the instructor sends as `reweight` competes like anyone's, and has no weight in a
   merge unless it's in force. Only `settle` ends other people's proposals.
@@ -36,14 +42,20 @@
   end by reweighting the merged item.
 - A `version` of null is malformed, and isn't taken as left out. So is one that has an exponent or
   doesn't fit in a signed 64-bit integer.
+- An undo of edit 0, or of a negative one, gets `unknown_edit`.
 - A removed grader's marks, edits and proposals stay.
-- A split item can be settled, but not edited in any other way, so it keeps the group that it had.
-  That group's cap still applies, as it is today. Settling it doesn't change what its parts cost.
+- A split item can be settled, unless it's an undone merge's, but not edited in any other way, so it
+  keeps the group that it had. That group's cap still applies, as it is today. Settling it doesn't
+  change what its parts cost.
 - A split item's dispute is listed until it's settled, even if no submission carries the item now.
 - If two undecided marks could be the same mistake, the one that was split earlier isn't charged,
   even if the later one isn't either, because of a third mark.
 - If all of a split item's candidates are merged into one, its marks become that item and need no
   second look.
+- When a merge is undone, an older split item gets back just the candidates that it had among the
+  sources. A newer one, which could only have meant the merged item, gets all of them.
+- An item that an undo leaves with a single candidate stays that item, even if that is later split.
+- Candidates are listed in the order of their ids.
 - Once a history is full, nothing more can be marked, and an edit is refused unless all of the
   scores that it moves fit. An edit that moves none is still made.
 - An older account that's named by an email address can log in and be an instructor, but can't be
