@@ -5,7 +5,7 @@ import server/http { SignedIn }
 import server/private_rows { Private, Reader }
 import server/saved_state { Tx }
 import ./rubric { Rubric }
-import ./state { Role, Seat, State, Submission }
+import ./state { EditRecord, Role, Seat, State, Submission }
 
 // Someone on one assignment's staff.
 pub check Viewer { reader: Reader, seat: Seat }
@@ -56,7 +56,12 @@ pub fn Viewer.submission(self, state: State, student: Str) -> Submission? {
   @open(try state.submissions.get((@assignment(), student)))
 }
 
-// What a grader may not do. All of the staff may do everything else.
+// The instructor oversees everyone's edits, and a grader only their own.
+pub fn Viewer.oversees(self, record: EditRecord) -> Bool {
+  @seat.role is :instructor or @seat.name == record.by
+}
+
+// What else a grader may not do. All of the staff may do the rest.
 pub type Privilege = choose_staff | settle | see_history
 
 pub fn Viewer.permit(self, privilege: Privilege) {

@@ -1,4 +1,4 @@
-// The record of what changed each student's score, and the routes that show it to the instructor.
+// The record of what changed each student's score, and the routes that show it.
 import error
 import json { Json }
 import server/http { Request, SignedIn }
@@ -147,17 +147,18 @@ fn list_edits(
   wanted: WantedEdits,
 ) -> Page<EditView> {
   database.read(request, state => {
-    viewer = instructor_for(state, caller, id)
-    Page(
-      state.edits.all().under(id).page<EditView>(wanted.from, wanted.limit, ((_, version), _) => {
-        view = edit_view(state, viewer, version)
-        if wanted.changed_scores is some(changed) and changed != (view.scores_changed > 0) {
-          return none
-        }
+    viewer = access.viewer_for(state, caller, id)
+    rows = state.edits.all().under(id)
+    Page(rows.page<EditView>(wanted.from, wanted.limit, ((_, version), stored) => {
+      if not viewer.oversees(viewer.open(stored)) { return none }
 
-        view
-      })
-    )
+      view = edit_view(state, viewer, version)
+      if wanted.changed_scores is some(changed) and changed != (view.scores_changed > 0) {
+        return none
+      }
+
+      view
+    }))
   })
 }
 

@@ -639,6 +639,21 @@ test "the instructor sees which edits changed whose scores" with scenarios {
   })
 }
 
+test "a grader lists their own edits, and nobody else's" with scenarios {
+  with_server(() => {
+    course = Course()
+    Course { path, ines, ann, bo } = course
+    for person in [ann, bo, ines, ann, bo] { course.add_item(person, 2) }
+
+    first = bo.get("{path}/edits?limit=1")
+    expect first.int_at("results.0.version") == 2
+    rest = bo.get("{path}/edits?from={first.text_at("next")}")
+    expect rest.int_at("results.size") == 1 and rest.int_at("results.0.version") == 5
+    expect bo.get("{path}/edits/2/scores").status() == 403
+    expect ines.get("{path}/edits").int_at("results.size") == 5
+  })
+}
+
 test "when two graders mark one submission at once, one of them is told" with scenarios {
   with_server(() => {
     course = Course()
@@ -849,7 +864,7 @@ fn set_up_customer(name: Str) -> Customer {
     people: [ines, ann],
     refused: [
       (ann, "POST DELETE /assignments/:id/graders/*"),
-      (ann, "GET /assignments/:id/edits/*"),
+      (ann, "GET /assignments/:id/edits/:version/*"),
       (ann, "GET /assignments/:id/submissions/:student*/history"),
     ],
     leavers: [(bo, ines.new_request("DELETE", "{path}/graders/{bo.name}", ""))],
