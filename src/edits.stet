@@ -1,7 +1,9 @@
 // The edits that people make to a rubric, as they're sent and as they're kept on record.
 import json { Json }
 import ./price { Price }
-import ./rubric { has_several, Item, ItemId, max_groups, max_items, Part, Rubric }
+import ./rubric {
+  has_several, Item, ItemId, max_groups, max_items, Part, Refusal, Reversal, Rubric,
+}
 import ./scoring { Group, GroupId, Label, Points }
 
 pub type Edit =
@@ -14,6 +16,7 @@ pub type Edit =
   | regroup(Regrouping)
   | add_group(NewGroup)
   | set_cap(Capping)
+  | undo(Undoing)
 
 pub Edit is Json { tag = :member("type") }
 
@@ -25,6 +28,10 @@ pub data Splitting { item: ItemId, parts: List<Part> }
 pub data Regrouping { item: ItemId, group: GroupId? }
 pub data NewGroup { name: Label, cap: Points? }
 pub data Capping { group: GroupId, cap: Points? }
+
+// `target` is the version that was made by the edit to undo.
+pub data Undoing { target: Int }
+pub Undoing is Json { target as "edit" }
 
 spec fn has_group(rubric: Rubric, group: GroupId?) -> Bool {
   if group is some(id) { id < rubric.groups.size } else { true }
@@ -54,6 +61,7 @@ spec fn Edit.suits(self, rubric: Rubric) -> Bool {
     :regroup(new) => rubric.is_current(new.item) and has_group(rubric, new.group)
     :add_group(_) => rubric.groups.size < max_groups
     :set_cap(new) => has_group(rubric, new.group)
+    :undo(_) => true
   }
 }
 
@@ -82,8 +90,15 @@ spec fn Edit.turns(self, by: Str, id: Int, was: Item, now: Item) -> Bool {
   }
 }
 
-// Returns the rubric as it is after `by` makes this edit, or fails with a `rubric.Refusal`.
-pub fn Edit.applied_to(self, take rubric: Rubric, by: Str, instructor: Str) -> Rubric {
+// Returns the rubric as it is after `by` makes this edit, or fails with a `rubric.Refusal`. An
+// undo needs `undone`, the reversal of the edit that it names.
+pub fn Edit.applied_to(
+  self,
+  take rubric: Rubric,
+  by: Str,
+  instructor: Str,
+  undone: Reversal? = none,
+) -> Rubric {
   spec before = old rubric
   claim succeeds == @suits(before)
 
@@ -148,7 +163,19 @@ pub fn Edit.applied_to(self, take rubric: Rubric, by: Str, instructor: Str) -> R
     :regroup(new) => rubric.regroup(new.item, new.group)
     :add_group(new) => rubric.add_group(Group { name: new.name, cap: new.cap })
     :set_cap(new) => rubric.set_cap(new.group, new.cap)
+    :undo(_) => rubric.restore(undone else fail Refusal.cannot_undo)
   }
 
   rubric
+}
+
+// What it will take to undo this edit, which `before` has accepted, or none if nothing can.
+pub fn Edit.reversal(self, before: Rubric) -> Reversal? {
+  match self {
+    :reword(new) => :wording(item: new.item, description: before.items[new.item].description)
+    :reweight(new) | :settle(new) => :price(item: new.item, price: before.items[new.item].price)
+    :regroup(new) => :group(item: new.item, group: before.items[new.item].group)
+    :set_cap(new) => :cap(group: new.group, cap: before.groups[new.group].cap)
+    :add_item(_) | :add_group(_) | :undo(_) | :merge(_) | :split(_) => none
+  }
 }

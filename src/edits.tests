@@ -80,3 +80,32 @@ test "no split moves a score, whatever came before" (steps: Steps) {
     real = after
   }
 }
+
+fn Rubric.revised(self, by: Str, change: Str) -> Rubric {
+  json.decode<Edit>(change).applied_to(self, by, "ines")
+}
+
+const undo: Edit = :undo(Undoing { target: 1 })
+
+test "an undo puts back a wording, a price, a group or a cap" {
+  before = Rubric(20)
+    .revised("ann", `{"type":"add_group","name":"Style","cap":4}`)
+    .revised("ann", `{"type":"add_item","description":"Slip","points":3,"group":0}`)
+    .revised("bo", `{"type":"reweight","item":0,"points":4}`)
+
+  change = json.decode<Edit>(
+    each(
+      `{"type":"reword","item":0,"description":"Long lines"}`,
+      `{"type":"reweight","item":0,"points":4}`,
+      `{"type":"settle","item":0,"points":5}`,
+      `{"type":"regroup","item":0}`,
+      `{"type":"set_cap","group":0}`,
+    )
+  )
+
+  after = change.applied_to(before, "ann", "ines")
+  expect after != before
+  expect undo.applied_to(after, "ines", "ines", change.reversal(before)) == before
+}
+
+expect json.decode<Edit>(`{"type":"undo","edit":1}`) == undo

@@ -1,5 +1,5 @@
 // A rubric, the ways to revise it, and what it makes of a submission's marks.
-part assessing, replacing
+part assessing, replacing, restoring
 
 import error
 import server/store
@@ -72,6 +72,7 @@ pub table Refusal | status: u16 | message: Literal {
   replaced_item   | 409         | "That item has been merged or split. Read the rubric again."
   too_many_items  | 409         | "The rubric has as many items as it can hold."
   too_many_groups | 409         | "The rubric has as many groups as it can hold."
+  cannot_undo     | 409         | "That edit can't be undone."
 }
 
 pub fn Refusal.error(self) -> error.Error { error.new(@status, "{@message}", code: "{self}") }
