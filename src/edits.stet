@@ -176,6 +176,8 @@ pub fn Edit.reversal(self, before: Rubric) -> Reversal? {
     :reweight(new) | :settle(new) => :price(item: new.item, price: before.items[new.item].price)
     :regroup(new) => :group(item: new.item, group: before.items[new.item].group)
     :set_cap(new) => :cap(group: new.group, cap: before.groups[new.group].cap)
-    :add_item(_) | :add_group(_) | :undo(_) | :merge(_) | :split(_) => none
+    :split(new) =>
+      :split(whole: new.item, parts: List.filled_by(new.parts.size, at => before.items.size + at))
+    :add_item(_) | :add_group(_) | :undo(_) | :merge(_) => none
   }
 }

@@ -351,6 +351,6 @@ fn Fate.replacing(self, replaced: [ItemId], successors: [ItemId]) -> Fate {
   if not split.candidates.any(id => replaced.has(id)) { return self }
   :split(Split {
     ..split,
-    candidates: split.candidates.filter(id => not replaced.has(id)) + successors,
+    candidates: (split.candidates.filter(id => not replaced.has(id)) + successors).sorted(),
   })
 }

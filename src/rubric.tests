@@ -278,3 +278,28 @@ test "a split needs a current item, two parts and room for them" {
   while rubric.items.size < 499 { _ = rubric.add(1) }
   expect rubric.halved(b, 1, 1) fails :too_many_items
 }
+
+test "undoing a split charges once for any of its parts, and forgets their values" {
+  var rubric = Rubric(20)
+  whole = rubric.add(5)
+  was = rubric.items[whole]
+  (mild, grave) = rubric.halved(whole, 2, 4)
+  rubric.undo_split(whole, [mild, grave])
+  expect rubric.items[whole] == was and rubric.disputed() == []
+  for marks in [[whole, whole], [mild, grave], [whole, grave]] {
+    expect rubric.assess(marks)
+      == Assessment { carried: [whole], undecided: [], charged: [whole], score: 15 }
+  }
+}
+
+test "nested splits are undone from the inside, and the candidates follow" {
+  var rubric = Rubric(20)
+  whole = rubric.add(5)
+  (mild, grave) = rubric.halved(whole, 2, 4)
+  (slight, slighter) = rubric.halved(mild, 1, 1)
+  rubric.undo_split(mild, [slight, slighter])
+  expect rubric.split_of(whole).candidates == [mild, grave]
+
+  rubric.undo_split(whole, [mild, grave])
+  expect rubric.translate(slighter) == whole
+}
