@@ -46,14 +46,15 @@ spec fn Edit.new_item_count(self) -> Int {
 }
 
 // Whether it names only current items and existing groups, and the rubric has room for it. A
-// settlement may also name a split item.
+// settlement may also name a split item, unless it's an undone merge's.
 spec fn Edit.suits(self, rubric: Rubric) -> Bool {
   has_room = rubric.items.size + @new_item_count() <= max_items
   match self {
     :add_item(new) => has_group(rubric, new.group) and has_room
     :reword(new) => rubric.is_current(new.item)
     :reweight(new) => rubric.is_current(new.item)
-    :settle(new) => rubric.has_own_price(new.item)
+    :settle(new) =>
+      rubric.has_own_price(new.item) and not rubric.items[new.item].price.is_abandoned()
     :merge(new) => has_several(new.items)
       and has_room
       and every id in new.items { rubric.is_current(id) }
@@ -178,6 +179,7 @@ pub fn Edit.reversal(self, before: Rubric) -> Reversal? {
     :set_cap(new) => :cap(group: new.group, cap: before.groups[new.group].cap)
     :split(new) =>
       :split(whole: new.item, parts: List.filled_by(new.parts.size, at => before.items.size + at))
-    :add_item(_) | :add_group(_) | :undo(_) | :merge(_) => none
+    :merge(new) => :merge(before.merger_of(new.items))
+    :add_item(_) | :add_group(_) | :undo(_) => none
   }
 }

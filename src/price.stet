@@ -20,6 +20,11 @@ pub fn Price.new(by: Str, points: Points) -> Price {
   Price { points, proposals: [Proposal { by, points }] }
 }
 
+// Whether nobody stands behind it, which is true only of an undone merge's item.
+pub fn Price.is_abandoned(self) -> Bool { @proposals.is_empty() }
+
+pub fn Price.drop_proposals(edit self) { @proposals.clear() }
+
 pub fn Price.is_disputed(self) -> Bool { @proposals.any(proposal => proposal.points != @points) }
 
 pub fn Price.has_proposal_by_other_than(self, person: Str) -> Bool {

@@ -130,9 +130,10 @@ pub spec fn Rubric.is_taken_back(self, id: Int, sources: [ItemId]) -> Bool {
     and every candidate in split.candidates { sources.has(candidate) }
 }
 
-// Whether this item's price has a part in a merge of the sources.
+// Whether this item's price has a part in a merge of the sources. An undone merge's has none.
 pub spec fn Rubric.joins(self, id: Int, sources: [ItemId]) -> Bool {
-  @is_taken_back(id, sources) or any source in sources { source == id }
+  (@is_taken_back(id, sources) and not @items[id].price.is_abandoned())
+    or any source in sources { source == id }
 }
 
 // Whether the price has the proposals of every item that joins the merge, and no others.
@@ -208,7 +209,7 @@ fn Rubric.merged_price(self, sources: [ItemId], by: Str) -> Price {
   claim @pools_proposals(sources, result)
   claim @is_least_value(sources, by, result.points)
 
-  taken_back = @taken_back_by(sources)
+  taken_back = @taken_back_by(sources).filter(id => not @items[id].price.is_abandoned())
   contested = taken_back.first_where(id => @items[id].price.has_proposal_by_other_than(by))
 
   var price = @items[contested else sources[0]].price

@@ -140,10 +140,10 @@ pub fn Rubric.reweight(edit self, id: ItemId, by: Str, points: Points) {
 }
 
 // The instructor's value is then the only proposal, so no grader's can take effect against it. She
-// can settle a split item too, since its marks are still charged.
+// can settle a split item too, since its marks are still charged, unless it's an undone merge's.
 pub fn Rubric.settle(edit self, id: ItemId, instructor: Str, points: Points) {
   @check_known(id)
-  if @items[id].fate is :merged(_) { fail Refusal.replaced_item }
+  if @items[id].fate is :merged(_) or @items[id].price.is_abandoned() { fail Refusal.replaced_item }
   @items[id].price = Price(instructor, points)
 }
 

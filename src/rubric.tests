@@ -303,3 +303,71 @@ test "nested splits are undone from the inside, and the candidates follow" {
   rubric.undo_split(whole, [mild, grave])
   expect rubric.translate(slighter) == whole
 }
+
+// Merges the sources and undoes that, and returns the item that the merge made.
+fn Rubric.merged_by_mistake(edit self, sources: [ItemId]) -> ItemId {
+  merger = @merger_of(sources)
+  _ = @merged(sources)
+  @undo_merge(merger)
+  merger.merged
+}
+
+test "undoing a merge charges for each source again, and flags the merged item's own marks" {
+  var rubric = Rubric(20)
+  (a, b) = (rubric.add(8), rubric.add(3))
+  was = rubric.items
+  both = rubric.merged_by_mistake([b, a, b])
+  expect rubric.items[..2] == was and rubric.disputed() == []
+  expect rubric.assess([a, b]).score == 9
+  expect rubric.assess([both])
+    == Assessment { carried: [both], undecided: [both], charged: [both], score: 17 }
+  expect rubric.split_of(both).candidates == [a, b]
+  expect rubric.settle(both, "ines", 1) fails :replaced_item
+}
+
+test "an undone merge's item has no say in what a later merge costs" {
+  var rubric = Rubric(20)
+  (a, b) = (rubric.add(8), rubric.add(3))
+  both = rubric.merged_by_mistake([a, b])
+  rubric.reweight(b, "ann", 6)
+  again = rubric.merged([a, b])
+  expect rubric.assess([both])
+    == Assessment { carried: [again], undecided: [], charged: [again], score: 14 }
+}
+
+test "an undone merge's item counts as split at the time of the merge" {
+  var rubric = Rubric(20)
+  (a, b, whole) = (rubric.add(8), rubric.add(3), rubric.add(5))
+  merger = rubric.merger_of([a, b])
+  both = rubric.merged([a, b])
+  (mild, _) = rubric.halved(whole, 1, 1)
+  rubric.undo_merge(merger)
+  _ = rubric.merged([a, mild])
+  expect rubric.assess([both, whole]).charged == [whole]
+}
+
+test "undoing a merge gives an older split its own candidates, and a newer one all the sources" {
+  var rubric = Rubric(20)
+  (whole, other, third) = (rubric.add(4), rubric.add(1), rubric.add(1))
+  (mild, grave) = rubric.halved(whole, 1, 9)
+  merger = rubric.merger_of([mild, other])
+  slip = rubric.merged([mild, other])
+  (bad, worse) = rubric.halved(grave, 5, 6)
+  newer = rubric.merged_by_mistake([slip, third])
+
+  rubric.undo_merge(merger)
+  expect rubric.split_of(whole).candidates == [mild, bad, worse]
+  expect rubric.split_of(newer).candidates == [other, third, mild]
+}
+
+test "an undone merge of a split's parts becomes the whole when the split is undone" {
+  var rubric = Rubric(20)
+  whole = rubric.add(4)
+  (mild, grave) = rubric.halved(whole, 1, 9)
+  both = rubric.merged_by_mistake([mild, grave])
+  expect rubric.split_of(whole).candidates == [mild, grave]
+
+  rubric.undo_split(whole, [mild, grave])
+  expect rubric.assess([both])
+    == Assessment { carried: [whole], undecided: [], charged: [whole], score: 16 }
+}
