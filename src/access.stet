@@ -52,11 +52,15 @@ pub fn Viewer.instructor(self, state: State) -> Text {
   @open(state.instructors_seat(@assignment())).name
 }
 
+pub fn Viewer.edit_record(self, state: State, version: Int) -> EditRecord {
+  @open(state.edits.get((@assignment(), version)) else panic("every version has its edit"))
+}
+
 pub fn Viewer.submission(self, state: State, student: Str) -> Submission? {
   @open(try state.submissions.get((@assignment(), student)))
 }
 
-// The instructor oversees everyone's edits, and a grader only their own.
+// The instructor may list and undo everyone's edits, and a grader only their own.
 pub fn Viewer.oversees(self, record: EditRecord) -> Bool {
   @seat.role is :instructor or @seat.name == record.by
 }

@@ -50,6 +50,10 @@ pub fn merging(items: [Int]) -> Text {
   json.object().put("type", "merge").put("items", items).put("description", "Merged").finish()
 }
 
+pub fn undoing(version: Int) -> Text {
+  json.object().put("type", "undo").put("edit", version).finish()
+}
+
 // The same edit, from someone who read this version of the rubric.
 pub fn at_version(version: Int, change: Str) -> Text {
   "{change.trim_suffix("}")},\"version\":{version}}"

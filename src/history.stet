@@ -122,14 +122,15 @@ pub data EditView is Json {
   new_items: List<ItemId>,
   new_group: GroupId?,
   scores_changed: Int,
+  undone_by: Int?,
 }
 
 pub fn edit_view(state: State, viewer: Viewer, version: Int) -> EditView {
-  key = (copy viewer.assignment(), version)
-  stored = state.edits.get(key) else panic("every version has its edit")
-  EditRecord { by, at, change, new_items, new_group } = viewer.open(stored)
-  scores_changed = state.score_changes.count_by(it => it.by_edit, key)
-  EditView { version, by, at, change, new_items, new_group, scores_changed }
+  id = viewer.assignment()
+  EditRecord { by, at, change, new_items, new_group, .. } = viewer.edit_record(state, version)
+  scores_changed = state.score_changes.count_by(it => it.by_edit, (id, version))
+  undone_by = state.undone_by(id, version)
+  EditView { version, by, at, change, new_items, new_group, scores_changed, undone_by }
 }
 
 fn instructor_for(state: State, caller: SignedIn<Text>, id: Str) -> Viewer {

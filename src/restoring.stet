@@ -29,6 +29,23 @@ pub fn Rubric.merger_of(self, sources: [ItemId]) -> Merger {
   }
 }
 
+// The items that its edit named, made or took back.
+pub fn Reversal.items(self) -> List<ItemId> {
+  match self {
+    :wording(id, _) | :price(id, _) | :group(id, _) => [id]
+    :cap(..) => []
+    :split(whole, parts) => parts + [whole]
+    :merge(merger) => merger.sources + merger.taken_back + [merger.merged]
+  }
+}
+
+// Whether their edits concern one of the same items, or the same group's cap.
+pub fn Reversal.overlaps(self, other: Reversal) -> Bool {
+  if self is :cap(group, _) and other is :cap(other_group, _) { return group == other_group }
+  others = other.items()
+  @items().any(id => others.has(id))
+}
+
 // The caller has to see that no later edit that's still in force concerns the same items or cap.
 pub fn Rubric.restore(edit self, reversal: Reversal) {
   match reversal {

@@ -12,6 +12,7 @@ import ./price { Proposal }
 import ./rubric { Item, ItemId, Refusal }
 import ./scoring { GroupId, Points }
 import ./state { database, EditRecord, State }
+import ./undoing
 
 const max_edits = 10_000
 
@@ -136,7 +137,13 @@ fn make_edit(edit state: State, viewer: Viewer, sent: SentEdit, now: Moment) -> 
   change = sent.change.value
   before = viewer.rubric(state)
   instructor = viewer.instructor(state)
-  after = change.applied_to(before, viewer.name(), instructor) catch Refusal(refusal) {
+  undone = if change is :undo(undo) {
+    some(undoing.reversal_for(state, viewer, undo.target))
+  } else {
+    none
+  }
+
+  after = change.applied_to(before, viewer.name(), instructor, undone) catch Refusal(refusal) {
     fail refusal.error()
   }
 
@@ -146,6 +153,7 @@ fn make_edit(edit state: State, viewer: Viewer, sent: SentEdit, now: Moment) -> 
     change,
     new_items: List.filled_by(after.items.size - before.items.size, at => before.items.size + at),
     new_group: if after.groups.size > before.groups.size { before.groups.size } else { none },
+    reversal: change.reversal(before),
   }
 
   state.rubrics.put(id, Private(id, after))

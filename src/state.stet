@@ -6,7 +6,7 @@ import server/private_rows { Private }
 import server/saved_state { Tx }
 import server/store
 import ./edits { Edit }
-import ./rubric { ItemId, Rubric }
+import ./rubric { ItemId, Reversal, Rubric }
 import ./scoring { GroupId, Points }
 
 pub type Title = Text where not it.is_blank() and it.size <= 200, "must have 1 to 200 bytes of text"
@@ -42,6 +42,18 @@ pub data EditRecord {
   change: Edit,
   new_items: List<ItemId>,
   new_group: GroupId?,
+  reversal: Reversal?,  // Edits that were stored before there was an undo have none.
+}
+
+// An undo is found by its assignment and the version that it undid.
+pub data EditIndexes { undone: store.Index<(Text, Int)> }
+
+pub EditIndexes is store.Indexes<(Text, Int), Private<EditRecord>> {
+  fn add_keys(edit self, key: (Text, Int), stored: Private<EditRecord>) {
+    if stored.read_for_index(@undone).change is :undo(undo) {
+      @undone.add_unique((key.0, undo.target))
+    }
+  }
 }
 
 // Whatever the course calls a student, such as a login or a number.
@@ -82,7 +94,8 @@ pub type State {
   pub seats: store.Table<(Text, Text), Private<Seat>, store.InMemory, SeatIndexes> = store.Table(),
 
   // By assignment and the version of the rubric that the edit made.
-  pub edits: store.Table<(Text, Int), Private<EditRecord>> = store.Table(),
+  pub edits: store.Table<(Text, Int), Private<EditRecord>, store.InMemory, EditIndexes> =
+    store.Table(),
 
   // By assignment and student.
   pub submissions: store.Table<(Text, Text), Private<Submission>> = store.Table(),
@@ -95,6 +108,19 @@ pub State is store.Tables
 
 // A new rubric is version 0, and each edit adds 1.
 pub fn State.version(self, assignment: Str) -> Int { @edits.count_under(assignment) }
+
+// The version of this edit's undo, if it has been undone.
+pub fn State.undone_by(self, assignment: Str, version: Int) -> Int? {
+  ((_, undo), _) = try @edits.find(it => it.undone, (assignment, version))
+  undo
+}
+
+// The record of the edit that this one undoes, if it's an undo.
+fn State.target_of(self, assignment: Str, change: Edit) -> EditRecord? {
+  :undo(undo) = change else return none
+  stored = try @edits.get((assignment, undo.target))
+  stored.read(private_rows.read_as(assignment))
+}
 
 fn State.seat(self, assignment: Str, member: Str) -> Seat? {
   stored = try @seats.get((assignment, member))
@@ -217,6 +243,16 @@ pub State is saved_state.Stored {
       tx.keeps_rule("only staff edit a rubric, and only the instructor settles", by_right)
     proved require kept_by_right
 
+    by_author = edits.all_changes(before.edits, ((id, _), _, stored) => {
+      record = stored?.read(private_rows.read_as(id)) else return false
+      target = before.target_of(id, record.change) else return true
+      seat = before.seat(id, tx.user_id) else return false
+      seat.role is :instructor or seat.name == target.by
+    })
+
+    kept_by_author = tx.keeps_rule("only its author or the instructor undoes an edit", by_author)
+    proved require kept_by_author
+
     is_recorded = rubrics.all_changes(before.rubrics, (id, was, _) => {
       was is none or after.version(id) == before.version(id) + 1
     })
@@ -230,10 +266,12 @@ pub State is saved_state.Stored {
       was = before.rubric(id) else return false
       instructor =
         before.instructors_seat(id).read(private_rows.read_as(id))?.name else return false
-      due = record.change.applied_to(was, record.by, instructor) catch _ { return false }
+      undone = before.target_of(id, record.change)?.reversal
+      due = record.change.applied_to(was, record.by, instructor, undone) catch _ { return false }
       version == before.version(id) + 1
         and before.seat(id, tx.user_id)?.name == record.by
         and after.rubric(id) == due
+        and record.reversal == record.change.reversal(was)
     })
 
     kept_is_as_recorded =

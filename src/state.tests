@@ -1,6 +1,7 @@
 // These tests break each rule in `State.rules` on purpose. The routes never do, so nothing else
 // would notice if a rule were weakened.
-import ./edits { NewItem, Valuation }
+import ./edits { NewItem, Undoing, Valuation }
+import ./price { Price }
 
 fn seat(edit state: State, name: Str, role: Role) {
   state.seats.put(("lists", name), Private("lists", Seat { name, role }))
@@ -9,19 +10,22 @@ fn seat(edit state: State, name: Str, role: Role) {
 const reweighting: Edit = :reweight(Valuation { item: 0, points: 1 })
 const settlement: Edit = :settle(Valuation { item: 0, points: 1 })
 
-fn record(edit state: State, version: Int, change: Edit, by: Str) {
-  row = EditRecord { by, at: Moment.epoch(), change, new_items: [], new_group: none }
+fn record(edit state: State, version: Int, change: Edit, by: Str, reversal: Reversal? = none) {
+  row = EditRecord { by, at: Moment.epoch(), change, new_items: [], new_group: none, reversal }
   state.edits.put(("lists", version), Private("lists", row))
 }
 
-fn apply(edit state: State, change: Edit, by: Str) {
+// Returns the edit's reversal.
+fn apply(edit state: State, change: Edit, by: Str) -> Reversal? {
   rubric = state.rubric("lists") else panic("the assignment has a rubric")
-  state.rubrics.put("lists", Private("lists", change.applied_to(rubric, by, "ines")))
+  undone = state.target_of("lists", change)?.reversal
+  state.rubrics.put("lists", Private("lists", change.applied_to(rubric, by, "ines", undone)))
+  change.reversal(rubric)
 }
 
 fn revise(edit state: State, change: Edit, by: Str) {
-  apply(edit state, change, by)
-  record(edit state, state.version("lists") + 1, change, by)
+  reversal = apply(edit state, change, by)
+  record(edit state, state.version("lists") + 1, change, by, reversal)
 }
 
 fn set_marks(edit state: State, revision: Size, by: Str) {
@@ -41,6 +45,10 @@ fn mark(edit state: State, revision: Size, by: Str) {
 // Returns the first rule that `member` breaks with this change, or "" if there's none. The
 // assignment's instructor is Ines, and its grader is Ann, who has added an item and marked Sam.
 fn broken_rule(member: Str, change: fn(edit State)) -> Text {
+  broken_rule_after(_ => {}, member, change)
+}
+
+fn broken_rule_after(earlier: fn(edit State), member: Str, change: fn(edit State)) -> Text {
   var before = State {}
   before.assignments.put("lists", Private("lists", Assignment { title: "Lists" }))
   seat(edit before, "ines", :instructor)
@@ -48,6 +56,7 @@ fn broken_rule(member: Str, change: fn(edit State)) -> Text {
   before.rubrics.put("lists", Private("lists", Rubric(20)))
   revise(edit before, :add_item(NewItem { description: "Slip", points: 2, group: none }), "ann")
   mark(edit before, 1, "ann")
+  earlier(edit before)
 
   var after = copy before, tx = saved_state.fake_tx(member, Moment.epoch())
   change(edit after)
@@ -84,13 +93,14 @@ test "only staff edit a rubric, and only the instructor settles" {
 
 test "each change to a rubric is on record" {
   rule = "each change to a rubric is on record"
-  expect broken_rule("ines", state => apply(edit state, settlement, "ines")) == rule
+  expect broken_rule("ines", state => { _ = apply(edit state, settlement, "ines") }) == rule
   expect broken_rule("ines", state => state.rubrics.remove("lists")) == rule
 }
 
 test "a rubric changes as its record says, in its author's name" {
   rule = "a rubric changes as its record says, in its author's name"
-  expect broken_rule("ann", state => record(edit state, 2, reweighting, "ann")) == rule
+  old_price: Reversal = :price(item: 0, price: Price("ann", 2))
+  expect broken_rule("ann", state => record(edit state, 2, reweighting, "ann", old_price)) == rule
   expect broken_rule("ann", state => revise(edit state, reweighting, "ines")) == rule
 
   impossible: Edit = :reweight(Valuation { item: 9, points: 1 })
@@ -98,18 +108,38 @@ test "a rubric changes as its record says, in its author's name" {
 
   // Ann settles a value, and records that as something that she may do.
   disguised = broken_rule("ann", state => {
-    apply(edit state, :settle(Valuation { item: 0, points: 0 }), "ann")
-    record(edit state, 2, reweighting, "ann")
+    reversal = apply(edit state, :settle(Valuation { item: 0, points: 0 }), "ann")
+    record(edit state, 2, reweighting, "ann", reversal)
   })
 
   expect disguised == rule
 
   out_of_turn = broken_rule("ann", state => {
-    apply(edit state, reweighting, "ann")
-    record(edit state, 3, reweighting, "ann")
+    reversal = apply(edit state, reweighting, "ann")
+    record(edit state, 3, reweighting, "ann", reversal)
   })
 
   expect out_of_turn == rule
+
+  // An undo would then put a value in Ines's name.
+  false_past = broken_rule("ann", state => {
+    _ = apply(edit state, reweighting, "ann")
+    record(edit state, 2, reweighting, "ann", Reversal.price(item: 0, price: Price("ines", 0)))
+  })
+
+  expect false_past == rule
+}
+
+test "only its author or the instructor undoes an edit" {
+  (author, member) = (each("ann", "ines"), each("ann", "ines"))
+  broken = broken_rule_after(
+    state => revise(edit state, reweighting, author),
+    member,
+    state => revise(edit state, :undo(Undoing { target: 2 }), member),
+  )
+
+  is_refused = author == "ines" and member == "ann"
+  expect broken == if is_refused { "only its author or the instructor undoes an edit" } else { "" }
 }
 
 test "the record is never rewritten" {

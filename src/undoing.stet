@@ -1,0 +1,44 @@
+// Which of the recorded edits can be undone, and by whom.
+import error
+import ./access { Viewer }
+import ./rubric { Refusal, Reversal }
+import ./state { State }
+
+// Returns what it takes to undo the edit that made this version, or refuses to.
+pub fn reversal_for(state: State, viewer: Viewer, version: Int) -> Reversal {
+  id = viewer.assignment()
+  if not state.edits.has((id, version)) {
+    fail error.bad_request("No edit made that version.", code: "unknown_edit")
+  }
+
+  record = viewer.edit_record(state, version)
+  if not viewer.oversees(record) {
+    fail error.forbidden(
+      "Only its author or the instructor may undo an edit.",
+      code: "may_not_undo",
+    )
+  }
+
+  reversal = record.reversal else fail Refusal.cannot_undo.error()
+  if state.undone_by(id, version) is not none {
+    fail error.conflict("That edit has already been undone.", code: "already_undone")
+  }
+
+  for later in reverse version + 1..state.version(id) + 1 {
+    if is_in_the_way(state, viewer, later, reversal) {
+      fail error.conflict(
+        "Edit {later} came later, and concerns the same item or cap.",
+        code: "edited_since",
+      )
+    }
+  }
+
+  reversal
+}
+
+// An edit with no reversal is an undo, or made something that no earlier edit could have concerned.
+fn is_in_the_way(state: State, viewer: Viewer, later: Int, reversal: Reversal) -> Bool {
+  state.undone_by(viewer.assignment(), later) is none
+    and viewer.edit_record(state, later).reversal is some(other)
+    and other.overlaps(reversal)
+}
