@@ -1,19 +1,30 @@
 import json
-import ./model { Model, Person, Step, opening, students }
+import ./model { Model, Person, Step, opening, students, tangled_steps }
 
 type Steps = List<Step> where it.size <= 200
 
 fn meanings(real: Rubric, mark: ItemId) -> List<Int> {
   id = real.translate(mark)
   :split(split) = real.items[id].fate else return [id]
-  split.candidates.map(candidate => Int(candidate)).sorted()
+  split.candidates.map(candidate => Int(candidate))
+}
+
+// Each edit's reversal, in the order that they were made.
+type Reversals { all: List<Reversal?> = [] }
+
+fn Reversals.apply(edit self, before: Rubric, by: Str, sent: Str) -> Rubric {
+  change = json.decode<Edit>(sent)
+  undone = if change is :undo(new) { copy @all[new.target - 1] } else { none }
+  after = change.applied_to(before, by, "ines", undone)
+  @all.push(change.reversal(before))
+  after
 }
 
 fn compare_with_model(steps: List<Step>) {
-  var plain = Model(), real = Rubric(20), given = Map<Text, List<ItemId>>()
+  var plain = Model(), real = Rubric(20), given = Map<Text, List<ItemId>>(), past = Reversals {}
   for step in opening + steps {
     match plain.take_step(step) else continue {
-      :revise(by, change) => real = json.decode<Edit>(change).applied_to(real, by, "ines")
+      :revise(by, change) => real = past.apply(real, by, change)
       :overfill(change) =>
         expect json.decode<Edit>(change).applied_to(real, "ann", "ines") fails :too_many_groups
       :mark(student, marks) => given[student] = marks.map(id => ItemId(id))
@@ -38,6 +49,10 @@ fn compare_with_model(steps: List<Step>) {
 }
 
 test "a rubric agrees with the plain model" (steps: Steps) { compare_with_model(steps) }
+
+test "they agree on tangles of merges, splits and undos" (seed: u64) {
+  compare_with_model(tangled_steps(seed))
+}
 
 // Generated runs seldom take back a split that several people have valued.
 test "they agree on every short run that ends by taking back a split" {
@@ -66,10 +81,10 @@ test "they agree when there are too many groups" {
 }
 
 test "no split moves a score, whatever came before" (steps: Steps) {
-  var plain = Model(), real = Rubric(10_000)
+  var plain = Model(), real = Rubric(10_000), past = Reversals {}
   for step in opening + steps {
     :revise(by, change) = plain.take_step(step) else continue
-    after = json.decode<Edit>(change).applied_to(real, by, "ines")
+    after = past.apply(real, by, change)
     if step is :split(..) {
       for stride in 1..=3 {
         marks = List.filled_by(real.items.size / stride, at => ItemId(at * stride))
@@ -109,3 +124,42 @@ test "an undo puts back a wording, a price, a group or a cap" {
 }
 
 expect json.decode<Edit>(`{"type":"undo","edit":1}`) == undo
+
+test "whatever came before, an edit that's undone at once leaves the old items as they were" (
+  seed: u64,
+) {
+  var plain = Model(), real = Rubric(20), past = Reversals {}
+  for step in opening + tangled_steps(seed) {
+    :revise(by, change) = plain.take_step(step) else continue
+    after = past.apply(real, by, change)
+    if past.all[plain.version - 1] is some(reversal) {
+      restored = undo.applied_to(after, by, "ines", reversal)
+      expect restored.items[..real.items.size] == real.items
+      expect restored.items[real.items.size..].all(item => item.fate is not :current)
+      expect restored.disputed() == real.disputed()
+    }
+
+    real = after
+  }
+}
+
+fn Rubric.proposals_by_other_than(self, person: Str) -> Set<(Text, Int)> {
+  standing =
+    @items.filter(item => item.fate is not :merged(_)).flat_map(item => copy item.price.proposals)
+  Set.of(
+    standing.filter(value => value.by != person).map(value => (copy value.by, value.points.units))
+  )
+}
+
+test "an undo loses no proposal but its author's, whatever came in between" (seed: u64) {
+  var plain = Model(), real = Rubric(20), past = Reversals {}
+  for step in opening + tangled_steps(seed) {
+    :revise(author, change) = plain.take_step(step) else continue
+    after = past.apply(real, author, change)
+    if step is :undo(_) {
+      expect after.proposals_by_other_than(author).has_all(real.proposals_by_other_than(author))
+    }
+
+    real = after
+  }
+}

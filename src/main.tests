@@ -951,6 +951,35 @@ test "when an item is split, merged and marked at once, the mark follows the edi
   })
 }
 
+test "when two people undo a merge while a third edits its item, just one of them succeeds"
+    with scenarios {
+  with_server(() => {
+    course = Course()
+    Course { path, ines, ann, bo } = course
+    course.add_items([8, 3])
+    _ = course.mark(ann, "sam", [0])
+    _ = course.revise(bo, merging([0, 1]))
+    (first, second, reweighting) = simulate(
+      only: [],
+      () => tasks.all(
+        () => course.undo(bo, 3),
+        () => course.undo(ines, 3),
+        () => course.revise(ann, `{"type":"reweight","item":2,"points":1}`),
+      ),
+    )
+
+    expect ines.get("{path}/rubric").int_at("version") == 4
+    if reweighting.status() == 201 {
+      for undo in [first, second] { expect_edited_since(undo, 4) }
+      course.expect_scores([19])
+    } else {
+      expect_refusal(reweighting, 409, "replaced_item")
+      expect_refusal(if first.status() == 201 { second } else { first }, 409, "already_undone")
+      course.expect_scores([12])
+    }
+  })
+}
+
 // Ann merges two items while Bo marks Tia with them, each under an idempotency key.
 fn merge_and_mark(course: Course) -> (Reply, Reply) {
   merge = `{"type":"merge","items":[0,1],"description":"Both"}`

@@ -1,6 +1,7 @@
 // A slow, plain version of the service, written from SPEC.md and NOTES.md. It shares no logic with
 // the real one, and where that translates marks as it reads them, this rewrites them at each edit.
 import json
+import random
 
 pub type Person = ann | bo | ines  // Ines is the instructor.
 pub type Pick = Int where 0 <= it <= 11
@@ -18,6 +19,7 @@ pub type Step =
   | regroup(Pick, Pick)
   | add_group(Whole)
   | set_cap(Pick, Whole?)
+  | undo(Pick)
   | mark(Pick, Pick, Pick, Pick)
 
 pub const students: List<Text> = ["sam", "tia", "uma"]
@@ -35,10 +37,44 @@ pub const opening: List<Step> = [
   :mark(2, 0, 3, 3),
 ]
 
-data Item { points: Int, group: Int?, proposals: List<(Text, Int)>, split_at: Int = 0 }
+// A run that's mostly merges, splits and undos, since generated steps seldom nest those deeply.
+pub fn tangled_steps(seed: u64) -> List<Step> {
+  var rng = random.new(seed), steps = List<Step>()
+  for _ in 0..40 {
+    (a, b, points) = (Pick(rng.below(12)), Pick(rng.below(12)), Whole(rng.below(7)))
+    person = Person.all[rng.below(3)]
+    steps.push(match rng.below(14) {
+      0..=2 => :merge(person, a, b, b)
+      3 => :take_back(person, a)
+      4..=6 => :split(person, a, points, 1)
+      7 => :reweight(person, a, points)
+      8 => :settle_split(a, points)
+      else => :undo(a)
+    })
+  }
 
-// `could_be` is just the item itself, until that's split.
-data Mark { item: Int, could_be: Set<Int> }
+  steps
+}
+
+// `became` is what directly replaced it, and is empty while it's current.
+data Item {
+  points: Int,
+  group: Int?,
+  proposals: List<(Text, Int)>,
+  split_at: Int = 0,
+  became: List<Int> = [],
+}
+
+// `could_be` is just the item itself, until that's split. For each merged item that the mark has
+// become, `was` has its item from just before.
+data Mark { item: Int, could_be: Set<Int>, was: Map<Int, Int> = Map() }
+
+// What an edit did, if it's of a kind that can be undone.
+type Deed =
+  | changed(id: Int, was: Item)
+  | capped(group: Int, was: Int?)
+  | merged(id: Int, sources: List<Int>, taken_back: List<Int>)
+  | divided(id: Int, parts: List<Int>)
 
 pub type Model {
   pub readonly version: Int = 0,
@@ -46,6 +82,9 @@ pub type Model {
   current: List<Int> = [],
   caps: List<Int?> = [],
   marks: Map<Text, List<Mark>> = Map(),  // A student's, or for "#3", what a mark of item 3 is now.
+  authors: List<Text> = [],
+  deeds: Map<Int, Deed> = Map(),  // by version
+  undone: Set<Int> = Set(),
 }
 
 pub fn Model.new() -> Model { Model {} }
@@ -63,8 +102,8 @@ pub fn Model.take_step(edit self, step: Step) -> Call? {
     :add(person, points) => (copy person.name, @add(person.name, points))
     :reweight(person, item, points) =>
       (copy person.name, @reweight(person.name, @pick(item), points))
-    :settle(item, points) => ("ines", @settle(@pick(item), points))
-    :settle_split(split, points) => ("ines", @settle(try @pick_split(split)?.item, points))
+    :settle(item, points) => ("ines", try @settle(@pick(item), points))
+    :settle_split(split, points) => ("ines", try @settle(try @pick_split(split)?.item, points))
     :merge(person, a, b, c) =>
       (copy person.name, try @merge(person.name, Set.of([@pick(a), @pick(b), @pick(c)]).keys()))
     :take_back(person, split) => (copy person.name, try @take_back(person.name, split))
@@ -73,8 +112,13 @@ pub fn Model.take_step(edit self, step: Step) -> Call? {
     :add_group(_) if @caps.size == 100 => return :overfill(`{"type":"add_group","name":"Extra"}`)
     :add_group(cap) => ("ann", @add_group(cap))
     :set_cap(group, cap) => ("bo", @set_cap(group % @caps.size, cap))
+    :undo(pick) => {
+      version = try @pick_undoable(pick)
+      (copy @authors[version - 1], @undo(version))
+    }
   }
 
+  @authors.push(by)
   @version += 1
   :revise(by, change)
 }
@@ -101,13 +145,16 @@ fn Model.add(edit self, by: Str, points: Int) -> Text {
 }
 
 fn Model.reweight(edit self, by: Str, id: Int, points: Int) -> Text {
+  @note(:changed(id, @items[id]))
   edit item = @items[id]
   item.proposals = item.proposals.filter(proposal => proposal.0 != by) + [(by, points)]
   if not @is_disputed(id) { @items[id].points = points }
   json.object().put("type", "reweight").put("item", id).put("points", points).finish()
 }
 
-fn Model.settle(edit self, id: Int, points: Int) -> Text {
+fn Model.settle(edit self, id: Int, points: Int) -> Text? {
+  if @is_undone_merge(id) { return none }
+  @note(:changed(id, @items[id]))
   @items[id] = Item { ..@items[id], points, proposals: [("ines", points)] }
   json.object().put("type", "settle").put("item", id).put("points", points).finish()
 }
@@ -136,7 +183,7 @@ fn Item.has_instructors_value(self) -> Bool { @proposals.has(("ines", @points)) 
 fn Model.merge(edit self, by: Str, ids: [Int]) -> Text? {
   if ids.size < 2 { return none }
   ended = @undecided().filter(mark => Set.of(ids).has_all(mark.could_be))
-  wholes = ended.map(mark => @items[mark.item])
+  wholes = ended.filter(mark => not @is_undone_merge(mark.item)).map(mark => @items[mark.item])
   sources = ids.map(id => @items[id]) + wholes
   takes_own_values = wholes.all(item => item.is_only_valued_by(by))
   var counted = sources.filter(item => item.has_instructors_value())
@@ -150,6 +197,7 @@ fn Model.merge(edit self, by: Str, ids: [Int]) -> Text? {
     proposals: Set.of(sources.flat_map(item => copy item.proposals)).keys(),
   })
 
+  @note(:merged(merged, ids, ended.map(mark => mark.item)))
   @replace(ids, [merged])
   json.object().put("type", "merge").put("items", ids).put("description", "Merged").finish()
 }
@@ -163,6 +211,7 @@ fn Model.split(edit self, by: Str, id: Int, values: [Int]) -> Text {
   }
 
   @items[id].split_at = @version
+  @note(:divided(id, halves))
   @replace([id], halves)
   parts = values.map(points => Half { points })
   json.object().put("type", "split").put("item", id).put("parts", parts).finish()
@@ -170,12 +219,16 @@ fn Model.split(edit self, by: Str, id: Int, values: [Int]) -> Text {
 
 fn Model.replace(edit self, gone: [Int], successors: [Int]) {
   @current.retain(id => not gone.has(id))
+  for id in gone { @items[id].became = successors }
   for _, edit marks in @marks {
     for edit mark in marks {
       if not gone.any(id => mark.could_be.has(id)) { continue }
       mark.could_be.retain(id => not gone.has(id))
       mark.could_be.extend(successors)
-      if mark.could_be.size == 1 { mark.item = successors[0] }
+      if mark.could_be.size == 1 {
+        mark.was[successors[0]] = mark.item
+        mark.item = successors[0]
+      }
     }
   }
 }
@@ -183,6 +236,7 @@ fn Model.replace(edit self, gone: [Int], successors: [Int]) {
 // The number after the last group's stands for no group.
 fn Model.regroup(edit self, id: Int, number: Int) -> Text {
   group = if number < @caps.size { some(number) } else { none }
+  @note(:changed(id, @items[id]))
   @items[id].group = group
   json.object().put("type", "regroup").put("item", id).put("group", group).finish()
 }
@@ -193,8 +247,93 @@ fn Model.add_group(edit self, cap: Int) -> Text {
 }
 
 fn Model.set_cap(edit self, group: Int, cap: Int?) -> Text {
+  @note(:capped(group, @caps[group]))
   @caps[group] = cap
   json.object().put("type", "set_cap").put("group", group).put("cap", cap).finish()
+}
+
+fn Model.note(edit self, take deed: Deed) { @deeds[@version + 1] = deed }
+
+fn Model.is_undone_merge(self, id: Int) -> Bool {
+  @undone.any(version => @deeds[version] is :merged(made, _, _) and made == id)
+}
+
+fn Deed.concerns(self) -> Set<Text> {
+  Set.of(match self {
+    :changed(id, _) => [id].map(item => "item {item}")
+    :capped(group, _) => [group].map(capped => "cap {capped}")
+    :merged(id, sources, taken_back) => (sources + taken_back + [id]).map(item => "item {item}")
+    :divided(id, parts) => (parts + [id]).map(item => "item {item}")
+  })
+}
+
+pub fn Model.latest_in_the_way(self, version: Int) -> Int? {
+  concerns = @deeds[version].concerns()
+  @deeds.keys()
+    .filter(later => {
+      later > version and not @undone.has(later) and @deeds[later].concerns().has_any(concerns)
+    })
+    .max()
+}
+
+// The code that refuses this undo, if one does.
+pub fn Model.undo_refusal(self, by: Str, version: Int) -> Text? {
+  if version < 1 or version > @version { return "unknown_edit" }
+  if by != "ines" and by != @authors[version - 1] { return "may_not_undo" }
+  if not @deeds.has(version) { return "cannot_undo" }
+  if @undone.has(version) { return "already_undone" }
+  if @latest_in_the_way(version) is not none { return "edited_since" }
+  none
+}
+
+fn Model.pick_undoable(self, pick: Pick) -> Int? {
+  versions = @deeds.keys().filter(version => @undo_refusal("ines", version) is none)
+  if versions.is_empty() { return none }
+  versions[pick % versions.size]
+}
+
+fn Model.undo(edit self, version: Int) -> Text {
+  @undone.add(version)
+  match copy @deeds[version] {
+    :changed(id, was) => @items[id] = was
+    :capped(group, was) => @caps[group] = was
+    :divided(id, parts) => @bring_back([id], parts)
+    :merged(id, sources, _) => {
+      @items[id] = Item { ..@items[id], proposals: [], split_at: version - 1 }
+      for _, edit marks in @marks {
+        for edit mark in marks {
+          if mark.item == id { mark.item = mark.was.get(id) else id }
+        }
+      }
+
+      @bring_back(sources, [id])
+    }
+  }
+
+  json.object().put("type", "undo").put("edit", version).finish()
+}
+
+fn Model.bring_back(edit self, originals: [Int], gone: [Int]) {
+  @current = @current.filter(id => not gone.has(id)) + originals
+  for id in originals { @items[id].became = [] }
+  for id in gone { @items[id].became = originals }
+  for _, edit marks in @marks {
+    for edit mark in marks {
+      mark.could_be = heirs(@items, mark.item)
+      if mark.could_be.keys() is [only] { mark.item = only }
+    }
+  }
+}
+
+// The current items that this one leads to.
+fn heirs(items: [Item], id: Int) -> Set<Int> {
+  var reached: List<Int> = [id], at = 0
+  while at < reached.size {
+    for next in items[reached[at]].became { reached.push_unique(next) }
+    at += 1
+  }
+
+  Set.of(reached.filter(item => items[item].became.is_empty()))
 }
 
 fn Model.is_disputed(self, id: Int) -> Bool {
