@@ -47,7 +47,7 @@ spec fn Edit.new_item_count(self) -> Int {
 
 // Whether it names only current items and existing groups, and the rubric has room for it. A
 // settlement may also name a split item, unless it's an undone merge's.
-spec fn Edit.suits(self, rubric: Rubric) -> Bool {
+spec fn Edit.suits(self, rubric: Rubric, undone: Reversal?) -> Bool {
   has_room = rubric.items.size + @new_item_count() <= max_items
   match self {
     :add_item(new) => has_group(rubric, new.group) and has_room
@@ -62,7 +62,7 @@ spec fn Edit.suits(self, rubric: Rubric) -> Bool {
     :regroup(new) => rubric.is_current(new.item) and has_group(rubric, new.group)
     :add_group(_) => rubric.groups.size < max_groups
     :set_cap(new) => has_group(rubric, new.group)
-    :undo(_) => true
+    :undo(_) => undone is some(reversal) and reversal.suits(rubric)
   }
 }
 
@@ -101,15 +101,15 @@ pub fn Edit.applied_to(
   undone: Reversal? = none,
 ) -> Rubric {
   spec before = old rubric
-  claim succeeds == @suits(before)
+  claim succeeds == @suits(before, undone)
 
   // An edit does what it says, and changes no other wording, group, cap or price.
   claim if succeeds {
-    result.maximum == before.maximum and result.groups == @groups_after(before.groups)
+    result.maximum == before.maximum and result.items.size == before.items.size + @new_item_count()
   }
 
-  claim if succeeds {
-    result.items.size == before.items.size + @new_item_count()
+  claim if succeeds and self is not :undo(_) {
+    result.groups == @groups_after(before.groups)
       and every id, was in before.items { @turns(by, id, was, result.items[id]) }
   }
 
@@ -149,9 +149,13 @@ pub fn Edit.applied_to(
     }
   }
 
-  // Only a merge or a split changes what marks stand for.
-  claim if succeeds and self is not :merge(_) and self is not :split(_) {
+  // Only a merge, a split or an undo changes what marks stand for.
+  claim if succeeds and self is not :merge(_) and self is not :split(_) and self is not :undo(_) {
     every id, was in before.items { result.items[id].fate == was.fate }
+  }
+
+  claim if succeeds and self is :undo(_) {
+    undone is some(reversal) and result.is_restored_from(before, reversal)
   }
 
   match self {

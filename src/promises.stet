@@ -2,7 +2,7 @@
 // Nothing calls these functions. They're here to be proved, for every rubric and any marks.
 import ./edits { Edit, Merging, Splitting, Valuation }
 import ./price { Proposal }
-import ./rubric { Item, ItemId, Rubric, split_keeps_score }
+import ./rubric { Item, ItemId, Reversal, Rubric, split_keeps_score }
 import ./scoring { Points }
 
 // However many of the sources a submission carried, it's charged for the merged item exactly once,
@@ -59,20 +59,32 @@ pub fn splitting_moves_no_score(
   after.assess(marks).score == before.assess(marks).score
 }
 
-// An edit that someone sends. If it's refused, the run goes on without it.
-pub data Attempt { by: Text, change: Edit }
+// An edit that someone sends. If it's refused, the run goes on without it. An undo may have any
+// reversal at all.
+pub data Attempt { by: Text, change: Edit, undone: Reversal? }
+
+fn Attempt.reversal(self) -> Reversal? {
+  if @change is :undo(_) { @undone } else { none }
+}
+
+fn Attempt.undoes_merge_into(self, item: ItemId) -> Bool {
+  @reversal() is some(:merge(merger)) and merger.merged == item
+}
 
 fn Attempt.made_on(self, take rubric: Rubric, instructor: Str) -> Rubric {
   spec before = old rubric
   claim result.items.size >= before.items.size
   claim every mark in 0..before.items.size {
-    result.translate(mark) == result.translate(before.translate(mark))
+    @undoes_merge_into(before.translate(mark))
+      or result.translate(mark) == result.translate(before.translate(mark))
   }
 
   claim every id, was in before.items {
-    if was.fate is :split(_) and not @takes_back(was) {
+    if was.fate is :split(_) and not @takes_back(id, was) {
       now = result.items[id]
-      now.fate is :split(_) and now.group == was.group and (now.price == was.price or @settles(id))
+      now.fate is :split(_)
+        and now.group == was.group
+        and (now.price == was.price or @resets_price(id))
     }
   }
 
@@ -99,11 +111,11 @@ fn Attempt.made_on(self, take rubric: Rubric, instructor: Str) -> Rubric {
     }
   }
 
-  @change.applied_to(rubric, @by, instructor) catch _ { rubric }
+  @change.applied_to(rubric, @by, instructor, @undone) catch _ { rubric }
 }
 
-// Two marks that have been merged stand for one item through any later edits. `Rubric.assess`
-// charges no item twice.
+// Two marks that have been merged stand for one item through any later edits, until the merge that
+// made that item is undone. `Rubric.assess` charges no item twice.
 pub fn merged_marks_stay_one(
   take rubric: Rubric,
   a: ItemId,
@@ -119,23 +131,32 @@ pub fn merged_marks_stay_one(
     // Each edit takes a mark wherever it takes the item that the mark stood for.
     invariant rubric.translate(a) == rubric.translate(b)
 
+    if attempt.undoes_merge_into(rubric.translate(a)) { return true }
     rubric = attempt.made_on(rubric, instructor)
   }
 
   rubric.translate(a) == rubric.translate(b)
 }
 
-// Whether this merges all of a split item's candidates.
-fn Attempt.takes_back(self, item: Item) -> Bool {
-  @change is :merge(new)
-    and item.fate is :split(split)
-    and split.candidates.all(id => new.items.has(id))
+// Whether this merges all of a split item's candidates, or undoes its split or one that made them
+// all.
+fn Attempt.takes_back(self, id: Int, item: Item) -> Bool {
+  :split(split) = item.fate else return false
+  if @reversal() is some(:split(whole, parts)) {
+    return whole == id or split.candidates.all(candidate => parts.has(candidate))
+  }
+
+  @change is :merge(new) and split.candidates.all(candidate => new.items.has(candidate))
 }
 
-fn Attempt.settles(self, item: Int) -> Bool { @change is :settle(new) and new.item == item }
+// Whether this settles the item, or undoes a settlement or a reweighting of it.
+fn Attempt.resets_price(self, item: Int) -> Bool {
+  (@change is :settle(new) and new.item == item)
+    or (@reversal() is some(:price(id, _)) and id == item)
+}
 
 // A submission stays flagged through any run of edits, until its split is taken back. Meanwhile
-// the split item keeps its group, and only a settlement changes its price.
+// the split item keeps its group, and only a settlement or its undo changes its price.
 pub fn a_flag_outlasts_edits(
   take rubric: Rubric,
   marks: [ItemId],
@@ -153,22 +174,26 @@ pub fn a_flag_outlasts_edits(
   for attempt in run {
     invariant rubric.translate(mark) == id and rubric.items[id].fate is :split(_)
 
-    if attempt.takes_back(rubric.items[id]) { return true }
+    if attempt.takes_back(id, rubric.items[id]) { return true }
     rubric = attempt.made_on(rubric, instructor)
-    if attempt.settles(id) { price = rubric.items[id].price }
+    if attempt.resets_price(id) { price = rubric.items[id].price }
   }
 
   now = rubric.items[id]
   rubric.assess(marks).needs_second_look() and now.price == price and now.group == group
 }
 
-// Whether this settles the item, or is `person`'s own reweighting of it.
+// Whether this settles the item, is `person`'s own reweighting of it, or undoes an edit that made
+// it or valued it.
 fn Attempt.may_replace_value(self, item: ItemId, person: Str) -> Bool {
-  @settles(item) or (@change is :reweight(new) and new.item == item and @by == person)
+  @resets_price(item)
+    or (@change is :reweight(new) and new.item == item and @by == person)
+    or @undoes_merge_into(item)
+    or (@reversal() is some(:split(_, parts)) and parts.has(item))
 }
 
-// Someone's value for an item follows its marks through any run of edits, until it's settled or
-// they change it themselves. If it's not in force, the item is listed as disputed.
+// Someone's value for an item follows its marks through any run of edits, until one of those
+// replaces it. If it's not in force, the item is listed as disputed.
 pub fn no_value_is_overruled_unseen(
   take rubric: Rubric,
   mark: ItemId,
@@ -192,15 +217,15 @@ pub fn no_value_is_overruled_unseen(
   price.proposals.has(value) and (price.points == value.points or is_listed)
 }
 
-// Whatever graders have done to the rubric, the instructor can settle what any mark costs. Her
-// value is then in force, and the dispute is over.
+// Whatever graders have done to the rubric, the instructor can settle what any mark costs, unless
+// nobody has a value for it. Her value is then in force, and the dispute is over.
 pub fn any_mark_can_be_settled(
   rubric: Rubric,
   mark: ItemId,
   instructor: Str,
   points: Points,
 ) -> Bool {
-  require mark < rubric.items.size
+  require mark < rubric.items.size and not rubric.price_of(mark).is_abandoned()
   claim succeeds and result
 
   item = rubric.translate(mark)
@@ -227,7 +252,8 @@ pub fn merging_keeps_the_instructors_value(
 }
 
 // Once the instructor's value is in force for a mark, then whatever anyone does to the rubric, the
-// mark costs a value that she has named, and no more than it did, until she decides otherwise.
+// mark costs a value that she has named, and no more than it did, until she decides otherwise or an
+// edit that made or valued its item is undone.
 pub fn the_instructors_value_outlasts_edits(
   take rubric: Rubric,
   mark: ItemId,
@@ -251,8 +277,8 @@ pub fn the_instructors_value_outlasts_edits(
 }
 
 // Once someone's value is in force, no run of other people's edits makes the item cost more, unless
-// one of them settles it. The one exception is a merge that raises it to the instructor's value,
-// which is then the most that it can cost.
+// one of them settles it, or undoes an edit that made or valued it. The one exception is a merge
+// that raises it to the instructor's value, which is then the most that it can cost.
 pub fn no_value_is_raised_by_others(
   take rubric: Rubric,
   mark: ItemId,

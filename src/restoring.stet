@@ -46,8 +46,89 @@ pub fn Reversal.overlaps(self, other: Reversal) -> Bool {
   @items().any(id => others.has(id))
 }
 
+// Whether an item that it rewords or regroups is current, and a group that it names exists.
+pub spec fn Reversal.suits(self, rubric: Rubric) -> Bool {
+  match self {
+    :wording(id, _) | :group(id, none) => rubric.is_current(id)
+    :group(id, some(group)) => rubric.is_current(id) and group < rubric.groups.size
+    :cap(group, _) => group < rubric.groups.size
+    :price(..) | :split(..) | :merge(_) => true
+  }
+}
+
+// Whether `now` is what undoing its edit makes of item `id`, leaving aside its fate.
+spec fn Reversal.turns(self, id: Int, was: Item, now: Item) -> Bool {
+  description = if self is :wording(item, earlier) and item == id {
+    earlier
+  } else {
+    was.description
+  }
+
+  group = if self is :group(item, earlier) and item == id { earlier } else { was.group }
+  now.description == description and now.group == group and match self {
+    :price(item, earlier) if item == id => now.price == earlier
+    :merge(merger) if merger.merged == id =>
+      now.price.points == was.price.points and now.price.is_abandoned()
+    else => now.price == was.price
+  }
+}
+
+// Whether this is `before`, as it is once the reversal's edit has been undone.
+pub spec fn Rubric.is_restored_from(self, before: Rubric, reversal: Reversal) -> Bool {
+  groups = if reversal is :cap(id, cap) and id < before.groups.size {
+    before.groups.with_item_at(id, Group { ..before.groups[id], cap })
+  } else {
+    before.groups
+  }
+
+  @maximum == before.maximum
+    and @groups == groups
+    and @items.size == before.items.size
+    and (every id, was in before.items { reversal.turns(id, was, @items[id]) })
+    and match reversal {
+      :split(whole, parts) => @undoes_split(before, whole, parts)
+      :merge(merger) => @undoes_merge(before, merger)
+      else => every id, was in before.items { @items[id].fate == was.fate }
+    }
+}
+
+spec fn Rubric.undoes_split(self, before: Rubric, whole: ItemId, parts: [ItemId]) -> Bool {
+  @items.size == before.items.size and whole < @items.size and every id, item in before.items {
+    fate = @items[id].fate
+    match item.fate {
+      :current => id != whole
+        and if parts.has(id) { fate == :merged(whole) } else { fate is :current }
+      :merged(into) => id != whole and fate == :merged(@translate(into))
+      :split(_) if id == whole => fate is :current
+      :split(_) if before.is_taken_back(id, parts) =>
+        fate == :merged(whole) and item.price.is_abandoned()
+      :split(was) => fate is :split(now) and now.follows(was, parts, [whole])
+    }
+  }
+}
+
+spec fn Rubric.undoes_merge(self, before: Rubric, merger: Merger) -> Bool {
+  @items.size == before.items.size
+    and before.is_current(merger.merged)
+    and every id, item in before.items {
+      fate = @items[id].fate
+      match item.fate {
+        :current if id == merger.merged =>
+          fate is :split(now) and now.order == id and now.candidates == merger.sources
+        :merged(into) if into == merger.merged and id < merger.fates.size =>
+          fate == merger.fates[id]
+        :split(was) =>
+          fate is :split(now) and now.follows(was, [merger.merged], merger.sources_meant_by(id))
+        else => fate == item.fate
+      }
+    }
+}
+
 // The caller has to see that no later edit that's still in force concerns the same items or cap.
 pub fn Rubric.restore(edit self, reversal: Reversal) {
+  claim succeeds == reversal.suits(old self)
+  claim if succeeds { @is_restored_from(old self, reversal) }
+
   match reversal {
     :wording(id, description) => @reword(id, description)
     :price(id, price) => @items[id].price = price
@@ -60,12 +141,24 @@ pub fn Rubric.restore(edit self, reversal: Reversal) {
 
 // The parts are merged into the whole, so other items' fates follow as they do in any merge.
 fn Rubric.undo_split(edit self, whole: ItemId, parts: [ItemId]) {
+  require whole < @items.size and @items[whole].fate is :split(_)
+
+  // Only an undone merge's item can be left with one candidate, so that loses nobody's proposal.
+  require every id, item in @items {
+    if id != whole and item.fate is :split(_) and @is_among(id, parts) { item.price.is_abandoned() }
+  }
+
+  claim @only_changes_fates_of(old self) and @undoes_split(old self, whole, parts)
+
   @set_fates(List.filled_by(@items.size, id => {
     if id == whole { Fate.current } else { @fate_after_merge(id, parts, whole) }
   }))
 }
 
 fn Rubric.undo_merge(edit self, merger: Merger) {
+  require merger.merged < @items.size and @items[merger.merged].fate is :current
+  claim @is_restored_from(old self, :merge(merger))
+
   @set_fates(List.filled_by(@items.size, id => merger.fate_after_undo(id, @items[id].fate)))
   @items[merger.merged].price.drop_proposals()
 }
@@ -113,6 +206,9 @@ fn Rubric.set_fates(edit self, fates: [Fate]) {
       }
     }
   }
+
+  claim @only_changes_fates_of(old self) and @items.size == fates.size
+  claim every id, item in @items { item.fate == fates[id] }
 
   for id, edit item in @items { item.fate = fates[id] }
 }

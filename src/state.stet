@@ -271,12 +271,21 @@ pub State is saved_state.Stored {
       version == before.version(id) + 1
         and before.seat(id, tx.user_id)?.name == record.by
         and after.rubric(id) == due
-        and record.reversal == record.change.reversal(was)
     })
 
     kept_is_as_recorded =
       tx.keeps_rule("a rubric changes as its record says, in its author's name", is_as_recorded)
     proved require kept_is_as_recorded
+
+    // Only an edit that the rubric accepts has a reversal to compare with.
+    is_true_reversal = is_as_recorded and edits.all_changes(before.edits, ((id, _), _, stored) => {
+      record = stored?.read(private_rows.read_as(id)) else return false
+      was = before.rubric(id) else return false
+      record.reversal == record.change.reversal(was)
+    })
+
+    kept_is_true_reversal = tx.keeps_rule("an edit's record has what it replaced", is_true_reversal)
+    proved require kept_is_true_reversal
 
     by_staff = submissions.all_changes(before.submissions, ((id, _), _, _) => {
       before.role(id, tx.user_id) is not none

@@ -99,8 +99,7 @@ test "each change to a rubric is on record" {
 
 test "a rubric changes as its record says, in its author's name" {
   rule = "a rubric changes as its record says, in its author's name"
-  old_price: Reversal = :price(item: 0, price: Price("ann", 2))
-  expect broken_rule("ann", state => record(edit state, 2, reweighting, "ann", old_price)) == rule
+  expect broken_rule("ann", state => record(edit state, 2, reweighting, "ann")) == rule
   expect broken_rule("ann", state => revise(edit state, reweighting, "ines")) == rule
 
   impossible: Edit = :reweight(Valuation { item: 9, points: 1 })
@@ -120,14 +119,16 @@ test "a rubric changes as its record says, in its author's name" {
   })
 
   expect out_of_turn == rule
+}
 
+test "an edit's record has what it replaced" {
   // An undo would then put a value in Ines's name.
   false_past = broken_rule("ann", state => {
     _ = apply(edit state, reweighting, "ann")
     record(edit state, 2, reweighting, "ann", Reversal.price(item: 0, price: Price("ines", 0)))
   })
 
-  expect false_past == rule
+  expect false_past == "an edit's record has what it replaced"
 }
 
 test "only its author or the instructor undoes an edit" {

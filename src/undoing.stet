@@ -2,10 +2,15 @@
 import error
 import ./access { Viewer }
 import ./rubric { Refusal, Reversal }
-import ./state { State }
+import ./state { opened, State }
 
 // Returns what it takes to undo the edit that made this version, or refuses to.
 pub fn reversal_for(state: State, viewer: Viewer, version: Int) -> Reversal {
+  spec target = opened(state.edits.row((viewer.assignment(), version)), viewer.assignment())
+  claim if succeeds {
+    target is some(found) and viewer.oversees(found) and identical(found.reversal, some(result))
+  }
+
   id = viewer.assignment()
   if not state.edits.has((id, version)) {
     fail error.bad_request("No edit made that version.", code: "unknown_edit")
