@@ -305,6 +305,62 @@ pub proof fn split_keeps_score(before: Rubric, after: Rubric, source: ItemId, ma
 
   prove every id in 0..size { after.charges(marks, id) == before.charges(marks, id) }
   prove every id in size..after.items.size { not after.charges(marks, id) }
+  same_charges_keep_score(before, after, marks)
+}
+
+// Whether it has the caps and items of `before`, and no other item that's current or has a value.
+pub spec fn Rubric.is_back_to(self, before: Rubric) -> Bool {
+  @only_changes_fates_of(before) and every id, item in @items {
+    match before.items.get(id)?.fate {
+      some(:split(was)) => item.fate is :split(now)
+        and now.order == was.order
+        and every candidate: ItemId {
+          now.candidates.has(candidate) == was.candidates.has(candidate)
+        }
+      some(was) => item.fate == was
+      none => item.fate is :merged(_) or (item.fate is :split(_) and item.price.is_abandoned())
+    }
+  }
+}
+
+pub proof fn going_back_keeps_score(before: Rubric, after: Rubric, marks: [ItemId]) {
+  require after.is_back_to(before)
+  require every mark in marks { mark < before.items.size }
+  claim after.due_score(marks) == before.due_score(marks)
+
+  size = before.items.size
+  prove every id in 0..after.items.size { after.carries(marks, id) == before.carries(marks, id) }
+  prove every id in size..after.items.size { not before.carries(marks, id) }
+  prove every id in 0..size {
+    every mistake in 0..after.items.size {
+      after.could_be(id, mistake) == (mistake < size and before.could_be(id, mistake))
+    }
+  }
+
+  prove every a in 0..size {
+    every b in 0..size {
+      after.could_be_the_same(a, b) == before.could_be_the_same(a, b)
+    }
+  }
+
+  prove every a in 0..size {
+    every b in 0..size {
+      (after.rank(a) > after.rank(b)) == (before.rank(a) > before.rank(b))
+    }
+  }
+
+  prove every id in 0..size { after.charges(marks, id) == before.charges(marks, id) }
+  prove every id in size..after.items.size { not after.charges(marks, id) }
+  same_charges_keep_score(before, after, marks)
+}
+
+proof fn same_charges_keep_score(before: Rubric, after: Rubric, marks: [ItemId]) {
+  require after.only_changes_fates_of(before)
+  require every id in 0..before.items.size { after.charges(marks, id) == before.charges(marks, id) }
+  require every id in before.items.size..after.items.size { not after.charges(marks, id) }
+  claim after.due_score(marks) == before.due_score(marks)
+
+  size = before.items.size
   range_list_join(0, size, after.items.size)
   filter_same(range_list(0, size), id => after.charges(marks, id), id => before.charges(marks, id))
   filter_none(range_list(size, after.items.size), id => after.charges(marks, id))

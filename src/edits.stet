@@ -138,6 +138,7 @@ pub fn Edit.applied_to(
     }
   }
 
+  claim if succeeds and self is :merge(new) { result.is_merge_of(before, new.items) }
   claim if succeeds and self is :split(new) { result.is_split_of(before, new.item) }
   claim if succeeds and self is :split(new) {
     every at, part in new.parts {

@@ -125,6 +125,20 @@ pub fn Rubric.merge(
   @items.push(Item { description, group: @items[sources[0]].group, price })
 }
 
+// Whether this is `before`, as it is once the sources have been merged into the item that it lacks.
+pub spec fn Rubric.is_merge_of(self, before: Rubric, sources: [ItemId]) -> Bool {
+  merged = before.items.size
+  @only_changes_fates_of(before) and @items.size == merged + 1 and every id, item in before.items {
+    fate = @items[id].fate
+    match item.fate {
+      :current => if sources.has(id) { fate == :merged(merged) } else { fate is :current }
+      :merged(into) => fate == :merged(@translate(into))
+      :split(_) if before.is_taken_back(id, sources) => fate == :merged(merged)
+      :split(was) => fate is :split(now) and now.follows(was, sources, [merged])
+    }
+  }
+}
+
 pub spec fn Rubric.is_taken_back(self, id: Int, sources: [ItemId]) -> Bool {
   @items.get(id)?.fate is some(:split(split))
     and every candidate in split.candidates { sources.has(candidate) }

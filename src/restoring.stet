@@ -19,8 +19,20 @@ pub data Merger {
   fates: List<Fate>,
 }
 
+spec fn Merger.is_from(self, before: Rubric, sources: [ItemId]) -> Bool {
+  @merged == before.items.size
+    and @fates.size == @merged
+    and (every id, item in before.items { @fates[id] == item.fate })
+    and every id: ItemId {
+      @sources.has(id) == (id < @merged and sources.has(id))
+        and @taken_back.has(id) == before.is_taken_back(id, sources)
+    }
+}
+
 // What it will take to undo a merge of these items.
 pub fn Rubric.merger_of(self, sources: [ItemId]) -> Merger {
+  claim result.is_from(self, sources)
+
   Merger {
     merged: @items.size,
     sources: @ids().filter(id => sources.has(id)),
@@ -211,4 +223,45 @@ fn Rubric.set_fates(edit self, fates: [Fate]) {
   claim every id, item in @items { item.fate == fates[id] }
 
   for id, edit item in @items { item.fate = fates[id] }
+}
+
+pub proof fn undone_merge_goes_back(
+  before: Rubric,
+  edited: Rubric,
+  after: Rubric,
+  sources: [ItemId],
+  merger: Merger,
+) {
+  require edited.is_merge_of(before, sources) and merger.is_from(before, sources)
+  require after.is_restored_from(edited, :merge(merger))
+  claim after.is_back_to(before)
+
+  prove every id, item in before.items {
+    if item.fate is :split(was) {
+      every candidate in was.candidates {
+        merger.sources_meant_by(id).has(candidate) == sources.has(candidate)
+      }
+    }
+  }
+}
+
+pub proof fn undone_split_goes_back(
+  before: Rubric,
+  edited: Rubric,
+  after: Rubric,
+  whole: ItemId,
+  parts: [ItemId],
+) {
+  require edited.is_split_of(before, whole)
+  require parts == range_list(before.items.size, edited.items.size)
+  require after.only_changes_fates_of(edited) and after.undoes_split(edited, whole, parts)
+  claim after.is_back_to(before)
+
+  prove every part in before.items.size..edited.items.size {
+    parts[part - before.items.size] == part and parts.has(part)
+  }
+
+  prove every id, item in before.items {
+    if item.fate is :split(_) { not edited.is_taken_back(id, parts) }
+  }
 }
