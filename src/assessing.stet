@@ -330,27 +330,12 @@ pub proof fn going_back_keeps_score(before: Rubric, after: Rubric, marks: [ItemI
 
   size = before.items.size
   prove every id in 0..after.items.size { after.carries(marks, id) == before.carries(marks, id) }
-  prove every id in size..after.items.size { not before.carries(marks, id) }
   prove every id in 0..size {
     every mistake in 0..after.items.size {
       after.could_be(id, mistake) == (mistake < size and before.could_be(id, mistake))
     }
   }
 
-  prove every a in 0..size {
-    every b in 0..size {
-      after.could_be_the_same(a, b) == before.could_be_the_same(a, b)
-    }
-  }
-
-  prove every a in 0..size {
-    every b in 0..size {
-      (after.rank(a) > after.rank(b)) == (before.rank(a) > before.rank(b))
-    }
-  }
-
-  prove every id in 0..size { after.charges(marks, id) == before.charges(marks, id) }
-  prove every id in size..after.items.size { not after.charges(marks, id) }
   same_charges_keep_score(before, after, marks)
 }
 
@@ -364,10 +349,5 @@ proof fn same_charges_keep_score(before: Rubric, after: Rubric, marks: [ItemId])
   range_list_join(0, size, after.items.size)
   filter_same(range_list(0, size), id => after.charges(marks, id), id => before.charges(marks, id))
   filter_none(range_list(size, after.items.size), id => after.charges(marks, id))
-  prove after.due_charges(marks) == before.due_charges(marks)
-  prove every id in before.due_charges(marks) {
-    after.deduction_for(id) == before.deduction_for(id)
-  }
-
   map_same(before.due_charges(marks), id => after.deduction_for(id), id => before.deduction_for(id))
 }

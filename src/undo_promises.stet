@@ -118,8 +118,6 @@ pub fn undoing_loses_only_its_authors_proposals(
       }
     }
 
-    prove item == before.items.size or holds(after.items[item], value)
-    prove reversal.items().has(before.items.size)
     prove item != before.items.size or any id in 0..before.items.size {
       reversal.items().has(id) and holds(after.items[id], value)
     }
