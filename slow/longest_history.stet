@@ -1,7 +1,7 @@
 // Fills an assignment's history on the built server, and tries to go past the limit.
 import exec
 import json
-import ../test/course { check, Course, max_submissions, new_item, rewording, start }
+import ../test/course { check, Course, max_submissions, new_item, rewording, start, undoing }
 
 const max_entries = 1_000_000
 
@@ -36,6 +36,8 @@ fn fill_history(course: Course) {
   check("that edit isn't made", rubric_of(course) == rubric)
   check("none of its scores is recorded", history_of(course, 1) == history)
   check("an edit that just fits is made", course.revise(reweighting(1, 1)) == max_submissions - 1)
+  latest = rubric_of(course).at("version").int()
+  check("its undo doesn't fit", course.try_to_revise(undoing(latest)) == "history_is_full")
 }
 
 fn check_history_is_full(course: Course) {

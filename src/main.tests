@@ -1012,6 +1012,28 @@ test "whatever fails, acknowledged work is kept with its history, and a retry is
   })
 }
 
+test "whatever fails, an undo is kept whole or not at all, and a retry is done once"
+    with scenarios {
+  with_server(() => {
+    course = Course()
+    Course { path, ines, bo, .. } = course
+    course.add_items([8, 3])
+    _ = course.mark(bo, "sam", [0, 1])
+    _ = course.revise(bo, merging([0, 1]))
+    with_key = bo.with_header("idempotency-key", "undo")
+    undo = simulate(() => course.undo(with_key, 3))
+
+    is_undone = course.submission("sam").text_at("score") == "9.00"
+    if undo.end is :status(201) { expect is_undone }
+    shown = ines.get("{path}/submissions/sam/history")
+    expect shown.int_at("results.size") == if is_undone { 3 } else { 2 }
+    expect shown.body.contains("undone_by") == is_undone
+
+    expect course.undo(with_key, 3).int_at("version") == 4
+    course.expect_scores([9])
+  })
+}
+
 type Steps = List<Step> where it.size <= 16
 
 test "the server's scores, flags and history agree with the plain model" (steps: Steps)
@@ -1120,6 +1142,7 @@ fn set_up_customer(name: Str) -> Customer {
     `{"type":"settle","item":1,"points":1}`,
     `{"type":"merge","items":[2,3],"description":"Off by one"}`,
     halving(4),
+    undoing(11),
   ] {
     expect course.revise(ines, change).status() == 201
   }

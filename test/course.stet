@@ -10,6 +10,10 @@ pub const max_submissions = 5_000
 pub const new_item = `{"type":"add_item","description":"Slip","points":0}`
 pub const rewording = `{"type":"reword","item":0,"description":"Another slip"}`
 
+pub fn undoing(version: Int) -> Text {
+  json.object().put("type", "undo").put("edit", version).finish()
+}
+
 // Starts the server, and waits until it says that it's ready.
 pub fn start() -> exec.Child {
   program = settings.program("PROGRAM") else panic("PROGRAM isn't set")

@@ -1,7 +1,7 @@
 // Makes as many edits as an assignment may have on the built server, and goes past the limit.
 import exec
 import tasks
-import ./course { check, Course, new_item, rewording, start }
+import ./course { check, Course, new_item, rewording, start, undoing }
 
 const max_edits = 10_000
 
@@ -25,6 +25,7 @@ fn fill_edits(course: Course) {
 
 fn check_edits_are_full(course: Course) {
   check("an edit is refused", course.try_to_revise(rewording) == "too_many_edits")
+  check("so is an undo", course.try_to_revise(undoing(max_edits)) == "too_many_edits")
   stale = `{"type":"reword","item":0,"description":"Slip","version":0}`
   check("a stale version is refused first", course.try_to_revise(stale) == "stale_version")
   check("the edits stop at the limit", course.count("edits") == max_edits)

@@ -2,7 +2,7 @@
 // slowest to score, and then kills it to see that everything is on the disk.
 import exec
 import json { Json }
-import ./course { check, Course, max_submissions, start }
+import ./course { check, Course, max_submissions, start, undoing }
 
 const items = 500
 
@@ -53,6 +53,11 @@ fn main() {
   server = start()
   page = course.get("/assignments/{course.id}/second-look?limit=500")
   check("the flags are kept", page.at("results").item(0).at("needs_second_look").bool())
-  check("every edit is kept", course.count("edits") == 100 + 2 + chained_splits + 1 + 2)
+  merge = 100 + 2 + chained_splits + 1 + 2
+  check("every edit is kept", course.count("edits") == merge)
+
+  check("a full rubric's merge is undone", course.revise(undoing(merge)) == max_submissions)
+  check("the reweighting is undone", course.revise(undoing(merge - 1)) == max_submissions)
+  check("the largest split is undone", course.revise(undoing(merge - 2)) == max_submissions)
   check("the server stops cleanly", exec.stop(server, :term, 10s) is :exited(0))
 }
