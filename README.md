@@ -2,12 +2,13 @@
 
 An HTTP service where graders revise one rubric while they mark with it. It carries existing marks
 through merged, split and reweighted items, recomputes scores, lists the submissions that need a
-second look, and shows the instructor which edits changed whose score.
+second look, and shows the instructor which edits changed whose score. A mistaken edit can be undone.
 
 The service is for a trusted network and trusted staff. Anyone who can reach it may make an account
 and 100 assignments, each of which takes about 110 MB of memory once its history is full. Any grader
 can use up an assignment's limits, and an edit to the largest assignment holds up everyone's writes
-for about a second.
+for about a second. Each edit also keeps what it replaced, which came to 140 MB when an item with
+500 proposals was settled and unsettled until the edits ran out.
 
 ## Running it
 
@@ -58,7 +59,7 @@ who isn't on its staff.
 | `GET /submissions/:student` | staff | Shows the translated marks, the deductions before caps, and the score |
 | `GET /submissions` | staff | Lists them all |
 | `GET /second-look` | staff | Lists those that carry a split item |
-| `GET /edits` | instructor | Lists the edits. `?changed_scores=true` keeps those that moved a score |
+| `GET /edits` | staff | Lists the edits, or for a grader their own. `?changed_scores=true` keeps those that moved a score |
 | `GET /edits/:version/scores` | instructor | Lists the scores that one edit moved |
 | `GET /submissions/:student/history` | instructor | Lists a student's markings, and the edits that moved their score |
 
@@ -71,12 +72,13 @@ that repeats an `Idempotency-Key` header is done once.
 | `add_item` | `description`, `points`, `group` | `group` is optional |
 | `reword` | `item`, `description` | |
 | `reweight` | `item`, `points` | Replaces the caller's proposal. It takes effect if nobody else's differs, and otherwise the item is disputed and keeps its value |
-| `settle` | `item`, `points` | For the instructor. It takes effect, and replaces all proposals. The item may be a split one |
+| `settle` | `item`, `points` | For the instructor. It takes effect, and replaces all proposals. The item may be a split one, but not an undone merge's |
 | `merge` | `items`, `description` | The new item is in the first one's group. What it costs is below |
 | `split` | `item`, `parts` | Each part has a `description` and `points`, and joins the item's group |
 | `regroup` | `item`, `group` | With no `group`, the item leaves its group |
 | `add_group` | `name`, `cap` | `cap` is optional |
 | `set_cap` | `group`, `cap` | With no `cap`, the group has none |
+| `undo` | `edit` | Undoes the edit that made that version. For its author or the instructor |
 
 ### Editing the version that you read
 
@@ -92,13 +94,47 @@ after it. A repeated `Idempotency-Key` still gets its first answer.
 ### What a merged item costs
 
 The items that join a merge are its sources, and any split item that it takes back by merging all of
-its candidates. An item has the instructor's value when one of her proposals for it equals its
-points in force, however she named that value.
+its candidates, except an undone merge's. An item has the instructor's value when one of her
+proposals for it equals its points in force, however she named that value.
 
 If any joining item has the instructor's value, the merged item costs the least of those that have
 it, whoever sends the merge. Otherwise it costs the least of the joining items (NOTES.md has an
 exception, for taking back a split). Either way it keeps every proposal, and is disputed if they
 differ. A merge is never a settlement.
+
+### Undoing an edit
+
+`{"type": "undo", "edit": 3}` undoes the edit that made version 3. It's an edit like any other, so
+it makes the next version, counts toward the limits, and is on record with the scores that it moves.
+Unrelated later edits stay in force, and no stored marks change. Wherever the undone edit is shown,
+it then has `undone_by`, the version of its undo.
+
+- **Reword, reweight, settle, regroup or set_cap:** what it changed is as it was just before, even
+  if that reopens a dispute.
+- **Merge:** the sources are current again, an item that it took back is split again, and marks
+  stand for what they did before. The merge's own item becomes a split one, with the sources as its
+  candidates, and counts as split at the time of the merge. It keeps its cost and group, but has no
+  proposals and can't be settled.
+- **Split:** the item is current again. Its parts are merged into it, and their values are dropped.
+
+Other split items' candidates follow, and one that's left with a single candidate becomes that item.
+
+After `stale_version`, an undo's refusals come in this order:
+
+| Refusal | When |
+|-|-|
+| 400 `unknown_edit` | No edit made that version |
+| 403 `may_not_undo` | The caller is neither its author nor the instructor |
+| 409 `cannot_undo` | It's an `add_item`, an `add_group` or an undo, or was stored before there was an undo |
+| 409 `already_undone` | It has been undone |
+| 409 `edited_since` | A later edit concerns one of the same items, or the same group's cap. The message gives the latest one's version |
+
+An edit concerns the items that it names, makes or takes back, and only `set_cap` concerns a cap.
+Undos, undone edits and markings are never in the way, so a chain can be undone from its end.
+
+**Every edit that was stored before the service had an undo gets `cannot_undo`,** whatever its kind,
+since its record doesn't have what it replaced. Newer edits of the same rubric can be undone. An
+older build can't open the data once this one has saved an edit, so back it up before you upgrade.
 
 ## Marks
 
@@ -122,17 +158,20 @@ and 1,000,000 entries in its students' histories. A write past one of those gets
 
 The numbers are those of the rules in NOTES.md.
 
-Proved, for every rubric and any marks (src/promises.stet, edits.stet, and the modules they call):
-- A rubric accepts an edit exactly when it names current items (or settles a split one) and existing
-  groups, has two or more sources or parts if it needs them, and fits. It does what's said above,
-  including what a merged item costs, and changes no other item's wording, group, value or
-  proposals, no other cap, and not the maximum.
+Proved, for every rubric and any marks (src/promises.stet, undo_promises.stet, edits.stet, and the
+modules they call):
+- A rubric accepts an edit other than an undo exactly when it names current items (or settles an
+  unmerged one that has a proposal) and existing groups, has two or more sources or parts if it
+  needs them, and fits. It does what's said above, including what a merged item costs. Neither it
+  nor an undo changes another item's wording, group, value or proposals, another cap or the maximum.
 - (1) After a merge, a submission that carried any of the sources is charged for the merged item
-  exactly once, and for none of the sources. Merged marks stay one item through any later edits. No
-  two of a submission's deductions could be the same item.
+  exactly once, and for none of the sources. Merged marks stay one item through any later edits,
+  until the merge that made that item is undone. No two of a submission's deductions could be the
+  same item.
 - (2) After a split, a submission that carried the item needs a second look and is charged for none
   of the parts, and no score moves. It stays flagged through any later edits, until one merges all
-  of the item's candidates. Those are its parts, and they follow later merges and splits.
+  of the item's candidates, or undoes its split or one that made them all. The candidates are its
+  parts, and they follow later merges and splits.
 - (2) A submission needs a second look exactly when it carries a split item.
 - (3) A student is charged for each current item that their marks stand for, and for each split one
   unless it could be the same mistake as another of theirs that's current or was split later.
@@ -145,10 +184,22 @@ Proved, for every rubric and any marks (src/promises.stet, edits.stet, and the m
 - (4) If an item with the instructor's value joins a merge, the merged item has her value too.
   Through any run of edits, its marks cost a value that she has named, and no more than they did,
   until the item is settled or she reweights it.
-- (4) Whatever a mark stands for today can be settled. That puts the value in force, and ends the
-  dispute.
+- (4) The runs in those two may have undos. What's promised for an item ends at the undo of a
+  reweighting or a settlement of it, or of the merge or split that made it, and at no other.
+- (4) Whatever a mark stands for today can be settled, if anyone has a proposal for it. That puts
+  the value in force, and ends the dispute.
 - (4) If someone else has a value for an item, a grader who splits it and merges the parts, with no
   edit in between, leaves it at the value that it had.
+- (8) Undoing an edit at once brings back every item, cap and dispute, and any marks from before
+  have the same score and second look. The order of candidates is only tested.
+- (9) Undoing a merge charges a student for a source exactly when they have a mark that stood for it
+  before the merge, provided that the source's marks still stand for the merged item.
+- (10) An undo loses no proposal but those of the edit's author, provided that the items that the
+  edit concerns are as it left them.
+
+That an undo's refusals ensure those two provisos is only tested. An undo of a merge or a split also
+checks, on every call, that it leaves a sound rubric, and that an item that's left with one
+candidate had no proposals. It would get 500 otherwise. That this never happens is only tested.
 
 Rule 4 is about an item's value, and not a student's score. A merge with a cheaper item does lower a
 grader's value while the dispute is open, or the instructor's if the cheaper value is hers too, and
@@ -160,10 +211,11 @@ even a settlement.
 Proved for every route that writes, including any that's added later (src/state.stet). All but the
 last are also checked on every write:
 - (4, 6) Only staff edit or mark. Only the instructor chooses graders or settles, and an assignment
-  keeps its one instructor.
+  keeps its one instructor. Only an edit's author or the instructor undoes it.
 - (5) A stored rubric changes only by one recorded edit, exactly as that edit says, and in the name
-  of whoever sent it, with that assignment's instructor as the one whose values are kept. So the
-  promises above apply to it.
+  of whoever sent it, with that assignment's instructor as the one whose values are kept. Each new
+  edit's record has what it replaced, and an undo uses that of the edit that it names. So the
+  promises above apply to a stored rubric.
 - (5, 7) Each marking is on record with its author and its marks, and raises the revision by one. No
   assignment, rubric or submission is removed, and the record is never rewritten.
 - (5) Every score that a write moves gets an entry in its student's history. Each entry has the true
@@ -181,9 +233,12 @@ out of time, or of rows that were saved before a rule was added.
 Only tested, mostly against a plain model in src/model.tests:
 - That the routes save the edit or the marks that were sent, accept valid requests, and send back
   what's stored and what the proved functions answer.
-- (6) That each read asks for its own caller's seat, that only the instructor sees the history, and
-  that no route tells an outsider anything about an assignment, even that it exists. How long a
-  reply takes isn't tested.
+- (6) That each read asks for its own caller's seat, that only the instructor sees the history and
+  other people's edits, and that no route tells an outsider anything about an assignment, even that
+  it exists. How long a reply takes isn't tested.
+- Which undos are refused, even when people act at once, and `undone_by`. Also that the right
+  candidates come back when edits are undone out of order, and that only an undone merge's item has
+  no proposals.
 - (7) That marks with a stale revision are refused, and that the route for edits passes on the
   `version` that was sent, even when graders act at once. Also the order of an edit's refusals, and
   that acknowledged work survives a crash or a power failure.
