@@ -2,7 +2,8 @@
 
 An HTTP service where graders revise one rubric while they mark with it. It carries existing marks
 through merged, split and reweighted items, recomputes scores, lists the submissions that need a
-second look, and shows the instructor which edits changed whose score. A mistaken edit can be undone.
+second look, and shows the instructor which edits changed whose score. A mistaken edit can be
+undone.
 
 The service is for a trusted network and trusted staff. Anyone who can reach it may make an account
 and 100 assignments, each of which takes about 110 MB of memory once its history is full. Any grader
@@ -184,8 +185,8 @@ modules they call):
 - (4) If an item with the instructor's value joins a merge, the merged item has her value too.
   Through any run of edits, its marks cost a value that she has named, and no more than they did,
   until the item is settled or she reweights it.
-- (4) The runs in those two may have undos. What's promised for an item ends at the undo of a
-  reweighting or a settlement of it, or of the merge or split that made it, and at no other.
+- (4) The last two promises also hold through undos, except the undo of a reweighting or a
+  settlement of the item, or of the merge or split that made it.
 - (4) Whatever a mark stands for today can be settled, if anyone has a proposal for it. That puts
   the value in force, and ends the dispute.
 - (4) If someone else has a value for an item, a grader who splits it and merges the parts, with no
