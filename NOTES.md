@@ -1,5 +1,11 @@
 # Notes
 
+## Open questions
+- Should a grader's `points` in a merge take effect when someone else has a different value for an
+  item that joins it? The ticket says that the merged item costs those points, but rule 4 forbids
+  that, and the ticket doesn't name it. So there they're only a proposal, as if the grader had merged
+  and then reweighted: the item is disputed, and costs what it would without `points`.
+
 ## Rules that must always hold
 1. Merging items never charges a student twice for the merged mistake, unless the merge is undone.
 2. Splitting an item flags every submission that carried it, and nobody is charged for a part that
@@ -19,11 +25,17 @@
    second look as it was before that edit.
 9. Undoing a merge never charges a student for a source that no grader chose for them.
 10. The only proposals that the rubric loses by an undo are those of the undone edit's author.
+11. A merge with `points` moves each student's score once at most, and leaves no entry in the
+    history of a student whose score ends where it began.
 
 ## Other rules
 - A split item keeps its cost until the second look, unless it's settled, so a split moves no score.
 - Values compete whenever those that people have named for one item differ, whether by reweighting
   it or by merging items. Until that ends, a reweighted item keeps its old value.
+- A merge's `points` replace its author's proposals for every item that joins it, and nobody else's.
+  A grader's take effect unless someone else's proposal differs, even one that isn't in force.
+- The instructor's `points` in a merge always take effect, but settle nothing. The item is disputed
+  if a grader's proposal differs.
 - A split's parts cost what its author says, with no dispute, even if the item had been settled. The
   instructor can settle the parts.
 - Adding an item flags nobody for a second look. Only a split does, or the undo of a merge.
@@ -37,9 +49,10 @@
   merge unless it's in force. Only `settle` ends other people's proposals.
 - If a merge without the instructor's value takes back a split item that anyone but its author had a
   value for, then the joining items that only the author has valued don't count toward the least. So
-  a grader who splits an item and merges the parts has only proposed a value.
-- Someone who merges two of their own items with different values opens a dispute, which they can
-  end by reweighting the merged item.
+  a grader who splits an item and merges the parts has only proposed a value, unless their `points`
+  are what everyone else has proposed.
+- Someone who merges two of their own items with different values, and gives no `points`, opens a
+  dispute, which they can end by reweighting the merged item.
 - A `version` of null is malformed, and isn't taken as left out. So is one that has an exponent or
   doesn't fit in a signed 64-bit integer.
 - An undo of edit 0, or of a negative one, gets `unknown_edit`.
