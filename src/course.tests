@@ -50,6 +50,11 @@ pub fn merging(items: [Int]) -> Text {
   json.object().put("type", "merge").put("items", items).put("description", "Merged").finish()
 }
 
+// `points` is in JSON, so that it can be malformed.
+pub fn merging_at(items: [Int], points: Str) -> Text {
+  "{merging(items).trim_suffix("}")},\"points\":{points}}"
+}
+
 pub fn undoing(version: Int) -> Text {
   json.object().put("type", "undo").put("edit", version).finish()
 }

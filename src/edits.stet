@@ -23,7 +23,7 @@ pub Edit is Json { tag = :member("type") }
 pub data NewItem { description: Label, points: Points, group: GroupId? }
 pub data Rewording { item: ItemId, description: Label }
 pub data Valuation { item: ItemId, points: Points }
-pub data Merging { items: List<ItemId>, description: Label }
+pub data Merging { items: List<ItemId>, description: Label, points: Points? }
 pub data Splitting { item: ItemId, parts: List<Part> }
 pub data Regrouping { item: ItemId, group: GroupId? }
 pub data NewGroup { name: Label, cap: Points? }
@@ -164,7 +164,7 @@ pub fn Edit.applied_to(
     :reword(new) => rubric.reword(new.item, new.description)
     :reweight(new) => rubric.reweight(new.item, by, new.points)
     :settle(new) => rubric.settle(new.item, by, new.points)
-    :merge(new) => rubric.merge(new.items, new.description, by, instructor)
+    :merge(new) => rubric.merge(new.items, new.description, new.points, by, instructor)
     :split(new) => rubric.split(new.item, new.parts, by)
     :regroup(new) => rubric.regroup(new.item, new.group)
     :add_group(new) => rubric.add_group(Group { name: new.name, cap: new.cap })

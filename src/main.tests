@@ -5,7 +5,7 @@ import server/access_test { Customer }
 import server/request_search
 import server/scenarios { Reply, TestClient, anonymous, as_user, kill, start }
 import server/two_worlds
-import ./course { at_version, Course, halving, merging, sign_up, undoing }
+import ./course { at_version, Course, halving, merging, merging_at, sign_up, undoing }
 import ./model { Model, Step, opening, students }
 import ./state { Student }
 
@@ -886,6 +886,150 @@ test "an undone edit and its undo get their first answers when they're repeated 
     expect course.revise(merger, merging([0, 1])).body == merge.body
     expect course.undo(undoer, 3).body == undo.body
     expect course.bo.get("{course.path}/rubric").int_at("version") == 4
+  })
+}
+
+// Ann has added items at 8 and 3. Sam carries the first, Tia the second, and Uma both.
+fn course_with_two_items() -> Course {
+  course = Course()
+  course.add_items([8, 3])
+  _ = course.mark(course.ann, "sam", [0])
+  _ = course.mark(course.ann, "tia", [1])
+  _ = course.mark(course.ann, "uma", [0, 1])
+  course.expect_scores([12, 17, 9])
+  course
+}
+
+fn Course.history(self, student: Str) -> Reply {
+  @ines.get("{@path}/submissions/{student}/history")
+}
+
+// Expects this to be the only current item, with Ann's value as its only proposal.
+fn Course.expect_only_item(self, id: Int, points: Str) {
+  shown = @ines.get("{@path}/rubric")
+  expect column(shown, "items", "id") == "{id}" and shown.text_at("items.0.points") == points
+  expect shown.json_at("items.0.proposals") == "[\{\"by\":\"ann\",\"points\":{points}}]"
+  expect @disputed() == ""
+}
+
+test "a merge with points costs those points, and moves each score once" with scenarios {
+  with_server(() => {
+    course = course_with_two_items()
+    merge = course.revise(course.ann, merging_at([0, 1], "5"))
+    expect merge.status() == 201
+    expect merge.int_at("version") == 3 and merge.int_at("scores_changed") == 3
+    change = `{"type":"merge","items":[0,1],"description":"Merged","points":5.00}`
+    expect merge.json_at("change") == change
+
+    course.expect_only_item(2, "5.00")
+    course.expect_scores([15, 15, 15])
+    uma = course.history("uma")
+    expect column(uma, "results", "to") == "9.00 15.00"
+    expect uma.json_at("results.1.edited.change") == change
+  })
+}
+
+test "a merge with points leaves no entry for a score that stays, and can be undone"
+    with scenarios {
+  with_server(() => {
+    course = course_with_two_items()
+    Course { path, ann, .. } = course
+    expect course.revise(ann, merging_at([0, 1], "8")).int_at("scores_changed") == 2
+    course.expect_scores([12, 12, 12])
+    expect column(course.history("sam"), "results", "marked.revision") == "1"
+    _ = course.mark(ann, "vic", [2])
+
+    expect course.undo(ann, 3).status() == 201
+    shown = ann.get("{path}/rubric")
+    expect column(shown, "items", "id") == "0 1" and column(shown, "items", "points") == "8.00 3.00"
+    course.expect_scores([12, 17, 9])
+    expect course.submission("vic").text_at("score") == "12.00" and course.flagged() == "vic"
+  })
+}
+
+test "a merge's points may be below or above what its sources cost" with scenarios {
+  with_server(() => {
+    course = course_with_two_items()
+    expect course.revise(course.ann, merging_at([0, 1], "0")).text_at("change.points") == "0.00"
+    course.expect_scores([20, 20, 20])
+
+    _ = course.undo(course.ann, 3)
+    _ = course.revise(course.ann, merging_at([0, 1], "25"))
+    course.expect_only_item(3, "25.00")
+    course.expect_scores([0, 0, 0])
+  })
+}
+
+test "a merge's points have the form of any item's, and null is the same as none" with scenarios {
+  with_server(() => {
+    course = course_with_two_items()
+    Course { path, ann, .. } = course
+    for points in ["-1", "1.005", "10000.01", `"lots"`] {
+      expect course.revise(ann, merging_at([0, 1], points)).status() == 400
+    }
+
+    expect_refusal(course.revise(ann, at_version(1, merging_at([0, 1], "5"))), 409, "stale_version")
+    expect ann.get("{path}/rubric").int_at("version") == 2
+
+    expect course.revise(ann, merging_at([0, 1], "null")).json_at("change") == merging([0, 1])
+    expect_dispute(course, 2, "3.00", `[{"by":"ann","points":8.00},{"by":"ann","points":3.00}]`)
+    course.expect_scores([17, 17, 17])
+  })
+}
+
+test "a merge's points are under its group's cap, and outlast a restart" with scenarios {
+  with_server(() => {
+    course = Course()
+    Course { path, ines, .. } = course
+    _ = course.revise(ines, `{"type":"add_group","name":"Style","cap":4}`)
+    for _ in 0..2 {
+      _ = course.revise(ines, `{"type":"add_item","description":"Slip","points":1,"group":0}`)
+    }
+
+    expect course.mark(ines, "sam", [0, 1]).text_at("score") == "18.00"
+    expect course.revise(ines, merging_at([0, 1], "6.5")).int_at("version") == 4
+    course.expect_scores([16])
+    kill()
+    start([])
+
+    expect ines.get("{path}/edits").text_at("results.3.change.points") == "6.50"
+    _ = course.revise(ines, `{"type":"set_cap","group":0}`)
+    expect course.submission("sam").text_at("score") == "13.50"
+  })
+}
+
+test "a merge that takes back its author's split item costs its points" with scenarios {
+  with_server(() => {
+    course = Course()
+    ann = course.ann
+    course.add_items([5])
+    _ = course.mark(ann, "sam", [0])
+    _ = course.revise(ann, halving(0, 2, 4))
+    _ = course.mark(ann, "tia", [1, 2])
+    course.expect_scores([15, 14])
+    expect course.flagged() == "sam"
+
+    expect course.revise(ann, merging_at([1, 2], "3")).int_at("scores_changed") == 2
+    course.expect_only_item(3, "3.00")
+    course.expect_scores([17, 17])
+    expect course.flagged() == ""
+  })
+}
+
+test "a grader can't get round a settled value by naming the points in a merge" with scenarios {
+  with_server(() => {
+    course = course_with_two_items()
+    Course { ines, ann, .. } = course
+    _ = course.revise(ines, `{"type":"settle","item":0,"points":6}`)
+    expect course.revise(ann, merging_at([0, 1], "1")).text_at("change.points") == "1.00"
+    expect_dispute(course, 2, "6.00", `[{"by":"ines","points":6.00},{"by":"ann","points":1.00}]`)
+    course.expect_scores([14, 14, 14])
+
+    // The instructor's own points do take effect.
+    _ = course.undo(ann, 4)
+    _ = course.revise(ines, merging_at([0, 1], "7"))
+    expect_dispute(course, 3, "7.00", `[{"by":"ann","points":3.00},{"by":"ines","points":7.00}]`)
+    course.expect_scores([13, 13, 13])
   })
 }
 

@@ -13,11 +13,13 @@ spec fn Rubric.only_changes_fates_of(self, before: Rubric) -> Bool {
     }
 }
 
-// Replaces the sources by one new item, in the group of the first.
+// Replaces the sources by one new item, in the group of the first. Any `named` points replace
+// `by`'s earlier values for it. A grader's compete with other people's, as a reweighting would.
 pub fn Rubric.merge(
   edit self,
   sources: [ItemId],
   take description: Label,
+  named: Points?,
   by: Str,
   instructor: Str,
 ) {
@@ -118,6 +120,10 @@ pub fn Rubric.merge(
 
   var price = @merged_price(sources, by)
   if @least_value_of(instructor, sources) is some(points) { price.put_in_force(points) }
+  if named is some(points) {
+    price.propose(by, points)
+    if by == instructor { price.put_in_force(points) }
+  }
 
   merged = @items.size
   fates = List.filled_by(@items.size, id => @fate_after_merge(id, sources, merged))

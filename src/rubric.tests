@@ -1,10 +1,12 @@
+import ./price { Proposal }
+
 fn Rubric.add(edit self, points: Points, group: GroupId? = none) -> ItemId {
   @add_item("A mistake", group, Price("ann", points))
   @items.size - 1
 }
 
-fn Rubric.merged(edit self, sources: [ItemId], by: Str = "ann") -> ItemId {
-  @merge(sources, "The same mistake", by, "ines")
+fn Rubric.merged(edit self, sources: [ItemId], by: Str = "ann", points: Points? = none) -> ItemId {
+  @merge(sources, "The same mistake", points, by, "ines")
   @items.size - 1
 }
 
@@ -233,6 +235,55 @@ test "taking back a split doesn't raise a value that was settled for a part" {
   rubric.settle(mild, "ines", 1)
   again = rubric.merged([mild, grave])
   expect rubric.assess([mild]).score == 19 and rubric.items[again].price.is_disputed()
+}
+
+test "a grader's points in a merge only compete with someone else's value" {
+  points: Points = each(0, 4, 6, 9)
+  var rubric = each(settled_rubric(), graders_rubric())
+  theirs = rubric.items[0].price.proposals
+  sources: List<ItemId> = if each(true, false) {
+    [rubric.add(8), 0]
+  } else {
+    (mild, grave) = rubric.halved(0, 1, 1)
+    [mild, grave]
+  }
+
+  both = rubric.merged(sources, points: points)
+  expect rubric.assess([0]).score == 15 and rubric.disputed() == [both]
+  expect rubric.items[both].price.proposals == theirs + [Proposal { by: "ann", points }]
+}
+
+test "a grader's points take effect if they're what everyone else has proposed" {
+  var rubric = each(settled_rubric(), graders_rubric())
+  both = rubric.merged([0, rubric.add(1)], points: 5)
+  expect rubric.assess([both]).score == 15 and rubric.disputed() == []
+}
+
+test "a grader's points can't choose between someone else's values" {
+  var rubric = Rubric(20)
+  owner = each("cy", "ines")
+  rubric.add_item("A mistake", none, Price(owner, 5))
+  rubric.add_item("Another", none, Price(owner, 3))
+  both = rubric.merged([0, 1], points: 5)
+  expect rubric.assess([both]).score == 17 and rubric.disputed() == [both]
+}
+
+test "a proposal that isn't in force holds a grader's points back too" {
+  var rubric = Rubric(20)
+  (a, b) = (rubric.add(8), rubric.add(3))
+  rubric.reweight(a, "bo", 6)
+  both = rubric.merged([a, b], points: 8)
+  expect rubric.assess([both]).score == 17 and rubric.disputed() == [both]
+}
+
+test "the instructor's points take effect and replace her values, but settle nothing" {
+  points: Points = each(0, 4, 9)
+  var rubric = each(settled_rubric(), graders_rubric())
+  both = rubric.merged([0, rubric.add(3)], by: "ines", points: points)
+  price = rubric.items[both].price
+  expect price.points == points and rubric.disputed() == [both]
+  expect price.proposals.filter(value => value.by == "ines") == [Proposal { by: "ines", points }]
+  expect price.proposals.has(Proposal { by: "ann", points: 3 })
 }
 
 test "a dispute comes back with the item that was split" {
