@@ -67,11 +67,14 @@ test "they agree on every short run that ends by taking back a split" {
     :split(:bo, 0, 1, 1),
     :merge(:ann, 0, 4, 4),
     :merge(:bo, 1, 3, 3),
+    :merge_at(:ines, 0, 4, 1),
   ]
+
+  last: Step = each(:take_back(merger, 0), :take_back_at(merger, 0, 1), :take_back_at(merger, 0, 5))
 
   for first in between {
     for second in between {
-      compare_with_model([:split(splitter, 1, 0, 6), first, second, :take_back(merger, 0)])
+      compare_with_model([:split(splitter, 1, 0, 6), first, second, last])
     }
   }
 }

@@ -1095,6 +1095,30 @@ test "when an item is split, merged and marked at once, the mark follows the edi
   })
 }
 
+test "when a merge with points races another grader's value, that value isn't overruled"
+    with scenarios {
+  with_server(() => {
+    course = course_with_two_items()
+    (merge, reweighting) = simulate(
+      only: [],
+      () => tasks.all(
+        () => course.revise(course.ann, merging_at([0, 1], "5")),
+        () => course.revise(course.bo, `{"type":"reweight","item":1,"points":3}`),
+      ),
+    )
+
+    expect merge.status() == 201
+    if reweighting.status() == 201 {
+      expect_dispute(course, 2, "3.00", `[{"by":"bo","points":3.00},{"by":"ann","points":5.00}]`)
+      expect column(course.history("tia"), "results", "to") == "17.00"
+    } else {
+      expect_refusal(reweighting, 409, "replaced_item")
+      course.expect_only_item(2, "5.00")
+      expect column(course.history("tia"), "results", "to") == "17.00 15.00"
+    }
+  })
+}
+
 test "when two people undo a merge while a third edits its item, just one of them succeeds"
     with scenarios {
   with_server(() => {

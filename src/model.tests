@@ -14,7 +14,9 @@ pub type Step =
   | settle(Pick, Whole)
   | settle_split(Pick, Whole)
   | merge(Person, Pick, Pick, Pick)
+  | merge_at(Person, Pick, Pick, Whole)
   | take_back(Person, Pick)
+  | take_back_at(Person, Pick, Whole)
   | split(Person, Pick, Whole, Whole)
   | regroup(Pick, Pick)
   | add_group(Whole)
@@ -43,12 +45,14 @@ pub fn tangled_steps(seed: u64) -> List<Step> {
   for _ in 0..40 {
     (a, b, points) = (Pick(rng.below(12)), Pick(rng.below(12)), Whole(rng.below(7)))
     person = Person.all[rng.below(3)]
-    steps.push(match rng.below(14) {
+    steps.push(match rng.below(17) {
       0..=2 => :merge(person, a, b, b)
       3 => :take_back(person, a)
       4..=6 => :split(person, a, points, 1)
       7 => :reweight(person, a, points)
       8 => :settle_split(a, points)
+      9 => :merge_at(person, a, b, points)
+      10 => :take_back_at(person, a, points)
       else => :undo(a)
     })
   }
@@ -106,7 +110,11 @@ pub fn Model.take_step(edit self, step: Step) -> Call? {
     :settle_split(split, points) => ("ines", try @settle(try @pick_split(split)?.item, points))
     :merge(person, a, b, c) =>
       (copy person.name, try @merge(person.name, Set.of([@pick(a), @pick(b), @pick(c)]).keys()))
+    :merge_at(person, a, b, points) =>
+      (copy person.name, try @merge(person.name, Set.of([@pick(a), @pick(b)]).keys(), points))
     :take_back(person, split) => (copy person.name, try @take_back(person.name, split))
+    :take_back_at(person, split, points) =>
+      (copy person.name, try @take_back(person.name, split, points))
     :split(person, item, a, b) => (copy person.name, @split(person.name, @pick(item), [a, b]))
     :regroup(item, group) => ("ann", @regroup(@pick(item), group % (@caps.size + 1)))
     :add_group(_) if @caps.size == 100 => return :overfill(`{"type":"add_group","name":"Extra"}`)
@@ -170,8 +178,8 @@ fn Model.pick_split(self, pick: Pick) -> Mark? {
   splits[pick % splits.size]
 }
 
-fn Model.take_back(edit self, by: Str, pick: Pick) -> Text? {
-  @merge(by, (try @pick_split(pick)).could_be.keys())
+fn Model.take_back(edit self, by: Str, pick: Pick, named: Int? = none) -> Text? {
+  @merge(by, (try @pick_split(pick)).could_be.keys(), named)
 }
 
 fn Item.is_only_valued_by(self, person: Str) -> Bool {
@@ -180,7 +188,7 @@ fn Item.is_only_valued_by(self, person: Str) -> Bool {
 
 fn Item.has_instructors_value(self) -> Bool { @proposals.has(("ines", @points)) }
 
-fn Model.merge(edit self, by: Str, ids: [Int]) -> Text? {
+fn Model.merge(edit self, by: Str, ids: [Int], named: Int? = none) -> Text? {
   if ids.size < 2 { return none }
   ended = @undecided().filter(mark => Set.of(ids).has_all(mark.could_be))
   wholes = ended.filter(mark => not @is_undone_merge(mark.item)).map(mark => @items[mark.item])
@@ -191,15 +199,24 @@ fn Model.merge(edit self, by: Str, ids: [Int]) -> Text? {
     counted = sources.filter(item => takes_own_values or not item.is_only_valued_by(by))
   }
 
-  merged = @new_item(Item {
-    points: try counted.map(item => item.points).min(),
-    group: @items[ids[0]].group,
-    proposals: Set.of(sources.flat_map(item => copy item.proposals)).keys(),
-  })
+  var points = try counted.map(item => item.points).min()
+  var proposals = Set.of(sources.flat_map(item => copy item.proposals)).keys()
+  if named is some(value) {
+    others = proposals.filter(proposal => proposal.0 != by)
+    overrules = by != "ines" and others.any(proposal => proposal.1 != value)
+    if not overrules { points = value }
+    proposals = others + [(by, value)]
+  }
 
+  merged = @new_item(Item { points, group: @items[ids[0]].group, proposals })
   @note(:merged(merged, ids, ended.map(mark => mark.item)))
   @replace(ids, [merged])
-  json.object().put("type", "merge").put("items", ids).put("description", "Merged").finish()
+  json.object()
+    .put("type", "merge")
+    .put("items", ids)
+    .put("description", "Merged")
+    .put("points", named)
+    .finish()
 }
 
 data Half is json.Json { description: Text = "Half", points: Int }
