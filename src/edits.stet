@@ -125,8 +125,8 @@ pub fn Edit.applied_to(
     result.items.last() is some(item)
       and item.description == new.description
       and item.group == before.items[new.items[0]].group
-      and before.pools_proposals(new.items, item.price)
-      and before.is_due_value(new.items, by, instructor, item.price.points)
+      and before.pools_proposals(new.items, by, new.points, item.price)
+      and before.is_due_value(new.items, by, new.points, instructor, item.price.points)
   }
 
   claim if succeeds and self is :merge(new) {

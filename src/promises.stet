@@ -90,14 +90,14 @@ fn Attempt.made_on(self, take rubric: Rubric, instructor: Str) -> Rubric {
 
   claim every mark in 0..before.items.size {
     every value in before.price_of(mark).proposals {
-      @may_replace_value(before.translate(mark), value.by)
+      @may_replace_value(before, before.translate(mark), value.by)
         or result.price_of(mark).proposals.has(value)
     }
   }
 
   claim every mark in 0..before.items.size {
     every value in before.price_of(mark).proposals {
-      if @by != value.by and not @may_replace_value(before.translate(mark), value.by) {
+      if @by != value.by and not @may_replace_value(before, before.translate(mark), value.by) {
         result.price_of(mark).points <= max(before.price_of(mark).points, value.points)
           or (@change is :merge(_) and result.price_of(mark).has_value_of(instructor))
       }
@@ -106,7 +106,8 @@ fn Attempt.made_on(self, take rubric: Rubric, instructor: Str) -> Rubric {
 
   claim every mark in 0..before.items.size {
     was = before.price_of(mark)
-    if was.has_value_of(instructor) and not @may_replace_value(before.translate(mark), instructor) {
+    if was.has_value_of(instructor)
+        and not @may_replace_value(before, before.translate(mark), instructor) {
       result.price_of(mark).has_value_of(instructor) and result.price_of(mark).points <= was.points
     }
   }
@@ -183,11 +184,21 @@ pub fn a_flag_outlasts_edits(
   rubric.assess(marks).needs_second_look() and now.price == price and now.group == group
 }
 
-// Whether this settles the item, is `person`'s own reweighting of it, or undoes an edit that made
-// it or valued it.
-fn Attempt.may_replace_value(self, item: ItemId, person: Str) -> Bool {
+// Whether this reweights the item, or names the points in a merge that it joins.
+fn Attempt.names_value(self, rubric: Rubric, item: ItemId) -> Bool {
+  match @change {
+    :reweight(new) => new.item == item
+    :merge(new) => new.points is not none
+      and (new.items.has(item) or rubric.merger_of(new.items).taken_back.has(item))
+    else => false
+  }
+}
+
+// Whether this settles the item, is `person`'s own new value for it, or undoes an edit that made it
+// or valued it.
+fn Attempt.may_replace_value(self, rubric: Rubric, item: ItemId, person: Str) -> Bool {
   @resets_price(item)
-    or (@change is :reweight(new) and new.item == item and @by == person)
+    or (@by == person and @names_value(rubric, item))
     or @undoes_merge_into(item)
     or (@reversal() is some(:split(_, parts)) and parts.has(item))
 }
@@ -208,7 +219,7 @@ pub fn no_value_is_overruled_unseen(
     // A merge pools the proposals of every item whose marks it takes over, even a split one.
     invariant mark < rubric.items.size and rubric.price_of(mark).proposals.has(value)
 
-    if attempt.may_replace_value(rubric.translate(mark), value.by) { return true }
+    if attempt.may_replace_value(rubric, rubric.translate(mark), value.by) { return true }
     rubric = attempt.made_on(rubric, instructor)
   }
 
@@ -268,7 +279,7 @@ pub fn the_instructors_value_outlasts_edits(
     invariant mark < rubric.items.size and rubric.price_of(mark).has_value_of(instructor)
     invariant rubric.price_of(mark).points <= points
 
-    if attempt.may_replace_value(rubric.translate(mark), instructor) { return true }
+    if attempt.may_replace_value(rubric, rubric.translate(mark), instructor) { return true }
     rubric = attempt.made_on(rubric, instructor)
   }
 
@@ -296,7 +307,7 @@ pub fn no_value_is_raised_by_others(
     invariant mark < rubric.items.size and rubric.price_of(mark).proposals.has(value)
     invariant rubric.price_of(mark).points <= most and value.points <= most
 
-    if attempt.may_replace_value(rubric.translate(mark), value.by) { return true }
+    if attempt.may_replace_value(rubric, rubric.translate(mark), value.by) { return true }
     rubric = attempt.made_on(rubric, instructor)
     if attempt.change is :merge(_) and rubric.price_of(mark).value_of(instructor) is some(hers) {
       most = max(most, hers)
@@ -307,7 +318,8 @@ pub fn no_value_is_raised_by_others(
 }
 
 // If someone else has a value for an item, a grader who splits it and merges the parts leaves it
-// at the value that it had, and its marks need no second look.
+// at the value that it had, unless they name the points that everyone else has proposed. Its marks
+// need no second look.
 pub fn taking_back_a_split_keeps_its_value(
   rubric: Rubric,
   splitting: Splitting,
@@ -348,6 +360,8 @@ pub fn taking_back_a_split_keeps_its_value(
     if item.fate is :split(_) { not divided.is_taken_back(id, merging.items) }
   }
 
-  rejoined.price_of(splitting.item).points == rubric.price_of(splitting.item).points
+  (was, now) = (rubric.price_of(splitting.item), rejoined.price_of(splitting.item))
+  is_agreed = was.proposals.all(proposal => proposal.by == by or merging.points == proposal.points)
+  (now.points == was.points or (is_agreed and merging.points == now.points))
     and not rejoined.assess([splitting.item]).needs_second_look()
 }

@@ -14,7 +14,7 @@ spec fn Rubric.only_changes_fates_of(self, before: Rubric) -> Bool {
 }
 
 // Replaces the sources by one new item, in the group of the first. Any `named` points replace
-// `by`'s earlier values for it. A grader's compete with other people's, as a reweighting would.
+// `by`'s earlier values for it.
 pub fn Rubric.merge(
   edit self,
   sources: [ItemId],
@@ -76,32 +76,40 @@ pub fn Rubric.merge(
   }
 
   claim if succeeds {
-    (old self).pools_proposals(sources, @items[old @items.size].price)
+    (old self).pools_proposals(sources, by, named, @items[old @items.size].price)
   }
 
   claim if succeeds {
-    (old self).is_due_value(sources, by, instructor, @items[old @items.size].price.points)
+    (old self).is_due_value(sources, by, named, instructor, @items[old @items.size].price.points)
   }
 
-  // No mark loses a proposal, and none costs more if someone else has a value for it, unless it's
-  // raised to the instructor's.
+  // No mark loses a proposal, except those that the named points replace. None costs more if
+  // someone else has a value for it, unless it's raised to that value or the instructor's.
   claim if succeeds {
     every mark in 0..old @items.size {
       every proposal in (old self).price_of(mark).proposals {
-        @price_of(mark).proposals.has(proposal)
+        is_replaced = proposal.by == by
+          and named is not none
+          and (old self).joins((old self).translate(mark), sources)
+        (is_replaced or @price_of(mark).proposals.has(proposal))
           and (proposal.by == by
             or @price_of(mark).points <= (old self).price_of(mark).points
+            or (named == proposal.points and @price_of(mark).points == proposal.points)
             or @price_of(mark).has_value_of(instructor))
       }
     }
   }
 
-  // A mark that had the instructor's value still has one of hers, and costs no more.
+  // A mark that had the instructor's value still has one of hers. It costs no more, unless she
+  // names the points.
   claim if succeeds {
     every mark in 0..old @items.size {
       if (old self).price_of(mark).has_value_of(instructor) {
         @price_of(mark).has_value_of(instructor)
-          and @price_of(mark).points <= (old self).price_of(mark).points
+          and (@price_of(mark).points <= (old self).price_of(mark).points
+            or (by == instructor
+              and named is not none
+              and (old self).joins((old self).translate(mark), sources)))
       }
     }
   }
@@ -118,13 +126,7 @@ pub fn Rubric.merge(
   if sources.all(id => id == sources[0]) { fail Refusal.too_few_items }
   @check_room(1)
 
-  var price = @merged_price(sources, by)
-  if @least_value_of(instructor, sources) is some(points) { price.put_in_force(points) }
-  if named is some(points) {
-    price.propose(by, points)
-    if by == instructor { price.put_in_force(points) }
-  }
-
+  price = @due_price(sources, by, named, instructor)
   merged = @items.size
   fates = List.filled_by(@items.size, id => @fate_after_merge(id, sources, merged))
   for id, edit item in @items { item.fate = fates[id] }
@@ -156,17 +158,41 @@ pub spec fn Rubric.joins(self, id: Int, sources: [ItemId]) -> Bool {
     or any source in sources { source == id }
 }
 
-// Whether the price has the proposals of every item that joins the merge, and no others.
-pub spec fn Rubric.pools_proposals(self, sources: [ItemId], price: Price) -> Bool {
+// Whether the price has the proposals of every item that joins the merge, and no others, except
+// that any `named` points take the place of `by`'s.
+pub spec fn Rubric.pools_proposals(
+  self,
+  sources: [ItemId],
+  by: Str,
+  named: Points?,
+  price: Price,
+) -> Bool {
   keeps_all = every id, item in @items {
     if @joins(id, sources) {
-      every proposal in item.price.proposals { price.proposals.has(proposal) }
+      every proposal in item.price.proposals {
+        (named is not none and proposal.by == by) or price.proposals.has(proposal)
+      }
     }
   }
 
-  keeps_all and every proposal in price.proposals {
-    any id, item in @items { @joins(id, sources) and item.price.proposals.has(proposal) }
+  has_named = if named is some(points) {
+    price.proposals.has(Proposal { by, points })
+  } else {
+    true
   }
+
+  keeps_all and has_named and every proposal in price.proposals {
+    if named is some(points) and proposal.by == by {
+      proposal.points == points
+    } else {
+      any id, item in @items { @joins(id, sources) and item.price.proposals.has(proposal) }
+    }
+  }
+}
+
+// Whether anyone but `by` has proposed other points for an item that joins the merge.
+spec fn Rubric.is_against(self, sources: [ItemId], by: Str, points: Points) -> Bool {
+  any id, item in @items { @joins(id, sources) and item.price.is_against(by, points) }
 }
 
 // Whether an item that joins the merge has this person's value.
@@ -174,16 +200,20 @@ pub spec fn Rubric.joins_value_of(self, person: Str, sources: [ItemId]) -> Bool 
   any id, item in @items { @joins(id, sources) and item.price.has_value_of(person) }
 }
 
-// Whether this is what a merge by `by` has to cost. If the instructor's value joins it, then only
-// hers count, whoever sends it.
+// Whether this is what a merge by `by` has to cost. The `named` points come first, unless they're a
+// grader's and compete with someone else's. After that, if the instructor's value joins it, then
+// only hers count, whoever sends it.
 pub spec fn Rubric.is_due_value(
   self,
   sources: [ItemId],
   by: Str,
+  named: Points?,
   instructor: Str,
   points: Points,
 ) -> Bool {
-  if @joins_value_of(instructor, sources) {
+  if named is some(wanted) and (by == instructor or not @is_against(sources, by, wanted)) {
+    points == wanted
+  } else if @joins_value_of(instructor, sources) {
     @is_least_value_of(instructor, sources, points)
   } else {
     @is_least_value(sources, by, points)
@@ -219,14 +249,31 @@ spec fn Rubric.is_least_value(self, sources: [ItemId], by: Str, points: Points) 
   }
 }
 
-// Every proposal stands, and the least value is in force, unless `merge` then puts the instructor's
+// The merged item's price. A grader's `named` points compete with other people's values, as a
+// reweighting would, while the instructor's take effect at once.
+fn Rubric.due_price(self, sources: [ItemId], by: Str, named: Points?, instructor: Str) -> Price {
+  require not sources.is_empty() and every id in sources { id < @items.size }
+  claim @pools_proposals(sources, by, named, result)
+  claim @is_due_value(sources, by, named, instructor, result.points)
+
+  var price = @merged_price(sources, by)
+  if @least_value_of(instructor, sources) is some(points) { price.put_in_force(points) }
+  if named is some(points) {
+    price.propose(by, points)
+    if by == instructor { price.put_in_force(points) }
+  }
+
+  price
+}
+
+// Every proposal stands, and the least value is in force, unless `due_price` then puts another
 // in its place. A split item whose candidates are all among the sources is being taken back, so it
 // counts as a source too. If anyone but `by` had a value for it, then values that only `by` has
 // named compete with theirs, as a reweighting would. Otherwise a grader could set any item's value,
 // by splitting it and merging the parts.
 fn Rubric.merged_price(self, sources: [ItemId], by: Str) -> Price {
   require not sources.is_empty() and every id in sources { id < @items.size }
-  claim @pools_proposals(sources, result)
+  claim @pools_proposals(sources, by, none, result)
   claim @is_least_value(sources, by, result.points)
 
   taken_back = @taken_back_by(sources).filter(id => not @items[id].price.is_abandoned())

@@ -3,7 +3,7 @@ part assessing, replacing, restoring
 
 import error
 import server/store
-import ./price { Price }
+import ./price { Price, Proposal }
 import ./scoring { Deduction, Group, GroupId, Label, Points }
 
 pub const max_items = 500

@@ -1,5 +1,3 @@
-import ./price { Proposal }
-
 fn Rubric.add(edit self, points: Points, group: GroupId? = none) -> ItemId {
   @add_item("A mistake", group, Price("ann", points))
   @items.size - 1
