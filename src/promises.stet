@@ -262,6 +262,57 @@ pub fn merging_keeps_the_instructors_value(
   Edit.merge(merging).applied_to(rubric, by, instructor)
 }
 
+// If nobody else has a value for the items that join a merge, its points are the merged item's only
+// value, whatever those items cost.
+pub fn merging_ones_own_items_costs_the_points(
+  rubric: Rubric,
+  merging: Merging,
+  points: Points,
+  by: Str,
+  instructor: Str,
+) -> Bool {
+  require merging.points == points
+  proved require every id, item in rubric.items {
+    if rubric.joins(id, merging.items) {
+      every proposal in item.price.proposals { proposal.by == by }
+    }
+  }
+
+  claim if succeeds { result }
+
+  merged = rubric.items.size
+  after = Edit.merge(merging).applied_to(rubric, by, instructor)
+  price = after.items[merged].price
+  price.points == points
+    and price.proposals.all(proposal => proposal == Proposal { by, points })
+    and not after.disputed().has(merged)
+}
+
+// If someone else has another value for an item that joins a merge, a grader gains nothing by
+// naming the points. The merged item costs what it would without them, and is listed as disputed.
+pub fn a_graders_points_overrule_nobody(
+  rubric: Rubric,
+  merging: Merging,
+  points: Points,
+  item: ItemId,
+  value: Proposal,
+  by: Str,
+  instructor: Str,
+) -> Bool {
+  require merging.points == points and by != instructor
+  require item < rubric.items.size and rubric.items[item].price.proposals.has(value)
+  require value.by != by and value.points != points
+  proved require rubric.joins(item, merging.items)
+  claim if succeeds { result }
+
+  merged = rubric.items.size
+  named = Edit.merge(merging).applied_to(rubric, by, instructor)
+  unnamed = Edit.merge(Merging { ..merging, points: none }).applied_to(rubric, by, instructor)
+  named.items[merged].price.points == unnamed.items[merged].price.points
+    and named.items[merged].price.proposals.has(value)
+    and named.disputed().has(merged)
+}
+
 // Once the instructor's value is in force for a mark, then whatever anyone does to the rubric, the
 // mark costs a value that she has named, and no more than it did, until she decides otherwise or an
 // edit that made or valued its item is undone.
