@@ -328,6 +328,8 @@ pub fn the_instructors_value_outlasts_edits(
   points = rubric.price_of(mark).points
   for attempt in run {
     invariant mark < rubric.items.size and rubric.price_of(mark).has_value_of(instructor)
+
+    // Only her own points in a merge could raise it, and those end the promise.
     invariant rubric.price_of(mark).points <= points
 
     if attempt.may_replace_value(rubric, rubric.translate(mark), instructor) { return true }
