@@ -33,11 +33,38 @@ fn fill_rubric(course: Course) {
   split(course, used - 1, items - 1 - used, "Part")
 }
 
-fn main() {
-  var server = start()
-  course = Course.open("ines")
+fn largest_course(instructor: Str) -> Course {
+  course = Course.open(instructor)
   fill_rubric(course)
   course.mark_all(List.filled_by(items - 1, id => id))
+  course
+}
+
+// A full rubric has room for one merge, so this needs an assignment of its own.
+fn merge_every_item_at_the_most_points() {
+  course = largest_course("jo")
+  current = course.get("/assignments/{course.id}/rubric")
+    .at("items")
+    .items()
+    .map(item => item.at("id").int())
+  merge = json.object()
+    .put("type", "merge")
+    .put("items", current)
+    .put("description", "Everything")
+    .put("points", 10_000)
+  check("a merge with points moves every score", course.revise(merge.finish()) == max_submissions)
+  check(
+    "a score is then zero",
+    course.get("/assignments/{course.id}/submissions/0").at("score").float() == 0.0,
+  )
+  check("that merge is undone", course.revise(undoing(course.count("edits"))) == max_submissions)
+}
+
+fn main() {
+  var server = start()
+  merge_every_item_at_the_most_points()
+
+  course = largest_course("ines")
   check(
     "one submission too many is refused",
     course.mark(max_submissions, []) == "too_many_submissions",
