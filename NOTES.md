@@ -3,8 +3,8 @@
 ## Open questions
 - Should a grader's `points` in a merge take effect when someone else has a different value for an
   item that joins it? The ticket says that the merged item costs those points, but rule 4 forbids
-  that, and the ticket doesn't name it. So there they're only a proposal, as if the grader had merged
-  and then reweighted: the item is disputed, and costs what it would without `points`.
+  that, and the ticket doesn't name it. So there they're only a proposal, as if the grader had
+  merged and then reweighted: the item is disputed, and costs what it would without `points`.
 
 ## Rules that must always hold
 1. Merging items never charges a student twice for the merged mistake, unless the merge is undone.

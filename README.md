@@ -74,7 +74,7 @@ that repeats an `Idempotency-Key` header is done once.
 | `reword` | `item`, `description` | |
 | `reweight` | `item`, `points` | Replaces the caller's proposal. It takes effect if nobody else's differs, and otherwise the item is disputed and keeps its value |
 | `settle` | `item`, `points` | For the instructor. It takes effect, and replaces all proposals. The item may be a split one, but not an undone merge's |
-| `merge` | `items`, `description` | The new item is in the first one's group. What it costs is below |
+| `merge` | `items`, `description`, `points` | `points` is optional. The new item is in the first one's group. What it costs is below |
 | `split` | `item`, `parts` | Each part has a `description` and `points`, and joins the item's group |
 | `regroup` | `item`, `group` | With no `group`, the item leaves its group |
 | `add_group` | `name`, `cap` | `cap` is optional |
@@ -98,10 +98,20 @@ The items that join a merge are its sources, and any split item that it takes ba
 its candidates, except an undone merge's. An item has the instructor's value when one of her
 proposals for it equals its points in force, however she named that value.
 
-If any joining item has the instructor's value, the merged item costs the least of those that have
-it, whoever sends the merge. Otherwise it costs the least of the joining items (NOTES.md has an
-exception, for taking back a split). Either way it keeps every proposal, and is disputed if they
-differ. A merge is never a settlement.
+Without `points`, if any joining item has the instructor's value, the merged item costs the least of
+those that have it, whoever sends the merge. Otherwise it costs the least of the joining items
+(NOTES.md has an exception, for taking back a split). Either way it keeps every proposal, and is
+disputed if they differ.
+
+With `points`, as in `{"type": "merge", "items": [0, 1], "description": "Loop bound", "points": 5}`,
+the merged item costs those, and each score moves once at most. They replace their author's earlier
+values, so merging one's own items opens no dispute. Null is the same as leaving them out, and the
+recorded `change` has `points` only if they were given.
+
+A merge is never a settlement, so other people's proposals stay, and the item is disputed if one of
+those differs from the `points`. The instructor's `points` still take effect then. **A grader's are
+then only a proposal,** and the item costs what it would without them, since no grader overrules
+someone else's value.
 
 ### Undoing an edit
 
@@ -135,7 +145,7 @@ Undos, undone edits and markings are never in the way, so a chain can be undone 
 
 **Every edit that was stored before the service had an undo gets `cannot_undo`,** whatever its kind,
 since its record doesn't have what it replaced. Newer edits of the same rubric can be undone. An
-older build can't open the data once this one has saved an edit, so back it up before you upgrade.
+older build may refuse the data once this one has saved an edit, so back it up before you upgrade.
 
 ## Marks
 
@@ -178,19 +188,24 @@ modules they call):
   unless it could be the same mistake as another of theirs that's current or was split later.
   They're charged for nothing else. Their score is the maximum minus the capped deductions, or zero
   if that would be less.
-- (4) A proposal changes an item's value only if nobody else's differs. Through any run of edits,
-  someone's value stays with the item's marks until it's settled or they reweight it. If it isn't in
-  force, the item is listed as disputed, even after a split. Once it's in force, other people can't
-  raise the item's value, except by settling it, or by a merge that gives it the instructor's value.
+- (4) A reweighting changes an item's value only if nobody else's differs. Through any run of edits,
+  someone's value stays with the item's marks until it's settled or they name another, by
+  reweighting it or as a merge's `points`. If it isn't in force, the item is listed as disputed,
+  even after a split. Once it's in force, other people can't raise the item's value, except by
+  settling it, or by a merge that gives it the instructor's value.
 - (4) If an item with the instructor's value joins a merge, the merged item has her value too.
   Through any run of edits, its marks cost a value that she has named, and no more than they did,
-  until the item is settled or she reweights it.
+  until the item is settled, or she reweights it or names the `points` in a merge of it.
 - (4) The last two promises also hold through undos, except the undo of a reweighting or a
   settlement of the item, or of the merge or split that made it.
 - (4) Whatever a mark stands for today can be settled, if anyone has a proposal for it. That puts
   the value in force, and ends the dispute.
 - (4) If someone else has a value for an item, a grader who splits it and merges the parts, with no
-  edit in between, leaves it at the value that it had.
+  edit in between, leaves it at the value that it had, unless their `points` are what everyone else
+  has proposed for it.
+- (4) If someone else has proposed another value for an item that joins a merge, a grader's `points`
+  don't change what the merged item costs, and it's listed as disputed. If nobody else has a value
+  for any of them, the `points` are its only value, and it isn't disputed.
 - (8) Undoing an edit at once brings back every item, cap and dispute, and any marks from before
   have the same score and second look. The order of candidates is only tested.
 - (9) Undoing a merge charges a student for a source exactly when they have a mark that stood for it
@@ -204,10 +219,10 @@ candidate had no proposals. It would get 500 otherwise. That this never happens 
 
 Rule 4 is about an item's value, and not a student's score. A merge with a cheaper item does lower a
 grader's value while the dispute is open, or the instructor's if the cheaper value is hers too, and
-a grader's own merge can raise their value. A cap, a regrouping, new marks or a merge of a split
-item's part can change a score with no dispute at all, though each is on record. And once an
-assignment's edits or history are full, the service can refuse an edit that the rubric would accept,
-even a settlement.
+a grader's own merge can raise their value. The instructor's `points` in a merge can raise or lower
+anyone's while the dispute is open. A cap, a regrouping, new marks or a merge of a split item's part
+can change a score with no dispute at all, though each is on record. And once an assignment's edits
+or history are full, the service can refuse an edit that the rubric would accept, even a settlement.
 
 Proved for every route that writes, including any that's added later (src/state.stet). All but the
 last are also checked on every write:
@@ -219,8 +234,8 @@ last are also checked on every write:
   promises above apply to a stored rubric.
 - (5, 7) Each marking is on record with its author and its marks, and raises the revision by one. No
   assignment, rubric or submission is removed, and the record is never rewritten.
-- (5) Every score that a write moves gets an entry in its student's history. Each entry has the true
-  scores from before and after, and an edit has none for a score that it didn't move.
+- (5, 11) Every score that a write moves gets one entry in its student's history. Each entry has the
+  true scores from before and after, and an edit has none for a score that it didn't move.
 
 Also proved (src/access.stet, main.stet and revising.stet):
 - (6) Stored rows are opened only for a member with a seat on that assignment, or by the store's
@@ -233,7 +248,7 @@ out of time, or of rows that were saved before a rule was added.
 
 Only tested, mostly against a plain model in src/model.tests:
 - That the routes save the edit or the marks that were sent, accept valid requests, and send back
-  what's stored and what the proved functions answer.
+  what's stored and what the proved functions answer. That includes which `points` get 400.
 - (6) That each read asks for its own caller's seat, that only the instructor sees the history and
   other people's edits, and that no route tells an outsider anything about an assignment, even that
   it exists. How long a reply takes isn't tested.
