@@ -169,69 +169,85 @@ and 1,000,000 entries in its students' histories. A write past one of those gets
 
 The numbers are those of the rules in NOTES.md.
 
-Proved, for every rubric and any marks (src/promises.stet, undo_promises.stet, edits.stet, and the
-modules they call):
-- A rubric accepts an edit other than an undo exactly when it names current items (or settles an
-  unmerged one that has a proposal) and existing groups, has two or more sources or parts if it
-  needs them, and fits. It does what's said above, including what a merged item costs. Neither it
-  nor an undo changes another item's wording, group, value or proposals, another cap or the maximum.
+### The rubric
+
+These are proved for every rubric and any marks (src/promises.stet, undo_promises.stet, edits.stet,
+and the modules they call).
+
+Edits, marks and scores:
+- A rubric accepts an edit other than an undo exactly when its items are current, its groups exist,
+  it has two or more sources or parts if it needs them, and there's room. A settlement may also name
+  a split item that has a proposal.
+- An accepted edit does what's said above, including what a merged item costs. No edit changes
+  another item's wording, group, value or proposals, another group's cap, or the maximum.
 - (1) After a merge, a submission that carried any of the sources is charged for the merged item
   exactly once, and for none of the sources. Merged marks stay one item through any later edits,
   until the merge that made that item is undone. No two of a submission's deductions could be the
   same item.
 - (2) After a split, a submission that carried the item needs a second look and is charged for none
-  of the parts, and no score moves. It stays flagged through any later edits, until one merges all
-  of the item's candidates, or undoes its split or one that made them all. The candidates are its
-  parts, and they follow later merges and splits.
-- (2) A submission needs a second look exactly when it carries a split item.
-- (3) A student is charged for each current item that their marks stand for, and for each split one
-  unless it could be the same mistake as another of theirs that's current or was split later.
-  They're charged for nothing else. Their score is the maximum minus the capped deductions, or zero
-  if that would be less.
-- (4) A reweighting changes an item's value only if nobody else's differs. Through any run of edits,
-  someone's value stays with the item's marks until it's settled or they name another, by
-  reweighting it or as a merge's `points`. If it isn't in force, the item is listed as disputed,
-  even after a split. Once it's in force, other people can't raise the item's value, except by
-  settling it, or by a merge that gives it the instructor's value.
-- (4) If an item with the instructor's value joins a merge, the merged item has her value too.
-  Through any run of edits, its marks cost a value that she has named, and no more than they did,
-  until the item is settled, or she reweights it or names the `points` in a merge of it.
-- (4) The last two promises also hold through undos, except the undo of a reweighting or a
-  settlement of the item, or of the merge or split that made it.
-- (4) Whatever a mark stands for today can be settled, if anyone has a proposal for it. That puts
-  the value in force, and ends the dispute.
-- (4) If someone else has a value for an item, a grader who splits it and merges the parts, with no
-  edit in between, leaves it at the value that it had, unless their `points` are what everyone else
-  has proposed for it.
-- (4) If someone else has proposed another value for an item that joins a merge, a grader's `points`
+  of the parts, and no score moves. The item's candidates are its parts, and they follow later
+  merges and splits.
+- (2) A submission needs a second look exactly when it carries a split item. An item stays split
+  until its split is undone, or a merge or an undo makes all of its candidates one item.
+- (3) A student is charged for each current item that their marks stand for. They're also charged
+  for each split one, unless it could be the same mistake as another of theirs that's current or was
+  split later, whether or not that one is charged. They're charged for nothing else.
+- (3) A score is the maximum minus the capped deductions, or zero if that would be less.
+
+Point values (rule 4):
+- A reweighting changes an item's value only if nobody else's differs.
+- A current or split item can be settled if anyone has a proposal for it, which leaves out an undone
+  merge's item. Settling puts the value in force, and ends the dispute.
+- If an item with the instructor's value joins a merge, the merged item has one of her values.
+- If someone else has proposed a different value for an item that joins a merge, a grader's `points`
   don't change what the merged item costs, and it's listed as disputed. If nobody else has a value
-  for any of them, the `points` are its only value, and it isn't disputed.
+  for any joining item, the `points` are its only value, and it isn't disputed.
+- If someone else has a value for an item, a grader who splits it and at once merges the parts
+  leaves its value as it was, unless their `points` are what everyone else has proposed for it.
+
+Point values, through any run of edits:
+- Your value stays with the item's marks as a proposal. If it isn't in force, the item is listed as
+  disputed, even after a split.
+- Once your value is in force, other people can't raise the item above it, except by a merge that
+  gives it the instructor's value. They can lower it, by a merge with a cheaper item. The
+  instructor's `points` in a merge can move it either way.
+- Once the instructor's value is in force, the item keeps one of her values, and never a higher one.
+  A grader's merge with a cheaper item of hers does lower it.
+
+Those three end when the item is settled, or when that person names a value for it again, by a
+reweighting or a merge's `points`. So an instructor who reweights a disputed item, and doesn't
+settle it, can lose that protection. They also end at the undo of a reweighting or a settlement of
+the item, or of the merge or split that made it.
+
+**Rule 4 protects an item's value, and not a student's score.** A grader can change a score with no
+dispute at all by a cap, a regrouping, a merge into another group, a merge of a split item's part,
+or new marks. A split's parts cost what its author says, even if the item was settled. Each of those
+is on record.
+
+Undos:
 - (8) Undoing an edit at once brings back every item, cap and dispute, and any marks from before
   have the same score and second look. The order of candidates is only tested.
 - (9) Undoing a merge charges a student for a source exactly when they have a mark that stood for it
-  before the merge, provided that the source's marks still stand for the merged item.
-- (10) An undo loses no proposal but those of the edit's author, provided that the items that the
-  edit concerns are as it left them.
+  before the merge. A mark that was sent as the merged item's id isn't one of those.
+- (10) An undo loses no proposal but those of the edit's author.
 
-That an undo's refusals ensure those two provisos is only tested. An undo of a merge or a split also
-checks, on every call, that it leaves a sound rubric, and that an item that's left with one
-candidate had no proposals. It would get 500 otherwise. That this never happens is only tested.
+The last two assume that the items that the edit concerns are still as it left them. That an undo is
+refused otherwise is only tested. An undo of a merge or a split also checks, on every call, that it
+leaves a sound rubric, and that an item that's left with one candidate had no proposals. It would
+get 500 otherwise. That this never happens is only tested.
 
-Rule 4 is about an item's value, and not a student's score. A merge with a cheaper item does lower a
-grader's value while the dispute is open, or the instructor's if the cheaper value is hers too, and
-a grader's own merge can raise their value. The instructor's `points` in a merge can raise or lower
-anyone's while the dispute is open. A cap, a regrouping, new marks or a merge of a split item's part
-can change a score with no dispute at all, though each is on record. And once an assignment's edits
-or history are full, the service can refuse an edit that the rubric would accept, even a settlement.
+Once an assignment's edits or history are full, the service can refuse an edit that the rubric would
+accept, even a settlement or an undo.
+
+### The service
 
 Proved for every route that writes, including any that's added later (src/state.stet). All but the
 last are also checked on every write:
 - (4, 6) Only staff edit or mark. Only the instructor chooses graders or settles, and an assignment
   keeps its one instructor. Only an edit's author or the instructor undoes it.
 - (5) A stored rubric changes only by one recorded edit, exactly as that edit says, and in the name
-  of whoever sent it, with that assignment's instructor as the one whose values are kept. Each new
-  edit's record has what it replaced, and an undo uses that of the edit that it names. So the
-  promises above apply to a stored rubric.
+  of whoever sent it. The record keeps what the edit replaced, and that's what its undo puts back.
+  So the promises above apply to each stored rubric, and to its own instructor.
 - (5, 7) Each marking is on record with its author and its marks, and raises the revision by one. No
   assignment, rubric or submission is removed, and the record is never rewritten.
 - (5, 11) Every score that a write moves gets one entry in its student's history. Each entry has the
@@ -240,6 +256,7 @@ last are also checked on every write:
 Also proved (src/access.stet, main.stet and revising.stet):
 - (6) Stored rows are opened only for a member with a seat on that assignment, or by the store's
   indexes and rules. The check for a seat gives everyone else the same 404, whatever is stored.
+  Students' names and the counts of rows are kept outside the rows, so hiding those is only tested.
 - (7) The function that makes an edit refuses one that carries any version but the current one, and
   changes nothing. An edit that it accepts makes the next version.
 
