@@ -64,3 +64,54 @@ README.md or NOTES.md allows each of the rest, but they could hurt. I saw them a
 8. **Anyone can put anyone on their staff, and a grader can't leave.** Removing oneself gets 403.
 9. **A history can take more memory than README.md's 110 MB.** 200,000 markings of 490 marks, a
    fifth of the limit, took 220 MB. No real course would do that.
+
+## 2027-01-07, second review, at af2af7b
+
+One more small bug. The code is as it was for the first review, so that one's bug and points still
+stand. I found no wrongly computed score, lost data, panic or way in for an outsider.
+
+Tried on the built server, where the first review hadn't looked:
+- Data from five older builds, each stopped cleanly and killed. Rubrics, scores, histories, sessions
+  and keys came through. Edits from before there was an undo get `cannot_undo`, and the last build's
+  are undone just as it undid them. Each older build refused the newer data, which still opened.
+- Sixteen kills and clean stops while eight callers wrote, with each cut-off request then repeated
+  under its key. Also a journal that can't grow (507), one replaced while in use (503), and data
+  reached through a link. Every acknowledged write was kept, and none was done twice.
+- 42,000 undos, in a random order among merges and splits. I replayed 4,600 of those runs without
+  their undone edits, and got the same items, values, proposals, candidates and score.
+- Misspelled and repeated fields, odd paths and queries, another assignment's cursor, 7,500 damaged
+  cursors, logging out, and README.md's example.
+- 30 edits or 60 lists at once on 5,000 submissions, and an item with 9,000 proposals.
+
+### Bug
+
+**A request that's repeated with its key after a day is done again.** I saw this in a scenario test
+of the real `main`, which can skip a day.
+- Input: Sam carries an item at 5, in group 0. Ann sends `{"type":"set_cap","group":0,"cap":2}` with
+  `Idempotency-Key: k2`, and gets 201 with version 4. Ines sets the cap to 5, and Sam has 15. Ann's
+  client repeats the request and key 25 hours later, as it might after a weekend offline.
+- Right answer: the first 201, and Sam keeps 15. README.md says that a write that repeats a key "is
+  done once", and neither it nor NOTES.md gives a time limit. After 23 hours, that's what happens.
+- What it did: 201 with a new version. Ines's cap was replaced, and Sam had 18. A repeated
+  `add_item` made a second item, which can't be undone or deleted.
+
+### For the owner to decide
+
+These go on from the first review's.
+
+10. **A grader's undo of a split wipes out other people's second looks, for good.** Ann splits
+    Ines's item of 8 into 2 and 8. Ines takes Sam's second look and chooses the 2, so he has 18. Ann
+    undoes the split, and he has 12 and isn't listed. The undo can't be undone. After the same split
+    is made again he still has 12, and has to be marked again. The ticket for undos asks for this.
+11. **Settling an undone merge's sources doesn't reach its marks.** This goes further than point 5.
+    Ann merges two items with `points` 5, Sam is marked [2], and she undoes the merge. Ines settles
+    both sources at 0. Sam still has 15 until his second look, though either answer would give 20.
+12. **A password can't be changed or reset.** An assignment's instructor can't be changed either, so
+    if she forgets hers, nobody can settle a dispute, choose graders or read a history once her
+    sessions end. Neither README.md nor NOTES.md says so.
+13. **Account names can look alike.** Anyone can join as `аnn`, with a Cyrillic `а`, beside `ann`.
+14. **A grader who tries can go past README.md's costs.** No real course would do either of these.
+    - A merge that names one item 15,000 times is accepted. With 400 proposals on that item it took
+      2.9 s, where README.md says that an edit holds up writes for about a second.
+    - With 9,000 proposals on an item, 152 more merges of it took the server to 460 MB, and the
+      next got 413 `over_memory`. Settling and marking still worked.
