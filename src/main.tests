@@ -3,7 +3,7 @@ import json
 import tasks
 import server/access_test { Customer }
 import server/request_search
-import server/scenarios { Reply, TestClient, anonymous, as_user, kill, start }
+import server/scenarios { Reply, TestClient, anonymous, as_user, kill, start, wait }
 import server/two_worlds
 import ./course { at_version, Course, halving, merging, merging_at, sign_up, undoing }
 import ./model { Model, Step, opening, students }
@@ -1030,6 +1030,38 @@ test "a grader can't get round a settled value by naming the points in a merge" 
     _ = course.revise(ines, merging_at([0, 1], "7"))
     expect_dispute(course, 3, "7.00", `[{"by":"ann","points":3.00},{"by":"ines","points":7.00}]`)
     course.expect_scores([13, 13, 13])
+  })
+}
+
+fn expect_same_answer(again: Reply, first: Reply) {
+  expect (again.status(), again.body) == (first.status(), first.body)
+}
+
+test "a cap that's repeated with its key days later doesn't replace a newer one" with scenarios {
+  with_server(() => {
+    course = Course()
+    Course { path, ines, ann, .. } = course
+    _ = course.revise(ann, `{"type":"add_group","name":"Style"}`)
+    _ = course.revise(ann, `{"type":"add_item","description":"Slip","points":5,"group":0}`)
+    _ = course.mark(ann, "sam", [0])
+
+    capping = ann.with_header("idempotency-key", "k1")
+      .new_request("POST", "{path}/edits", `{"type":"set_cap","group":0,"cap":2}`)
+    first = capping.send()
+    expect first.status() == 201 and first.int_at("version") == 3
+    _ = course.revise(ines, `{"type":"set_cap","group":0,"cap":5}`)
+
+    for pause in [25h, 13 * 24h - 25h] {
+      wait(pause)
+      if pause > 25h {
+        kill()
+        start([])
+      }
+
+      expect_same_answer(capping.send(), first)
+      expect ines.get("{path}/rubric").int_at("version") == 4
+      course.expect_scores([15])
+    }
   })
 }
 
