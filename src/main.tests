@@ -3,7 +3,9 @@ import json
 import tasks
 import server/access_test { Customer }
 import server/request_search
-import server/scenarios { Reply, TestClient, anonymous, as_user, kill, start, wait }
+import server/scenarios {
+  Call, Reply, TestClient, anonymous, as_user, kill, power_loss, served_routes, start, wait,
+}
 import server/two_worlds
 import ./course { at_version, Course, halving, merging, merging_at, sign_up, undoing }
 import ./model { Model, Step, opening, students }
@@ -1061,6 +1063,68 @@ test "a cap that's repeated with its key days later doesn't replace a newer one"
       expect_same_answer(capping.send(), first)
       expect ines.get("{path}/rubric").int_at("version") == 4
       course.expect_scores([15])
+    }
+  })
+}
+
+// These begin or end a session, so they have no answer to give again.
+const session_routes: List<Text> = ["/join", "/login", "/logout"]
+
+// Sends each of the other writes with a key of its own, and returns it with its first answer.
+fn Course.send_every_write(self) -> List<(Call, Reply)> {
+  _ = sign_up("cy")
+  served_routes()
+    .filter(((method, route)) => method != "GET" and not session_routes.has(route))
+    .map(((method, route)) => {
+      (person, path, body) = match route {
+        "/assignments" => (@ines, copy route, `{"title":"Trees","maximum":20}`)
+        "/assignments/:id/graders" => (@ines, "{@path}/graders", `{"name":"cy"}`)
+        "/assignments/:id/graders/:name" => (@ines, "{@path}/graders/bo", "")
+        "/assignments/:id/edits" => (@ann, "{@path}/edits", `{"type":"add_group","name":"Style"}`)
+        "/assignments/:id/submissions/:student*" =>
+          (@ann, "{@path}/submissions/sam", `{"marks":[]}`)
+        else => panic("a new route that writes needs a request here")
+      }
+
+      call = person.with_header("idempotency-key", route).new_request(method, path, body)
+      first = call.send()
+      expect first.status() < 300
+      (call, first)
+    })
+}
+
+// All that those writes change, as the instructor sees it.
+fn Course.pages(self) -> List<Text> {
+  paths: List<Text> = ["/assignments", "{@path}/edits", "{@path}/submissions/sam/history"]
+  paths.map(path => copy @ines.get(path).body)
+}
+
+type Hour = Int where 0 <= it < 14 * 24
+type Stop = killed | lost_power
+type Retries = List<(Hour, Stop?)> where it.size <= 3
+
+test "any write that's repeated within 14 days gets its first answer, and changes nothing" (
+  retries: Retries,
+) with scenarios {
+  with_server(() => {
+    course = Course()
+    writes = course.send_every_write()
+    _ = course.add_grader("bo")  // so that removing him again would show
+    before = course.pages()
+
+    // Each retry is a minute before the end of its hour, so the last is in the keys' last minute.
+    var waited = 0s
+    for (hour, stop) in retries.sorted_by(retry => retry.0) + [(14 * 24 - 1, none)] {
+      due = hour * 1h + 59m
+      wait(due - waited)
+      waited = due
+      if stop is some(how) {
+        if how is :killed { kill() } else { power_loss() }
+        start([])
+      }
+
+      for (call, first) in writes { expect_same_answer(call.send(), first) }
+      expect course.pages() == before
     }
   })
 }
