@@ -65,8 +65,7 @@ who isn't on its staff.
 | `GET /submissions/:student/history` | instructor | Lists a student's markings, and the edits that moved their score |
 
 Lists other than `/disputes` have `results` and `next`. Pass `next` as `?from=` for the following
-page, and `?limit=` for up to 500 at a time. An error is `{"error": code, "message": text}`. A write
-that repeats an `Idempotency-Key` header is done once.
+page, and `?limit=` for up to 500 at a time. An error is `{"error": code, "message": text}`.
 
 | An edit's `type` | Its fields | Notes |
 |-|-|-|
@@ -80,6 +79,13 @@ that repeats an `Idempotency-Key` header is done once.
 | `add_group` | `name`, `cap` | `cap` is optional |
 | `set_cap` | `group`, `cap` | With no `cap`, the group has none |
 | `undo` | `edit` | Undoes the edit that made that version. For its author or the instructor |
+
+### Repeating a write
+
+A write that's repeated with its `Idempotency-Key` header **within 14 days** is done once, and gets
+its first answer, even after a restart. Later than that, it counts as a new write. An edit's
+`version` guards such a late retry, which then gets 409 `stale_version`, and so does a marking's
+`revision`. Keys that were stored by a build from before this limit last a day.
 
 ### Editing the version that you read
 

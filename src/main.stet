@@ -34,6 +34,14 @@ fn sign_in(request: http.SignInRequest) -> auth.SignIn<Text> {
   members.identify_caller(request, database.members())
 }
 
+const key_days = 14
+
+// A caller's keys count against them for as long as they last, so this allows 100,000 a day.
+const store_options = saved_state.Options {
+  idempotency_key_ttl: key_days * 24h,
+  max_idempotency_keys_per_caller: key_days * 100_000,
+}
+
 // HOSTS lists the names that the server answers to, and DATA is the folder for its data.
 fn main() {
   system.private_file_modes()  // so that this machine's other users can't read what it saves
@@ -47,7 +55,7 @@ fn main() {
 
   // Check the settings first, since opening the data may upgrade it, and that can't be undone.
   http_config.validate(host)
-  with saved_state.Store = database.open() {
+  with saved_state.Store = database.open(store_options) {
     cores.each(config.core_count(port), _ => {
       http.serve(
         host,
