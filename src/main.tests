@@ -1067,6 +1067,34 @@ test "a cap that's repeated with its key days later doesn't replace a newer one"
   })
 }
 
+test "a repeat gets its first answer if its caller is on the staff now, whatever a stranger does"
+    with scenarios {
+  with_server(() => {
+    course = Course()
+    Course { path, ines, ann, .. } = course
+    eve = sign_up("eve")
+    item = `{"type":"add_item","description":"Slip","points":1}`
+    adding = ann.with_header("idempotency-key", "k2").new_request("POST", "{path}/edits", item)
+    first = adding.send()
+    expect first.status() == 201
+    expect first.int_at("version") == 1 and first.json_at("new_items") == "[0]"
+
+    id = eve.post("/assignments", `{"title":"Trees","maximum":20}`).text_at("id")
+    expect eve.post("/assignments/{id}/graders", `{"name":"ann"}`).status() == 201
+    expect eve.delete("/assignments/{id}/graders/ann").status() == 204
+    expect_same_answer(adding.send(), first)
+
+    _ = ines.delete("{path}/graders/ann")
+    outsiders = course.revise(eve.with_header("idempotency-key", "k2"), item)
+    expect outsiders.status() == 404
+    expect_same_answer(adding.send(), outsiders)
+
+    _ = course.add_grader("ann")
+    expect_same_answer(adding.send(), first)
+    expect ines.get("{path}/rubric").int_at("version") == 1
+  })
+}
+
 // These begin or end a session, so they have no answer to give again.
 const session_routes: List<Text> = ["/join", "/login", "/logout"]
 
