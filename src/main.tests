@@ -1157,6 +1157,42 @@ test "any write that's repeated within 14 days gets its first answer, and change
   })
 }
 
+type Staffing = leaves | comes_back | joins_elsewhere | leaves_elsewhere | server_restarts
+type Staffings = List<Staffing> where it.size <= 8
+
+test "what a grader's repeat gets depends only on whether she has her seat now" (steps: Staffings)
+    with scenarios {
+  with_server(() => {
+    (course, other) = (Course(), Course("other"))
+    writes = course.send_every_write()
+    outsiders = other.ines.get(course.path)
+    var is_seated = true
+    for step in steps {
+      match step {
+        :leaves => _ = course.ines.delete("{course.path}/graders/ann")
+        :comes_back => _ = course.add_grader("ann")
+        :joins_elsewhere => _ = other.add_grader("ann")
+        :leaves_elsewhere => _ = other.ines.delete("{other.path}/graders/ann")
+        :server_restarts => {
+          kill()
+          start([])
+        }
+      }
+
+      if step is :leaves | :comes_back { is_seated = step is :comes_back }
+      before = course.pages()
+      for (call, first) in writes {
+        expect_same_answer(
+          call.send(),
+          if is_seated or call.client != "ann" { first } else { outsiders },
+        )
+      }
+
+      expect course.pages() == before
+    }
+  })
+}
+
 test "when two graders mark one submission at once, one of them is told" with scenarios {
   with_server(() => {
     course = Course()
