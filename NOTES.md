@@ -27,7 +27,8 @@
 10. The only proposals that the rubric loses by an undo are those of the undone edit's author.
 11. A merge with `points` moves each student's score once at most, and leaves no entry in the
     history of a student whose score ends where it began.
-12. A write that's repeated with its key within 14 days is done once.
+12. A write that's repeated with its key within 14 days is done once, and tells nobody about an
+    assignment whose staff they've left.
 
 ## Other rules
 - A split item keeps its cost until the second look, unless it's settled, so a split moves no score.

@@ -87,6 +87,9 @@ its first answer, even after a restart. Later than that, it counts as a new writ
 `version` guards such a late retry, which then gets 409 `stale_version`, and so does a marking's
 `revision`. Keys that were stored by a build from before this limit last a day.
 
+A repeated write to an assignment gets its first answer if the caller is on its staff now, even if
+they were removed and added again. Anyone else gets an outsider's 404.
+
 ### Editing the version that you read
 
 A new rubric is version 0, and each edit adds 1. Marking doesn't change the version. Any edit may

@@ -1,11 +1,11 @@
 // Who may do what. Handlers look inside rows only through a Viewer, and don't test the caller
 // themselves.
 import error
-import server/http { SignedIn }
+import server/http { Request, Response, SignedIn }
 import server/private_rows { Private, Reader }
 import server/saved_state { Tx }
 import ./rubric { Rubric }
-import ./state { EditRecord, Role, Seat, State, Submission }
+import ./state { database, EditRecord, Role, Seat, State, Submission }
 
 // Someone on one assignment's staff.
 pub check Viewer { reader: Reader, seat: Seat }
@@ -17,6 +17,22 @@ pub fn viewer_for(state: State, caller: SignedIn<Text>, assignment: Str) -> View
 // The same for a write. The store's rules are about `tx.user_id`, so their proofs need this one.
 pub fn writer_for(state: State, tx: Tx, assignment: Str) -> Viewer {
   admit(state, tx.user_id, assignment)
+}
+
+// Makes a write to an assignment, for someone on its staff. A repeat gets its stored answer without
+// running the change, so the seat is checked before that too.
+pub fn write(
+  request: Request,
+  caller: SignedIn<Text>,
+  assignment: Str,
+  change: saved_state.Edit<State, Response>,
+) -> Response {
+  claim before saved_state.Database.write(_, _, _, _) {
+    admit(member: caller.id, assignment: assignment) returned _
+  }
+
+  _ = viewer_for(database.state(), caller, assignment)
+  database.write(request, caller, change)
 }
 
 // Anyone who isn't on the staff gets 404, as if the assignment didn't exist.

@@ -73,7 +73,7 @@ fn show(caller: SignedIn<Text>, request: Request, id: Str) -> AssignmentView {
 data NewGrader is Json { name: Text }
 
 fn add_grader(caller: SignedIn<Text>, request: Request, id: Str, new: NewGrader) -> Response {
-  database.write(request, caller, (state, tx) => {
+  access.write(request, caller, id, (state, tx) => {
     viewer = access.writer_for(state, tx, id)
     viewer.permit(:choose_staff)
     member = error.check_field("name", tx.members.by_name(new.name), "has no account")
@@ -86,7 +86,7 @@ fn add_grader(caller: SignedIn<Text>, request: Request, id: Str, new: NewGrader)
 }
 
 fn remove_grader(caller: SignedIn<Text>, request: Request, id: Str, name: Str) -> Response {
-  database.write(request, caller, (state, tx) => {
+  access.write(request, caller, id, (state, tx) => {
     viewer = access.writer_for(state, tx, id)
     viewer.permit(:choose_staff)
     member = error.found(tx.members.by_name(name))
@@ -94,7 +94,6 @@ fn remove_grader(caller: SignedIn<Text>, request: Request, id: Str, name: Str) -
     if viewer.open(stored).role is :instructor { fail error.conflict(code: "not_a_grader") }
 
     state.seats.remove((id, member.id))
-    tx.withhold_stored_responses(member.id)
     http.empty(204)
   })
 }

@@ -21,6 +21,9 @@ import ./state { database }
 // A stored row can only be read for someone on its assignment's staff, or by the store's own rules.
 claim never uses private_rows.read_as except [access.admit, state.State.rules]
 
+// So that no repeat is answered without a seat. An assignment's creator never loses hers.
+claim never uses saved_state.Database.write except [access.write, assignments.create]
+
 fn add_routes(edit router: http.Router<Text>) {
   accounts.add_routes(edit router)
   assignments.add_routes(edit router)

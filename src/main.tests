@@ -1308,6 +1308,29 @@ test "when two people undo a merge while a third edits its item, just one of the
   })
 }
 
+test "when a write, its repeat and its author's removal come at once, it's done once at most"
+    with scenarios {
+  with_server(() => {
+    course = Course()
+    Course { path, ines, ann, .. } = course
+    grouping = ann.with_header("idempotency-key", "group")
+      .new_request("POST", "{path}/edits", `{"type":"add_group","name":"Style"}`)
+    (first, second, removal) = simulate(
+      only: [],
+      () => tasks.all(
+        () => grouping.send(),
+        () => grouping.send(),
+        () => ines.delete("{path}/graders/ann"),
+      ),
+    )
+
+    expect removal.status() == 204 and grouping.send().status() == 404
+    answered = [first, second].filter(reply => reply.status() != 404)
+    expect answered.all(reply => reply.int_at("version") == 1)
+    expect ines.get("{path}/rubric").int_at("version") == min(answered.size, 1)
+  })
+}
+
 // Ann merges two items while Bo marks Tia with them, each under an idempotency key.
 fn merge_and_mark(course: Course) -> (Reply, Reply) {
   merge = `{"type":"merge","items":[0,1],"description":"Both"}`

@@ -69,7 +69,7 @@ fn mark(
   new: Marking,
 ) -> Response {
   name = student_named(student)
-  database.write(request, caller, (state, tx) => {
+  access.write(request, caller, id, (state, tx) => {
     viewer = access.writer_for(state, tx, id)
     current = viewer.rubric(state)
     for item in new.marks {

@@ -104,7 +104,7 @@ data SentEdit { change: format.Flat<Edit>, version: Version? }
 SentEdit is Json { null_is_none = false }
 
 fn revise(caller: SignedIn<Text>, request: Request, id: Str, sent: SentEdit) -> Response {
-  database.write(request, caller, (state, tx) => {
+  access.write(request, caller, id, (state, tx) => {
     viewer = access.writer_for(state, tx, id)
     if sent.change.value is :settle(_) { viewer.permit(:settle) }
     version = make_edit(edit state, viewer, sent, tx.now)
