@@ -1035,6 +1035,60 @@ test "a grader can't get round a settled value by naming the points in a merge" 
   })
 }
 
+// Ann has added an item at 3, and Bo one at 8. Sam carries Bo's, and Tia Ann's.
+fn course_with_rival_items() -> Course {
+  course = Course()
+  course.add_item(course.ann, 3)
+  course.add_item(course.bo, 8)
+  _ = course.mark(course.ann, "sam", [1])
+  _ = course.mark(course.ann, "tia", [0])
+  course.expect_scores([12, 17])
+  course
+}
+
+test "a merged item doesn't cost the value that its author withdrew" with scenarios {
+  with_server(() => {
+    course = course_with_rival_items()
+    expect course.revise(course.ann, merging_at([0, 1], "10")).int_at("scores_changed") == 1
+    expect_dispute(course, 2, "8.00", `[{"by":"bo","points":8.00},{"by":"ann","points":10.00}]`)
+    course.expect_scores([12, 12])
+
+    _ = course.revise(course.bo, `{"type":"reweight","item":2,"points":10}`)
+    course.expect_scores([10, 10])
+    expect column(course.history("sam"), "results", "to") == "12.00 10.00"
+  })
+}
+
+test "a grader's own item counts toward the least only in a merge with no points" with scenarios {
+  with_server(() => {
+    course = course_with_rival_items()
+    Course { path, ines, ann, bo } = course
+    for (person, change, points) in [
+      (ann, merging_at([0, 1], "3"), "8.00"),
+      (bo, merging_at([0, 1], "10"), "3.00"),
+      (ann, merging([0, 1]), "3.00"),
+    ] {
+      version = course.revise(person, change).int_at("version")
+      expect column(ines.get("{path}/disputes"), "items", "points") == points
+      expect course.undo(person, version).status() == 201
+      course.expect_scores([12, 17])
+    }
+  })
+}
+
+test "the instructor's value comes first when a grader's points are only a proposal"
+    with scenarios {
+  with_server(() => {
+    course = course_with_rival_items()
+    course.add_item(course.ines, 9)
+    _ = course.revise(course.ann, merging_at([0, 1, 2], "10"))
+    proposals =
+      `[{"by":"bo","points":8.00},{"by":"ines","points":9.00},{"by":"ann","points":10.00}]`
+    expect_dispute(course, 3, "9.00", proposals)
+    course.expect_scores([11])
+  })
+}
+
 fn expect_same_answer(again: Reply, first: Reply) {
   expect (again.status(), again.body) == (first.status(), first.body)
 }
