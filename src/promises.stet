@@ -313,6 +313,31 @@ pub fn a_graders_points_overrule_nobody(
     and named.disputed().has(merged)
 }
 
+// If a grader's points are only a proposal, the merged item costs what a joining item did that
+// someone else has valued.
+pub fn a_contested_merge_costs_someone_elses_item(
+  rubric: Rubric,
+  merging: Merging,
+  points: Points,
+  by: Str,
+  instructor: Str,
+) -> Rubric {
+  require merging.points == points and by != instructor
+  proved require any id, item in rubric.items {
+    rubric.joins(id, merging.items) and item.price.is_against(by, points)
+  }
+
+  claim if succeeds {
+    any id, item in rubric.items {
+      rubric.joins(id, merging.items)
+        and result.items[rubric.items.size].price.points == item.price.points
+        and any proposal in item.price.proposals { proposal.by != by }
+    }
+  }
+
+  Edit.merge(merging).applied_to(rubric, by, instructor)
+}
+
 // Once the instructor's value is in force for a mark, then whatever anyone does to the rubric, the
 // mark costs a value that she has named, and no more than it did, until she decides otherwise or an
 // edit that made or valued its item is undone.
