@@ -1,10 +1,9 @@
 # Notes
 
 ## Open questions
-- Should a grader's `points` in a merge take effect when someone else has a different value for an
-  item that joins it? The ticket says that the merged item costs those points, but rule 4 forbids
-  that, and the ticket doesn't name it. So there they're only a proposal, as if the grader had
-  merged and then reweighted: the item is disputed, and costs what it would without `points`.
+- Should a withdrawn value stay in force if someone else had disputed it? Ann's item costs 3 and Bob
+  has proposed 8 for it. If she merges it with `points` 10, the merged item costs 3, which nobody
+  now proposes. That follows rule 13, since Bob has valued her item. A reweighting does the same.
 
 ## Rules that must always hold
 1. Merging items never charges a student twice for the merged mistake, unless the merge is undone.
@@ -29,6 +28,8 @@
     history of a student whose score ends where it began.
 12. A write that's repeated with its key within 14 days is done once, and tells nobody about an
     assignment whose staff they've left.
+13. When a grader's `points` are only a proposal, the merged item costs what a joining item that
+    someone else has valued cost.
 
 ## Other rules
 - A split item keeps its cost until the second look, unless it's settled, so a split moves no score.

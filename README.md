@@ -119,8 +119,9 @@ recorded `change` has `points` only if they were given.
 
 A merge is never a settlement, so other people's proposals stay, and the item is disputed if one of
 those differs from the `points`. The instructor's `points` still take effect then. **A grader's are
-then only a proposal,** and the item costs what it would without them, since no grader overrules
-someone else's value.
+then only a proposal,** since no grader overrules someone else's value. The instructor's value still
+comes first. Otherwise the item costs the least of the joining items that someone else has valued.
+Merged items that an older build stored keep their cost.
 
 ### Undoing an edit
 
@@ -209,8 +210,10 @@ Point values (rule 4):
   merge's item. Settling puts the value in force, and ends the dispute.
 - If an item with the instructor's value joins a merge, the merged item has one of her values.
 - If someone else has proposed a different value for an item that joins a merge, a grader's `points`
-  don't change what the merged item costs, and it's listed as disputed. If nobody else has a value
-  for any joining item, the `points` are its only value, and it isn't disputed.
+  can't lower what the merged item costs, or raise it above what that item cost, and it's listed as
+  disputed. (13) It then costs what a joining item that someone else has valued cost.
+- If nobody else has a value for any joining item, a merge's `points` are its only value, and it
+  isn't disputed.
 - If someone else has a value for an item, a grader who splits it and at once merges the parts
   leaves its value as it was, unless their `points` are what everyone else has proposed for it.
 

@@ -193,18 +193,18 @@ fn Model.merge(edit self, by: Str, ids: [Int], named: Int? = none) -> Text? {
   ended = @undecided().filter(mark => Set.of(ids).has_all(mark.could_be))
   wholes = ended.filter(mark => not @is_undone_merge(mark.item)).map(mark => @items[mark.item])
   sources = ids.map(id => @items[id]) + wholes
-  takes_own_values = wholes.all(item => item.is_only_valued_by(by))
+  var proposals = Set.of(sources.flat_map(item => copy item.proposals)).keys()
+  others = proposals.filter(proposal => proposal.0 != by)
+  only_proposes = named is some(value) and by != "ines" and others.any(other => other.1 != value)
+  takes_own_values = not only_proposes and wholes.all(item => item.is_only_valued_by(by))
   var counted = sources.filter(item => item.has_instructors_value())
   if counted.is_empty() {
     counted = sources.filter(item => takes_own_values or not item.is_only_valued_by(by))
   }
 
   var points = try counted.map(item => item.points).min()
-  var proposals = Set.of(sources.flat_map(item => copy item.proposals)).keys()
   if named is some(value) {
-    others = proposals.filter(proposal => proposal.0 != by)
-    overrules = by != "ines" and others.any(proposal => proposal.1 != value)
-    if not overrules { points = value }
+    if not only_proposes { points = value }
     proposals = others + [(by, value)]
   }
 

@@ -288,8 +288,8 @@ pub fn merging_ones_own_items_costs_the_points(
     and not after.disputed().has(merged)
 }
 
-// If someone else has another value for an item that joins a merge, a grader gains nothing by
-// naming the points. The merged item costs what it would without them, and is listed as disputed.
+// If someone else has another value for an item that joins a merge, a grader's points can't lower
+// what the merged item costs, or raise it above what that item cost. It's listed as disputed.
 pub fn a_graders_points_overrule_nobody(
   rubric: Rubric,
   merging: Merging,
@@ -308,8 +308,9 @@ pub fn a_graders_points_overrule_nobody(
   merged = rubric.items.size
   named = Edit.merge(merging).applied_to(rubric, by, instructor)
   unnamed = Edit.merge(Merging { ..merging, points: none }).applied_to(rubric, by, instructor)
-  named.items[merged].price.points == unnamed.items[merged].price.points
-    and named.items[merged].price.proposals.has(value)
+  (price, usual) = (named.items[merged].price, unnamed.items[merged].price.points)
+  usual <= price.points <= max(usual, rubric.items[item].price.points)
+    and price.proposals.has(value)
     and named.disputed().has(merged)
 }
 

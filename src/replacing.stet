@@ -216,7 +216,7 @@ pub spec fn Rubric.is_due_value(
   } else if @joins_value_of(instructor, sources) {
     @is_least_value_of(instructor, sources, points)
   } else {
-    @is_least_value(sources, by, points)
+    @is_least_value(sources, by, named is not none, points)
   }
 }
 
@@ -233,9 +233,16 @@ spec fn Rubric.is_least_value_of(self, person: Str, sources: [ItemId], points: P
 
 // Whether this is the least of the values that count in a merge by `by`, where none is the
 // instructor's.
-spec fn Rubric.is_least_value(self, sources: [ItemId], by: Str, points: Points) -> Bool {
+spec fn Rubric.is_least_value(
+  self,
+  sources: [ItemId],
+  by: Str,
+  names_points: Bool,
+  points: Points,
+) -> Bool {
   is_contested = any id, item in @items {
-    @is_taken_back(id, sources) and item.price.has_proposal_by_other_than(by)
+    (@is_taken_back(id, sources) or (names_points and @joins(id, sources)))
+      and item.price.has_proposal_by_other_than(by)
   }
 
   none_is_less = every id, item in @items {
@@ -256,7 +263,7 @@ fn Rubric.due_price(self, sources: [ItemId], by: Str, named: Points?, instructor
   claim @pools_proposals(sources, by, named, result)
   claim @is_due_value(sources, by, named, instructor, result.points)
 
-  var price = @merged_price(sources, by)
+  var price = @merged_price(sources, by, names_points: named is not none)
   if @least_value_of(instructor, sources) is some(points) { price.put_in_force(points) }
   if named is some(points) {
     price.propose(by, points)
@@ -270,14 +277,16 @@ fn Rubric.due_price(self, sources: [ItemId], by: Str, named: Points?, instructor
 // in its place. A split item whose candidates are all among the sources is being taken back, so it
 // counts as a source too. If anyone but `by` had a value for it, then values that only `by` has
 // named compete with theirs, as a reweighting would. Otherwise a grader could set any item's value,
-// by splitting it and merging the parts.
-fn Rubric.merged_price(self, sources: [ItemId], by: Str) -> Price {
+// by splitting it and merging the parts. If `by` names the points, they've withdrawn those values,
+// so the same goes if anyone else has valued a source.
+fn Rubric.merged_price(self, sources: [ItemId], by: Str, names_points: Bool) -> Price {
   require not sources.is_empty() and every id in sources { id < @items.size }
   claim @pools_proposals(sources, by, none, result)
-  claim @is_least_value(sources, by, result.points)
+  claim @is_least_value(sources, by, names_points, result.points)
 
   taken_back = @taken_back_by(sources).filter(id => not @items[id].price.is_abandoned())
-  contested = taken_back.first_where(id => @items[id].price.has_proposal_by_other_than(by))
+  rivals = if names_points { taken_back + sources } else { taken_back }
+  contested = rivals.first_where(id => @items[id].price.has_proposal_by_other_than(by))
 
   var price = @items[contested else sources[0]].price
   joined = sources + taken_back

@@ -270,8 +270,9 @@ test "a proposal that isn't in force holds a grader's points back too" {
   var rubric = Rubric(20)
   (a, b) = (rubric.add(8), rubric.add(3))
   rubric.reweight(a, "bo", 6)
-  both = rubric.merged([a, b], points: 8)
-  expect rubric.assess([both]).score == 17 and rubric.disputed() == [both]
+  points: Points = each(3, 8, 9)
+  both = rubric.merged([a, b], points: points)
+  expect rubric.assess([both]).score == 12 and rubric.disputed() == [both]
 }
 
 test "the instructor's points take effect and replace her values, but settle nothing" {
