@@ -71,6 +71,42 @@ test "whoever can join can be made a grader, and removed again" (rest: Text) wit
   })
 }
 
+fn log_in(name: Str, password: Str) -> Reply {
+  anonymous().post("/login", json.object().put("name", name).put("password", password).finish())
+}
+
+fn change_password(person: TestClient, from: Str, to: Str) -> Reply {
+  person.post("/password", json.object().put("old_password", from).put("new_password", to).finish())
+}
+
+test "changing a password ends the account's earlier sessions, and keeps its roles" with scenarios {
+  with_server(() => {
+    Course { path, ines, ann, .. } = Course()
+    (leaked, new) = ("ines password", "another long password")
+    earlier = [ines, as_user("ines").with_login(log_in("ines", leaked))]
+    expect change_password(anonymous(), leaked, new).status() == 401
+    guess = change_password(ines, "a wrong password", new)
+    expect guess.status() == 403 and guess.text_at("error") == "bad_password"
+    expect change_password(ines, leaked, "abc").status() == 400
+    for person in earlier { expect person.get(path).status() == 200 }
+
+    changed = change_password(ines, leaked, new)
+    expect changed.status() == 200
+    renewed = as_user("ines").with_login(changed, "token")
+    for restarts in [false, true] {
+      if restarts {
+        kill()
+        start([])
+      }
+
+      for person in earlier { expect person.get(path).status() == 401 }
+      expect renewed.get(path).text_at("your_role") == "instructor"
+      expect log_in("ines", leaked).status() == 401 and log_in("ines", new).status() == 200
+      expect ann.get(path).status() == 200
+    }
+  })
+}
+
 // One edit of each kind, which can be made in this order once three items have been added to a
 // rubric.
 fn every_kind_of_edit() -> List<Text> {
