@@ -30,6 +30,7 @@
     assignment whose staff they've left.
 13. When a grader's `points` are only a proposal, the merged item costs what a joining item that
     someone else has valued cost.
+14. Once a password is changed, neither the old one nor any earlier token opens the account.
 
 ## Other rules
 - A split item keeps its cost until the second look, unless it's settled, so a split moves no score.

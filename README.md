@@ -44,6 +44,16 @@ Anyone can make an account with `POST /join`, which takes a `name` and a `passwo
 /login` does. Both return a bearer token, and `POST /logout` ends it. A name can't be an email
 address, or have an `@` after its first character. Students have no accounts.
 
+`POST /password` takes a signed-in caller's `old_password` and `new_password`, in JSON. It returns a
+new `token`, and ends all of the account's earlier sessions. A wrong old password gets 403
+`bad_password`, and after five of those, guesses are slowed to one every 30 seconds. A new password
+that joining would refuse gets 400. A refusal changes nothing.
+
+**A forgotten password can't be reset.** An assignment's instructor can't be replaced either. So
+once her sessions end, at most 30 days after she logged in, an instructor who has forgotten hers
+loses her assignments for good. Their graders can still edit and mark, but nobody can settle a
+dispute, add or remove a grader, list or undo other people's edits, or read a student's history.
+
 `POST /assignments` takes a `title` and a `maximum`, and makes the caller its instructor.
 `GET /assignments` lists the caller's. The rest are under `/assignments/:id`, and give 404 to anyone
 who isn't on its staff.

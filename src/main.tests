@@ -1186,7 +1186,7 @@ test "a repeat gets its first answer if its caller is on the staff now, whatever
 }
 
 // These begin or end a session, so they have no answer to give again.
-const session_routes: List<Text> = ["/join", "/login", "/logout"]
+const session_routes: List<Text> = ["/join", "/login", "/logout", "/password"]
 
 // Sends each of the other writes with a key of its own, and returns it with its first answer.
 fn Course.send_every_write(self) -> List<(Call, Reply)> {
@@ -1549,6 +1549,10 @@ test "nobody off the staff can tell what's been done in an assignment" with scen
       }
     })
 
+    for outsider in [course.bo, other.ines] {
+      _ = change_password(outsider, "a wrong password", "another long password")
+    }
+
     worlds.also_get(["{course.path}/submissions/sam", "{other.path}/submissions/sam/history"])
   })
 }
@@ -1563,6 +1567,7 @@ test "nobody off the staff can tell that an assignment exists" with scenarios {
       outsiders: [eve, anonymous()],
       () => ines.post("/assignments", `{"title":"Lists","maximum":20}`),
     )
+    _ = change_password(eve, "a wrong password", "another long password")
     worlds.also_get(["/assignments/{created.text_at("id")}"])
   })
 }
@@ -1587,6 +1592,10 @@ fn set_up_customer(name: Str) -> Customer {
   ] {
     expect course.revise(ines, change).status() == 201
   }
+
+  // This ends its caller's sessions, so it's sent by someone who isn't needed again.
+  spare = sign_up("{name}cy")
+  expect change_password(spare, "{name}cy password", "{name}cy's new password").status() == 200
 
   Customer {
     people: [ines, ann],
