@@ -46,8 +46,9 @@ address, or have an `@` after its first character. Students have no accounts.
 
 `POST /password` takes a signed-in caller's `old_password` and `new_password`, in JSON. It returns a
 new `token`, and ends all of the account's earlier sessions. A wrong old password gets 403
-`bad_password`, and after five of those, guesses are slowed to one every 30 seconds. A new password
-that joining would refuse gets 400. A refusal changes nothing.
+`bad_password`, and guesses are slowed after five of those. After ten, there's one try every 30
+seconds, and the rest get 429. A new password that joining would refuse gets 400. A refusal changes
+nothing.
 
 **A forgotten password can't be reset.** An assignment's instructor can't be replaced either. So
 once her sessions end, at most 30 days after she logged in, an instructor who has forgotten hers

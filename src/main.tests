@@ -107,6 +107,63 @@ test "changing a password ends the account's earlier sessions, and keeps its rol
   })
 }
 
+test "guesses at the old password are slowed, even from several sessions" with scenarios {
+  with_server(() => {
+    sessions = [sign_up("ines"), as_user("ines").with_login(log_in("ines", "ines password"))]
+    began = Clock.monotonic()
+    for guess in 0..12 {
+      refused = change_password(sessions[guess % 2], "guess {guess}", "another long password")
+      expect refused.status() == if guess < 10 { 403 } else { 429 }
+    }
+
+    expect Clock.monotonic() - began >= 5 * 1.5s
+    wait(30s)
+    expect change_password(sessions[0], "ines password", "another long password").status() == 200
+  })
+}
+
+test "when a password is changed twice and used at once, just one change's token is left"
+    with scenarios {
+  with_server(() => {
+    ines = sign_up("ines")
+    thief = as_user("thief").with_login(log_in("ines", "ines password"))
+    (hers, theirs, login) = simulate(
+      only: [],
+      () => tasks.all(
+        () => change_password(ines, "ines password", "her new password"),
+        () => change_password(thief, "ines password", "their new password"),
+        () => log_in("ines", "ines password"),
+      ),
+    )
+
+    expect (hers.status() == 200) != (theirs.status() == 200)
+    for (change, password) in [(hers, "her new password"), (theirs, "their new password")] {
+      expect opens_account(change) == (change.status() == 200)
+      expect opens_account(log_in("ines", password)) == (change.status() == 200)
+    }
+
+    expect not opens_account(login)
+    for earlier in [ines, thief] { expect earlier.get("/assignments").status() == 401 }
+  })
+}
+
+fn opens_account(login: Reply) -> Bool {
+  login.end is :status(200)
+    and as_user("holder").with_login(login, "token").get("/assignments").status() == 200
+}
+
+test "whatever fails, a password and its sessions end together or not at all" with scenarios {
+  with_server(() => {
+    ines = sign_up("ines")
+    change = simulate(() => change_password(ines, "ines password", "her new password"))
+
+    is_changed = opens_account(log_in("ines", "her new password"))
+    if change.end is :status(200) { expect is_changed and opens_account(change) }
+    expect opens_account(log_in("ines", "ines password")) == not is_changed
+    expect ines.get("/assignments").status() == if is_changed { 401 } else { 200 }
+  })
+}
+
 // One edit of each kind, which can be made in this order once three items have been added to a
 // rubric.
 fn every_kind_of_edit() -> List<Text> {
@@ -1182,6 +1239,19 @@ test "a repeat gets its first answer if its caller is on the staff now, whatever
     _ = course.add_grader("ann")
     expect_same_answer(adding.send(), first)
     expect ines.get("{path}/rubric").int_at("version") == 1
+  })
+}
+
+test "a key outlasts a change of password, but only for the new token" with scenarios {
+  with_server(() => {
+    course = Course()
+    group = `{"type":"add_group","name":"Style"}`
+    earlier = course.ann.with_header("idempotency-key", "group")
+    first = course.revise(earlier, group)
+    renewed = as_user("ann")
+      .with_login(change_password(course.ann, "ann password", "her new password"), "token")
+    expect course.revise(earlier, group).status() == 401
+    expect_same_answer(course.revise(renewed.with_header("idempotency-key", "group"), group), first)
   })
 }
 
