@@ -2,6 +2,7 @@
 // so a name in a rubric or in a score's history always means the same person.
 import error
 import json { Json }
+import unicode
 import server/account { Password }
 import server/http { Anyone, NoLimit, Request, Response, SignedIn }
 import server/members
@@ -39,16 +40,18 @@ fn log_out(caller: SignedIn<Text>, request: Request) -> Response {
   members.log_out(request, caller, database)
 }
 
-data PasswordChange is Json { old_password: Password, new_password: Password }
+// The new one is a Text, since a Password can't be compared with a name.
+data PasswordChange is Json { old_password: Password, new_password: Text }
 
 // Ends all of the account's sessions, and answers as a login does, with a new one.
 fn change_password(caller: SignedIn<Text>, request: Request, sent: PasswordChange) -> Response {
-  members.new_password(
-    request,
-    caller,
-    sent.old_password,
-    sent.new_password,
-    database,
-    (_, member) => { member.to_response() },
-  )
+  new = Password(sent.new_password)
+  members.new_password(request, caller, sent.old_password, new, database, (_, member) => {
+    // server/members applies its other rules for passwords here, but this one only at joining.
+    if unicode.name_key(sent.new_password) == unicode.name_key(member.name) {
+      fail error.bad_request("The password can't be your name.", code: "bad_password")
+    }
+
+    member.to_response()
+  })
 }

@@ -107,6 +107,29 @@ test "changing a password ends the account's earlier sessions, and keeps its rol
   })
 }
 
+test "a new password is refused exactly if joining would refuse it" (drawn: Text) with scenarios {
+  name = "Inés Silva"
+  odd: List<Text> = [
+    "7 chars",
+    "8 chars.",
+    "password",
+    "x".repeat(4_097),
+    name,
+    " INE\u{301}S silva",
+  ]
+  for tried in [drawn] + odd {
+    with_server(() => {
+      joining = json.object().put("name", name).put("password", tried).finish()
+      due = anonymous().post("/join", joining).status()
+      current = if due == 200 { copy tried } else { "{sign_up(name).name} password" }
+      ines = as_user("ines").with_login(log_in(name, current))
+      expect change_password(ines, current, tried).status() == due
+      expect ines.get("/assignments").status() == if due == 200 { 401 } else { 200 }
+      expect log_in(name, current).status() == 200
+    })
+  }
+}
+
 test "guesses at the old password are slowed, even from several sessions" with scenarios {
   with_server(() => {
     sessions = [sign_up("ines"), as_user("ines").with_login(log_in("ines", "ines password"))]
