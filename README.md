@@ -101,6 +101,10 @@ its first answer, even after a restart. Later than that, it counts as a new writ
 A repeated write to an assignment gets its first answer if the caller is on its staff now, even if
 they were removed and added again. Anyone else gets an outsider's 404.
 
+An answer that holds a token isn't kept. So a repeated `/join` gets 409, and a repeated `/login`
+begins another session. A repeated `/password` gets 401 or 403, since its token and old password
+have ended, or else 409 `already_done`.
+
 ### Editing the version that you read
 
 A new rubric is version 0, and each edit adds 1. Marking doesn't change the version. Any edit may

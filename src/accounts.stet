@@ -2,12 +2,14 @@
 // so a name in a rubric or in a score's history always means the same person.
 import error
 import json { Json }
+import sha256
 import unicode
 import server/account { Password }
 import server/http { Anyone, NoLimit, Request, Response, SignedIn }
 import server/members
+import server/saved_state { Tx }
 import server/verbs { Verbs }
-import ./state { database }
+import ./state { database, key_days, State }
 
 pub fn add_routes(edit router: http.Router<Text>) {
   router.write("POST /logout", log_out)
@@ -46,12 +48,28 @@ data PasswordChange is Json { old_password: Password, new_password: Text }
 // Ends all of the account's sessions, and answers as a login does, with a new one.
 fn change_password(caller: SignedIn<Text>, request: Request, sent: PasswordChange) -> Response {
   new = Password(sent.new_password)
-  members.new_password(request, caller, sent.old_password, new, database, (_, member) => {
+  key = request.header("idempotency-key")
+  members.new_password(request, caller, sent.old_password, new, database, (draft, member) => {
     // server/members applies its other rules for passwords here, but this one only at joining.
     if unicode.name_key(sent.new_password) == unicode.name_key(member.name) {
       fail error.bad_request("The password can't be your name.", code: "bad_password")
     }
 
+    if key is some(text) { use_password_key(edit draft.state, draft.tx, text) }
     member.to_response()
   })
+}
+
+// The store keeps the keys of our other writes, but not those of server/members.
+fn use_password_key(edit state: State, tx: Tx, key: Str) {
+  for (used, expires) in state.password_keys.all().under(tx.user_id).to_list() {
+    if expires < tx.now { state.password_keys.remove(used) }
+  }
+
+  hash = sha256.sha256(key)
+  if state.password_keys.has((tx.user_id, hash)) {
+    fail error.conflict("The password was already changed with this key.", code: "already_done")
+  }
+
+  state.password_keys.insert((tx.user_id, hash), tx.now + key_days * 24h)
 }

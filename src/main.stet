@@ -16,7 +16,7 @@ import ./assignments
 import ./history
 import ./marking
 import ./revising
-import ./state { database }
+import ./state { database, key_days }
 
 // A stored row can only be read for someone on its assignment's staff, or by the store's own rules.
 claim never uses private_rows.read_as except [access.admit, state.State.rules]
@@ -36,8 +36,6 @@ fn add_routes(edit router: http.Router<Text>) {
 fn sign_in(request: http.SignInRequest) -> auth.SignIn<Text> {
   members.identify_caller(request, database.members())
 }
-
-const key_days = 14
 
 // A caller's keys count against them for as long as they last, so this allows 100,000 a day.
 const store_options = saved_state.Options {

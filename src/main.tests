@@ -1278,6 +1278,30 @@ test "a key outlasts a change of password, but only for the new token" with scen
   })
 }
 
+test "a change of password that's repeated with its key is done once" with scenarios {
+  with_server(() => {
+    (first, second) = ("ines password", "her new password")
+    changed = change_password(sign_up("ines").with_header("idempotency-key", "k"), first, second)
+    restored = change_password(as_user("ines").with_login(changed, "token"), second, first)
+    ines = as_user("ines").with_login(restored, "token")
+
+    wait(14 * 24h - 1m)
+    kill()
+    start([])
+    repeater = ines.with_header("idempotency-key", "k")
+    again = change_password(repeater, first, second)
+    expect again.status() == 409 and again.text_at("error") == "already_done"
+    expect opens_account(restored) and opens_account(log_in("ines", first))
+
+    // The key is hers alone, and ends as any other does. A refusal doesn't use it.
+    ann = sign_up("ann lovelace").with_header("idempotency-key", "k")
+    expect change_password(ann, "ann lovelace password", "ann lovelace").status() == 400
+    expect change_password(ann, "ann lovelace password", second).status() == 200
+    wait(2m)
+    expect change_password(repeater, first, second).status() == 200
+  })
+}
+
 // These begin or end a session, so they have no answer to give again.
 const session_routes: List<Text> = ["/join", "/login", "/logout", "/password"]
 

@@ -85,7 +85,10 @@ pub ChangeIndexes is store.Indexes<ChangeKey, Private<ScoreChange>> {
   }
 }
 
-// Every key begins with an assignment's id, which is also the owner of each `Private` row.
+// How long an idempotency key lasts.
+pub const key_days = 14
+
+// The key of each `Private` row begins with an assignment's id, which is also the row's owner.
 pub type State {
   pub assignments: store.Table<Text, Private<Assignment>> = store.Table(),
   pub rubrics: store.Table<Text, Private<Rubric>> = store.Table(),
@@ -102,6 +105,9 @@ pub type State {
 
   pub score_changes: store.Table<ChangeKey, Private<ScoreChange>, store.InMemory, ChangeIndexes> =
     store.Table(),
+
+  // When each key of a change of password expires, by member and the key's hash.
+  pub password_keys: store.Table<(Text, [u8; 32]), Moment> = store.Table(),
 }
 
 pub State is store.Tables
@@ -205,7 +211,8 @@ pub State is saved_state.Stored {
 
   fn rules(before: State, after: State, edit tx: Tx) {
     // A new table won't compile until it's listed here.
-    State { assignments, rubrics, seats, edits, submissions, score_changes } = after
+    State { assignments, rubrics, seats, edits, submissions, score_changes, password_keys: _ } =
+      after
 
     is_fixed = assignments.all_old_rows(before.assignments, _ => false)
     kept_is_fixed = tx.keeps_rule("an assignment is kept", is_fixed)
