@@ -34,8 +34,11 @@ test "the instructor chooses the graders" with scenarios {
     expect ann.delete("{path}/graders/bo").status() == 403
 
     expect course.add_grader("nobody").status() == 400
-    expect course.add_grader("INES").text_at("error") == "already_on_staff"
-    expect ines.delete("{path}/graders/ines").text_at("error") == "not_a_grader"
+    for name in ["ann", "INES"] {
+      expect_refusal(course.add_grader(name), 409, "already_on_staff")
+    }
+
+    expect_refusal(ines.delete("{path}/graders/ines"), 409, "not_a_grader")
 
     expect ines.delete("{path}/graders/ann").status() == 204
     expect ann.get(path).status() == 404
@@ -226,7 +229,7 @@ test "an instructor has at most 100 assignments, which don't count against a gra
     Course { ines, ann, .. } = Course()
     new = `{"title":"Trees","maximum":20}`
     for _ in 1..100 { expect ines.post("/assignments", new).status() == 201 }
-    expect ines.post("/assignments", new).text_at("error") == "too_many_assignments"
+    expect_limit(ines.post("/assignments", new), "too_many_assignments", 100)
     for _ in 0..100 { expect ann.post("/assignments", new).status() == 201 }
   })
 }
@@ -239,7 +242,7 @@ test "an assignment has at most 100 staff, counting its instructor" with scenari
     }
 
     last = sign_up("last")
-    expect course.add_grader("last").text_at("error") == "too_many_graders"
+    expect_limit(course.add_grader("last"), "too_many_graders", 100)
     expect last.get(course.path).status() == 404
 
     // Another assignment has its own limit, and a removed grader makes room.
@@ -680,11 +683,17 @@ const unreadable = "\u{FFFD}"
 test "a student's name can't be blank, too long or unreadable" with scenarios {
   with_server(() => {
     course = Course()
-    for name in [" ", "a".repeat(101), unreadable] {
-      expect course.mark(course.ann, name.percent_encode(), []).status() == 404
+    eve = sign_up("eve")
+    for name in ["%20", "x".repeat(101)] {
+      refused = course.mark(course.ann, name, [])
+      expect_refusal(refused, 400, "bad_student")
+      expect refused.text_at("message").contains("100 bytes")
+      expect course.mark(eve, name, []).status() == 404
+      expect course.ann.get("{course.path}/submissions/{name}").status() == 404
     }
 
-    expect course.mark(course.ann, "a".repeat(100), []).status() == 200
+    expect course.mark(course.ann, unreadable.percent_encode(), []).status() == 404
+    expect course.mark(course.ann, "x".repeat(100), []).status() == 200
     expect course.ines.get("{course.path}/submissions").int_at("results.size") == 1
   })
 }
@@ -799,6 +808,11 @@ fn Course.disputed(self) -> Text { column(@ines.get("{@path}/disputes"), "items"
 fn expect_refusal(reply: Reply, status: Int, code: Str) {
   expect reply.status() == status and reply.text_at("error") == code
   expect reply.text_at("message").ends_with(".")
+}
+
+fn expect_limit(reply: Reply, code: Str, limit: Int) {
+  expect_refusal(reply, 409, code)
+  expect reply.text_at("message").contains(" {limit} ")
 }
 
 fn expect_edited_since(reply: Reply, version: Int) {
