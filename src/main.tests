@@ -698,6 +698,29 @@ test "a student's name can't be blank, too long or unreadable" with scenarios {
   })
 }
 
+type Padding = Int where 0 <= it <= 101
+
+test "staff are told if a name can't be a student's, and outsiders learn nothing" (
+  text: Text,
+  spaces: Padding,
+) with scenarios {
+  name = " {text}{" ".repeat(spaces)}"
+  if is_ambiguous_in_a_path(name) { return }  // The test below has these.
+
+  with_server(() => {
+    (course, eve) = (Course(), sign_up("eve"))
+    student = name.percent_encode()
+    expect_same_answer(course.mark(eve, student, []), eve.get(course.path))
+    marking = course.mark(course.ann, student, [])
+    if name.is_blank() or name.size > 100 {
+      expect_refusal(marking, 400, "bad_student")
+      expect course.submission(student).status() == 404 and course.history(student).status() == 404
+    } else {
+      expect marking.text_at("student") == name
+    }
+  })
+}
+
 test "any student can be marked and found again, under exactly their name" (student: Student)
     with scenarios {
   with_server(() => {
