@@ -1,9 +1,9 @@
 // Fills an assignment's history on the built server, and tries to go past the limit.
 import exec
 import json
-import ../test/course { check, Course, max_submissions, new_item, rewording, start, undoing }
-
-const max_entries = 1_000_000
+import ../test/course {
+  check, Course, max_entries, max_submissions, new_item, rewording, start, undoing,
+}
 
 fn reweighting(item: Int, points: Int) -> Text {
   json.object().put("type", "reweight").put("item", item).put("points", points).finish()

@@ -4,6 +4,7 @@ import error
 import server/http { Request, Response, SignedIn }
 import server/private_rows { Private, Reader }
 import server/saved_state { Tx }
+import ./refusing
 import ./rubric { Rubric }
 import ./state { database, EditRecord, Role, Seat, State, Submission }
 
@@ -88,6 +89,6 @@ pub fn Viewer.permit(self, privilege: Privilege) {
   claim succeeds == (@seat.role is :instructor)
 
   if @seat.role is not :instructor {
-    fail error.forbidden("Only the instructor may do this.", code: "may_not_{privilege}")
+    fail refusing.refusal(403, "Only the instructor may do this.", code: "may_not_{privilege}")
   }
 }

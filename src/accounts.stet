@@ -1,6 +1,5 @@
 // Signing up, logging in and out, and changing a password. An account can't be renamed or deleted,
 // so a name in a rubric or in a score's history always means the same person.
-import error
 import json { Json }
 import sha256
 import unicode
@@ -9,6 +8,7 @@ import server/http { Anyone, NoLimit, Request, Response, SignedIn }
 import server/members
 import server/saved_state { Tx }
 import server/verbs { Verbs }
+import ./refusing
 import ./state { database, key_days, State }
 
 pub fn add_routes(edit router: http.Router<Text>) {
@@ -27,7 +27,7 @@ fn join(_: Anyone<NoLimit>, request: Request) -> Response {
   members.sign_up_and_log_in(request, members.login_in(request, "name"), database, (_, member) => {
     // We send no mail, so an address would stay unconfirmed, and couldn't be added as a grader.
     if member.unconfirmed {
-      fail error.bad_request("Choose a name that isn't an email address.", code: "bad_name")
+      fail refusing.refusal(400, "Choose a name that isn't an email address.", code: "bad_name")
     }
 
     member.to_member().to_response()
@@ -52,7 +52,7 @@ fn change_password(caller: SignedIn<Text>, request: Request, sent: PasswordChang
   members.new_password(request, caller, sent.old_password, new, database, (draft, member) => {
     // server/members applies its other rules for passwords here, but this one only at joining.
     if unicode.name_key(sent.new_password) == unicode.name_key(member.name) {
-      fail error.bad_request("The password can't be your name.", code: "bad_password")
+      fail refusing.refusal(400, "The password can't be your name.", code: "bad_password")
     }
 
     if key is some(text) { use_password_key(edit draft.state, draft.tx, text) }
@@ -68,7 +68,11 @@ fn use_password_key(edit state: State, tx: Tx, key: Str) {
 
   hash = sha256.sha256(key)
   if state.password_keys.has((tx.user_id, hash)) {
-    fail error.conflict("The password was already changed with this key.", code: "already_done")
+    fail refusing.refusal(
+      409,
+      "The password was already changed with this key.",
+      code: "already_done",
+    )
   }
 
   state.password_keys.insert((tx.user_id, hash), tx.now + key_days * 24h)

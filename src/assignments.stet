@@ -6,6 +6,7 @@ import server/private_rows { Private }
 import server/verbs { Verbs }
 import ./access { Viewer }
 import ./paging { Page, Wanted }
+import ./refusing
 import ./rubric { Rubric }
 import ./scoring { Points }
 import ./state { Assignment, database, Role, Seat, State, Title }
@@ -45,7 +46,11 @@ data NewAssignment is Json { title: Title, maximum: Points }
 fn create(caller: SignedIn<Text>, request: Request, new: NewAssignment) -> Response {
   database.write(request, caller, (state, tx) => {
     if state.seats.count_by(it => it.instructor, tx.user_id) >= max_assignments {
-      fail error.conflict(code: "too_many_assignments")
+      fail refusing.refusal(
+        409,
+        "An instructor may have at most {max_assignments} assignments.",
+        code: "too_many_assignments",
+      )
     }
 
     member = tx.members.get(tx.user_id) else panic("accounts aren't deleted")
@@ -77,8 +82,21 @@ fn add_grader(caller: SignedIn<Text>, request: Request, id: Str, new: NewGrader)
     viewer = access.writer_for(state, tx, id)
     viewer.permit(:choose_staff)
     member = error.check_field("name", tx.members.by_name(new.name), "has no account")
-    if state.seats.has((id, member.id)) { fail error.conflict(code: "already_on_staff") }
-    if state.seats.count_under(id) >= max_staff { fail error.conflict(code: "too_many_graders") }
+    if state.seats.has((id, member.id)) {
+      fail refusing.refusal(
+        409,
+        "That person is already on this assignment's staff.",
+        code: "already_on_staff",
+      )
+    }
+
+    if state.seats.count_under(id) >= max_staff {
+      fail refusing.refusal(
+        409,
+        "An assignment may have at most {max_staff} staff, counting its instructor.",
+        code: "too_many_graders",
+      )
+    }
 
     state.seats.insert((id, member.id), Private(id, Seat { name: member.name, role: :grader }))
     Created(view(state, viewer)).respond()
@@ -91,7 +109,13 @@ fn remove_grader(caller: SignedIn<Text>, request: Request, id: Str, name: Str) -
     viewer.permit(:choose_staff)
     member = error.found(tx.members.by_name(name))
     stored = error.found(state.seats.get((id, member.id)))
-    if viewer.open(stored).role is :instructor { fail error.conflict(code: "not_a_grader") }
+    if viewer.open(stored).role is :instructor {
+      fail refusing.refusal(
+        409,
+        "The instructor isn't a grader, and can't be removed.",
+        code: "not_a_grader",
+      )
+    }
 
     state.seats.remove((id, member.id))
     http.empty(204)

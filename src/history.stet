@@ -7,6 +7,7 @@ import server/verbs { Verbs }
 import ./access { Viewer }
 import ./edits { Edit }
 import ./paging { Page, PageSize, Wanted }
+import ./refusing
 import ./rubric { ItemId, Rubric }
 import ./scoring { GroupId, Points }
 import ./state { ChangeKey, database, EditRecord, opened, ScoreChange, State, student_named }
@@ -30,7 +31,13 @@ pub fn record(
   limit: Int = max_score_changes,
 ) {
   id = viewer.assignment()
-  if state.score_changes.count_under(id) >= limit { fail error.conflict(code: "history_is_full") }
+  if state.score_changes.count_under(id) >= limit {
+    fail refusing.refusal(
+      409,
+      "An assignment may have at most {limit} entries in its students' histories.",
+      code: "history_is_full",
+    )
+  }
 
   state.score_changes.insert((id, student, state.version(id), revision), Private(id, change))
 }

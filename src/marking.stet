@@ -8,9 +8,10 @@ import server/verbs { Verbs }
 import ./access
 import ./history
 import ./paging { Page, Wanted }
+import ./refusing
 import ./rubric { ItemId, max_items, Refusal, Rubric }
 import ./scoring { GroupId, Points }
-import ./state { database, ScoreChange, student_named, Submission }
+import ./state { database, ScoreChange, Student, student_named, Submission }
 
 const max_submissions = 5_000
 
@@ -68,9 +69,14 @@ fn mark(
   student: http.WithSlashes,
   new: Marking,
 ) -> Response {
-  name = student_named(student)
   access.write(request, caller, id, (state, tx) => {
     viewer = access.writer_for(state, tx, id)
+    name = Student.of(student.text) else fail refusing.refusal(
+      400,
+      "A student's name may have up to 100 bytes of text, and can't be blank.",
+      code: "bad_student",
+    )
+
     current = viewer.rubric(state)
     for item in new.marks {
       current.check_known(item) catch Refusal(refusal) { fail refusal.error() }
@@ -78,11 +84,19 @@ fn mark(
 
     earlier = viewer.submission(state, name)
     if new.revision != (earlier?.revision else 0) {
-      fail error.conflict("These marks have changed. Read them again.", code: "stale_revision")
+      fail refusing.refusal(
+        409,
+        "These marks have changed. Read them again.",
+        code: "stale_revision",
+      )
     }
 
     if earlier is none and state.submissions.count_under(id) >= max_submissions {
-      fail error.conflict(code: "too_many_submissions")
+      fail refusing.refusal(
+        409,
+        "An assignment may have at most {max_submissions} submissions.",
+        code: "too_many_submissions",
+      )
     }
 
     submission = Submission { marks: new.marks, revision: new.revision + 1, by: viewer.name() }

@@ -1,5 +1,4 @@
 // The routes that show a rubric and revise it.
-import error
 import format
 import json { Json }
 import server/http { Created, Reply, Request, Response, SignedIn }
@@ -9,6 +8,7 @@ import ./access { Viewer }
 import ./edits { Edit }
 import ./history
 import ./price { Proposal }
+import ./refusing
 import ./rubric { Item, ItemId, Refusal }
 import ./scoring { GroupId, Points }
 import ./state { database, EditRecord, State }
@@ -128,11 +128,21 @@ fn make_edit(edit state: State, viewer: Viewer, sent: SentEdit, now: Moment) -> 
 
   id = viewer.assignment()
   if sent.version is some(seen) and seen != state.version(id) {
-    fail error.conflict("The rubric has changed. Read the rubric again.", code: "stale_version")
+    fail refusing.refusal(
+      409,
+      "The rubric has changed. Read the rubric again.",
+      code: "stale_version",
+    )
   }
 
   version = state.version(id) + 1
-  if version > max_edits { fail error.conflict(code: "too_many_edits") }
+  if version > max_edits {
+    fail refusing.refusal(
+      409,
+      "An assignment may have at most {max_edits} edits.",
+      code: "too_many_edits",
+    )
+  }
 
   change = sent.change.value
   before = viewer.rubric(state)

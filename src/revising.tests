@@ -1,3 +1,4 @@
+import error
 import server/saved_state
 import ./model { Model, Person, Step, opening, tangled_steps }
 import ./rubric { Rubric }

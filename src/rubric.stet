@@ -4,6 +4,7 @@ part assessing, replacing, restoring
 import error
 import server/store
 import ./price { Price, Proposal }
+import ./refusing
 import ./scoring { Deduction, Group, GroupId, Label, Points }
 
 pub const max_items = 500
@@ -75,7 +76,9 @@ pub table Refusal | status: u16 | message: Literal {
   cannot_undo     | 409         | "That edit can't be undone."
 }
 
-pub fn Refusal.error(self) -> error.Error { error.new(@status, "{@message}", code: "{self}") }
+pub fn Refusal.error(self) -> error.Error {
+  refusing.refusal(@status, "{@message}", code: "{self}")
+}
 
 pub fn Rubric.new(maximum: Points) -> Rubric { Rubric { maximum } }
 

@@ -1,6 +1,6 @@
 // Which of the recorded edits can be undone, and by whom.
-import error
 import ./access { Viewer }
+import ./refusing
 import ./rubric { Refusal, Reversal }
 import ./state { opened, State }
 
@@ -13,12 +13,13 @@ pub fn reversal_for(state: State, viewer: Viewer, version: Int) -> Reversal {
 
   id = viewer.assignment()
   if not state.edits.has((id, version)) {
-    fail error.bad_request("No edit made that version.", code: "unknown_edit")
+    fail refusing.refusal(400, "No edit made that version.", code: "unknown_edit")
   }
 
   record = viewer.edit_record(state, version)
   if not viewer.oversees(record) {
-    fail error.forbidden(
+    fail refusing.refusal(
+      403,
       "Only its author or the instructor may undo an edit.",
       code: "may_not_undo",
     )
@@ -26,12 +27,13 @@ pub fn reversal_for(state: State, viewer: Viewer, version: Int) -> Reversal {
 
   reversal = record.reversal else fail Refusal.cannot_undo.error()
   if state.undone_by(id, version) is not none {
-    fail error.conflict("That edit has already been undone.", code: "already_undone")
+    fail refusing.refusal(409, "That edit has already been undone.", code: "already_undone")
   }
 
   for later in reverse version + 1..state.version(id) + 1 {
     if is_in_the_way(state, viewer, later, reversal) {
-      fail error.conflict(
+      fail refusing.refusal(
+        409,
         "Edit {later} came later, and concerns the same item or cap.",
         code: "edited_since",
       )

@@ -6,6 +6,8 @@ import tasks
 import web
 
 pub const max_submissions = 5_000
+pub const max_edits = 10_000
+pub const max_entries = 1_000_000
 
 pub const new_item = `{"type":"add_item","description":"Slip","points":0}`
 pub const rewording = `{"type":"reword","item":0,"description":"Another slip"}`
@@ -48,13 +50,27 @@ pub fn Course.revise(self, change: Str) -> Int {
   @api.post_json<json.Tree>("/assignments/{@id}/edits", change).at("scores_changed").int()
 }
 
+table limit_behind(code: Str) -> Int? {
+  "too_many_submissions" => max_submissions
+  "too_many_edits"       => max_edits
+  "history_is_full"      => max_entries
+  else                   => none
+}
+
 // Returns the code of the 409 that refuses this write, or none if it's accepted.
 fn Course.conflict(self, method: Literal, path: Url, body: Str) -> Text? {
   :response(response) =
     @api.send(path, web.Request { method, body: :json(body) }) else panic("no response")
   if response.status is 200 | 201 { return none }
   check("a write is accepted or gets 409", response.status == 409)
-  json.parse(response.body).at("error").text()
+  refusal = json.parse(response.body)
+  (code, message) = (refusal.at("error").text(), refusal.at("message").text())
+  check("a refusal has a sentence", message.ends_with("."))
+  if limit_behind(code) is some(limit) {
+    check("a refusal gives its limit", message.contains(" {limit} "))
+  }
+
+  code
 }
 
 pub fn Course.try_to_revise(self, change: Str) -> Text? {

@@ -1,9 +1,7 @@
 // Makes as many edits as an assignment may have on the built server, and goes past the limit.
 import exec
 import tasks
-import ./course { check, Course, new_item, rewording, start, undoing }
-
-const max_edits = 10_000
+import ./course { check, Course, max_edits, new_item, rewording, start, undoing }
 
 // Ten tasks race to make ten edits too many.
 fn fill_edits(course: Course) {
