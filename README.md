@@ -9,7 +9,8 @@ The service is for a trusted network and trusted staff. Anyone who can reach it 
 and 100 assignments, each of which takes about 110 MB of memory once its history is full. Any grader
 can use up an assignment's limits, and an edit to the largest assignment holds up everyone's writes
 for about a second. Each edit also keeps what it replaced, which came to 140 MB when an item with
-500 proposals was settled and unsettled until the edits ran out.
+500 proposals was settled and unsettled until the edits ran out. A write with an idempotency key
+keeps its answer in memory for 14 days, which came to 200 KB for a marking of 500 items.
 
 ## Running it
 
@@ -96,7 +97,8 @@ page, and `?limit=` for up to 500 at a time. An error is `{"error": code, "messa
 A write that's repeated with its `Idempotency-Key` header **within 14 days** is done once, and gets
 its first answer, even after a restart. Later than that, it counts as a new write. An edit's
 `version` guards such a late retry, which then gets 409 `stale_version`, and so does a marking's
-`revision`. Keys that were stored by a build from before this limit last a day.
+`revision`. Keys that were stored by a build from before this limit last a day. If the server's
+memory is half full, an answer of over 2,000 bytes isn't kept, and a repeat gets 409 `already_done`.
 
 A repeated write to an assignment gets its first answer if the caller is on its staff now, even if
 they were removed and added again. Anyone else gets an outsider's 404.
@@ -170,7 +172,7 @@ Undos, undone edits and markings are never in the way, so a chain can be undone 
 
 **Every edit that was stored before the service had an undo gets `cannot_undo`,** whatever its kind,
 since its record doesn't have what it replaced. Newer edits of the same rubric can be undone. An
-older build may refuse the data once this one has saved an edit, so back it up before you upgrade.
+older build may refuse the data once this one has opened it, so back it up before you upgrade.
 
 ## Marks
 
@@ -282,9 +284,12 @@ last are also checked on every write:
   true scores from before and after, and an edit has none for a score that it didn't move.
 
 Also proved (src/access.stet, main.stet and revising.stet):
-- (6) Stored rows are opened only for a member with a seat on that assignment, or by the store's
-  indexes and rules. The check for a seat gives everyone else the same 404, whatever is stored.
-  Students' names and the counts of rows are kept outside the rows, so hiding those is only tested.
+- (6) An assignment's rows are opened only for a member with a seat on it, or by the store's indexes
+  and rules. The check for a seat gives everyone else the same 404, whatever is stored. Students'
+  names and the counts of rows are kept outside the rows, so hiding those is only tested.
+- (12) Every write to an existing assignment goes through one function, which checks the caller's
+  seat before a repeat can get its stored answer. That each route gives it the right assignment is
+  only tested.
 - (7) The function that makes an edit refuses one that carries any version but the current one, and
   changes nothing. An edit that it accepts makes the next version.
 
@@ -303,5 +308,10 @@ Only tested, mostly against a plain model in src/model.tests:
 - (7) That marks with a stale revision are refused, and that the route for edits passes on the
   `version` that was sent, even when graders act at once. Also the order of an edit's refusals, and
   that acknowledged work survives a crash or a power failure.
+- (12) That a repeat within 14 days is done once and gets its first answer, through restarts and
+  changes of staff.
+- (14) That a change of password ends the old one and every earlier token, even in a race or a
+  crash. Also which new passwords are refused, and that guesses are slowed.
+- Which students' names are refused, and what each refusal says.
 - The limits on assignments, staff, submissions, edits and history entries. The gate tries the last
   with a small limit, and `slow/run.sh` tries the real one.
