@@ -49,14 +49,14 @@
   and once the edits are used, not even a dispute can be settled, or an edit undone.
   `too_many_edits` comes before an undo's own refusals, as it does before any edit's.
 - Anyone may make an account.
-- A new password may be the same as the old one, and still ends the earlier sessions. It can't be the
-  account's name.
+- A new password may be the same as the old one, and still ends the earlier sessions. It can't be
+  the account's name.
 - Wrong old passwords count against the account, so while they get 429, so does the right one.
 - One caller may have 1,400,000 idempotency keys at a time, and another gets 429.
 - An answer that an older build withheld, when its caller left any staff, stays withheld. If they're
   on this assignment's staff, the repeat gets 409 `already_done`.
 - `bad_student` comes after a malformed body's 400 and an outsider's 404, and before a marking's
-  other refusals. A path with no student's name at all gets 404.
+  other refusals. A path with no student's name at all gets 404, and one of over 4,096 bytes 414.
 - A value that the instructor sends as `reweight` competes like anyone's, and has no weight in a
   merge unless it's in force. Only `settle` ends other people's proposals.
 - If a merge without the instructor's value takes back a split item that anyone but its author had a

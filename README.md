@@ -182,7 +182,8 @@ send the `revision` that you read. If someone else has marked it since, you get 
 
 A student's name is up to 100 bytes of text, percent-encoded in the path, as in `2027%2FCS%2F001`.
 It can't have a control character, or a part that's just `.` or `..`, and can't be just U+FFFD.
-Staff who mark a student whose name is blank or too long get 400 `bad_student`. Reading one gets 404.
+Staff who mark a student whose name is blank or too long get 400 `bad_student`. Reading such a
+student gets 404.
 
 A mark of a split item is `undecided`, and lists the `candidates` that it may mean. To take the
 second look, send the marks again with that item replaced by the candidates that apply, if any.

@@ -693,6 +693,7 @@ test "a student's name can't be blank, too long or unreadable" with scenarios {
     }
 
     expect course.mark(course.ann, unreadable.percent_encode(), []).status() == 404
+    expect course.mark(course.ann, "x".repeat(4_096), []).status() == 414
     expect course.mark(course.ann, "x".repeat(100), []).status() == 200
     expect course.ines.get("{course.path}/submissions").int_at("results.size") == 1
   })
@@ -710,6 +711,11 @@ test "staff are told if a name can't be a student's, and outsiders learn nothing
   with_server(() => {
     (course, eve) = (Course(), sign_up("eve"))
     student = name.percent_encode()
+    if "{course.path}/submissions/{student}".size > 4_096 {
+      for person in [course.ann, eve] { expect course.mark(person, student, []).status() == 414 }
+      return
+    }
+
     expect_same_answer(course.mark(eve, student, []), eve.get(course.path))
     marking = course.mark(course.ann, student, [])
     if name.is_blank() or name.size > 100 {
