@@ -1,10 +1,5 @@
 # Notes
 
-## Open questions
-- Should a withdrawn value stay in force if someone else had disputed it? Ann's item costs 3 and Bob
-  has proposed 8 for it. If she merges it with `points` 10, the merged item costs 3, which nobody
-  now proposes. That follows rule 13, since Bob has valued her item. A reweighting does the same.
-
 ## Rules that must always hold
 1. Merging items never charges a student twice for the merged mistake, unless the merge is undone.
 2. Splitting an item flags every submission that carried it, and nobody is charged for a part that
@@ -33,58 +28,46 @@
 14. Once a password is changed, neither the old one nor any earlier token opens the account.
 
 ## Other rules
-- A split item keeps its cost until the second look, unless it's settled, so a split moves no score.
-- Values compete whenever those that people have named for one item differ, whether by reweighting
-  it or by merging items. Until that ends, a reweighted item keeps its old value.
-- A merge's `points` replace its author's proposals for every item that joins it, and nobody else's.
-  A grader's take effect unless someone else's proposal differs, even one that isn't in force.
-- The instructor's `points` in a merge always take effect, but settle nothing. The item is disputed
-  if a grader's proposal differs.
-- A split's parts cost what its author says, with no dispute, even if the item had been settled. The
-  instructor can settle the parts.
-- Adding an item flags nobody for a second look. Only a split does, or the undo of a merge.
-- Any grader may change caps and groups, with no dispute, even if that makes a settled item cost
-  nothing. The history shows it.
-- No room is kept for the instructor. One grader can use up an assignment's items, edits or history,
-  and once the edits are used, not even a dispute can be settled, or an edit undone.
-  `too_many_edits` comes before an undo's own refusals, as it does before any edit's.
-- Anyone may make an account.
-- A new password may be the same as the old one, and still ends the earlier sessions. It can't be
-  the account's name.
-- Wrong old passwords count against the account, so while they get 429, so does the right one.
-- One caller may have 1,400,000 idempotency keys at a time, and another gets 429.
-- An answer that an older build withheld, when its caller left any staff, stays withheld. If they're
-  on this assignment's staff, the repeat gets 409 `already_done`.
-- `bad_student` comes after a malformed body's 400 and an outsider's 404, and before a marking's
-  other refusals. A path with no student's name at all gets 404, and one of over 4,096 bytes 414.
+
+### Point values
 - A value that the instructor sends as `reweight` competes like anyone's, and has no weight in a
   merge unless it's in force. Only `settle` ends other people's proposals.
+- A merge's `points` replace its author's proposals for every item that joins it, and nobody else's.
+  A grader's are only a proposal if someone else's differs, even one that isn't in force. An item
+  that someone else has disputed then counts toward the least at its value in force, even if nobody
+  now proposes that.
 - If a merge without the instructor's value takes back a split item that anyone but its author had a
-  value for, then the joining items that only the author has valued don't count toward the least. So
-  a grader who splits an item and merges the parts has only proposed a value, unless their `points`
-  are what everyone else has proposed.
+  value for, then the joining items that only the author has valued don't count toward the least.
 - Someone who merges two of their own items with different values, and gives no `points`, opens a
   dispute, which they can end by reweighting the merged item.
+
+### Split items
+- A split item keeps the group that it had, whose cap applies as it is today. Settling it doesn't
+  change what its parts cost. Its dispute is listed until it's settled, even if nobody carries it.
+- Candidates are listed in the order of their ids.
+
+### Edits and undos
 - A `version` of null is malformed, and isn't taken as left out. So is one that has an exponent or
   doesn't fit in a signed 64-bit integer.
 - An undo of edit 0, or of a negative one, gets `unknown_edit`.
-- A removed grader's marks, edits and proposals stay.
-- A split item can be settled, unless it's an undone merge's, but not edited in any other way, so it
-  keeps the group that it had. That group's cap still applies, as it is today. Settling it doesn't
-  change what its parts cost.
-- A split item's dispute is listed until it's settled, even if no submission carries the item now.
-- If two undecided marks could be the same mistake, the one that was split earlier isn't charged,
-  even if the later one isn't either, because of a third mark.
-- If all of a split item's candidates are merged into one, its marks become that item and need no
-  second look.
 - When a merge is undone, an older split item gets back just the candidates that it had among the
   sources. A newer one, which could only have meant the merged item, gets all of them.
 - An item that an undo leaves with a single candidate stays that item, even if that is later split.
-- Candidates are listed in the order of their ids.
+
+### Students
+- Names are compared exactly, so `Sam` and `sam` are two submissions.
+- `bad_student` comes after a malformed body's 400 and an outsider's 404, and before a marking's
+  other refusals. A path with no student's name at all gets 404, and one of over 4,096 bytes 414.
+
+### Accounts
+- A new password may be the same as the old one, and still ends the earlier sessions. It can't be
+  the account's name.
+- Wrong old passwords count against the account, so while they get 429, so does the right one.
+
+### Limits, and what's kept
+- `too_many_edits` comes after `stale_version`, and before an edit's or an undo's own refusals.
 - Once a history is full, nothing more can be marked, and an edit is refused unless all of the
   scores that it moves fit. An edit that moves none is still made.
-- An older account that's named by an email address can log in and be an instructor, but can't be
-  added as a grader.
-- Student names are compared exactly, so `Sam` and `sam` are two submissions.
-- Nothing can be deleted but a grader's seat: not an account, an assignment, a submission, an item
-  or a group. An assignment's title, maximum and instructor, and a group's name, can't be changed.
+- One caller may have 1,400,000 idempotency keys at a time, and another gets 429.
+- Nothing can be deleted but a grader's seat, and a removed grader's marks, edits and proposals
+  stay. An assignment's title, maximum and instructor, and a group's name, can't be changed.

@@ -97,8 +97,8 @@ page, and `?limit=` for up to 500 at a time. An error is `{"error": code, "messa
 A write that's repeated with its `Idempotency-Key` header **within 14 days** is done once, and gets
 its first answer, even after a restart. Later than that, it counts as a new write. An edit's
 `version` guards such a late retry, which then gets 409 `stale_version`, and so does a marking's
-`revision`. Keys that were stored by a build from before this limit last a day. If the server's
-memory is half full, an answer of over 2,000 bytes isn't kept, and a repeat gets 409 `already_done`.
+`revision`. If the server's memory is half full, an answer of over 2,000 bytes isn't kept, and a
+repeat gets 409 `already_done`.
 
 A repeated write to an assignment gets its first answer if the caller is on its staff now, even if
 they were removed and added again. Anyone else gets an outsider's 404.
@@ -138,7 +138,6 @@ A merge is never a settlement, so other people's proposals stay, and the item is
 those differs from the `points`. The instructor's `points` still take effect then. **A grader's are
 then only a proposal,** since no grader overrules someone else's value. The instructor's value still
 comes first. Otherwise the item costs the least of the joining items that someone else has valued.
-Merged items that an older build stored keep their cost.
 
 ### Undoing an edit
 
@@ -163,16 +162,12 @@ After `stale_version`, an undo's refusals come in this order:
 |-|-|
 | 400 `unknown_edit` | No edit made that version |
 | 403 `may_not_undo` | The caller is neither its author nor the instructor |
-| 409 `cannot_undo` | It's an `add_item`, an `add_group` or an undo, or was stored before there was an undo |
+| 409 `cannot_undo` | It's an `add_item`, an `add_group` or an undo |
 | 409 `already_undone` | It has been undone |
 | 409 `edited_since` | A later edit concerns one of the same items, or the same group's cap. The message gives the latest one's version |
 
 An edit concerns the items that it names, makes or takes back, and only `set_cap` concerns a cap.
 Undos, undone edits and markings are never in the way, so a chain can be undone from its end.
-
-**Every edit that was stored before the service had an undo gets `cannot_undo`,** whatever its kind,
-since its record doesn't have what it replaced. Newer edits of the same rubric can be undone. An
-older build may refuse the data once this one has opened it, so back it up before you upgrade.
 
 ## Marks
 
@@ -193,6 +188,20 @@ the student's marks.
 Points run from 0 to 10,000, with two decimal places. An instructor may have 100 assignments. Each
 may have 100 staff, 100 groups, 500 items (counting replaced ones), 5,000 submissions, 10,000 edits
 and 1,000,000 entries in its students' histories. A write past one of those gets 409.
+
+## Data from older builds
+
+**Back up the data before you upgrade,** since an older build may refuse it once this one has opened
+it. This build opens what older ones stored, with these differences:
+- An edit that was stored before the service had an undo gets `cannot_undo`, since its record
+  doesn't have what it replaced. Newer edits of the same rubric can be undone.
+- A merged item keeps the cost that it was stored with, even if the same merge would now give
+  another.
+- An idempotency key that was stored before keys lasted 14 days lasts one day.
+- Older builds withheld a caller's stored answers when they left any staff, and those stay withheld.
+  A repeat gets 409 `already_done` if its caller is on the assignment's staff.
+- An account that's named by an email address can log in and be an instructor, but can't be added as
+  a grader.
 
 ## What's proved, and what isn't
 
