@@ -7,8 +7,15 @@ import server/scenarios {
   Call, Reply, TestClient, anonymous, as_user, kill, power_loss, served_routes, start, wait,
 }
 import server/two_worlds
-import ./course { at_version, Course, halving, merging, merging_at, sign_up, undoing }
 import ./model { Model, Step, opening, students }
+import ./scenes/helpers/changes {
+  at_version, every_kind_of_edit, halving, merging, merging_at, undoing,
+}
+import ./scenes/helpers/course { Course, course_with_rival_items, course_with_two_items }
+import ./scenes/helpers/people { change_password, log_in, opens_account, sign_up }
+import ./scenes/helpers/replies {
+  column, expect_edited_since, expect_limit, expect_refusal, expect_same_answer,
+}
 import ./state { Student }
 
 fn with_server(scene: fn()) { scenarios.run(main, scene) }
@@ -72,14 +79,6 @@ test "whoever can join can be made a grader, and removed again" (rest: Text) wit
     expect course.ines.delete("{course.path}/graders/{name.percent_encode()}").status() == 204
     expect newcomer.get(course.path).status() == 404
   })
-}
-
-fn log_in(name: Str, password: Str) -> Reply {
-  anonymous().post("/login", json.object().put("name", name).put("password", password).finish())
-}
-
-fn change_password(person: TestClient, from: Str, to: Str) -> Reply {
-  person.post("/password", json.object().put("old_password", from).put("new_password", to).finish())
 }
 
 test "changing a password ends the account's earlier sessions, and keeps its roles" with scenarios {
@@ -173,11 +172,6 @@ test "when a password is changed twice and used at once, just one change's token
   })
 }
 
-fn opens_account(login: Reply) -> Bool {
-  login.end is :status(200)
-    and as_user("holder").with_login(login, "token").get("/assignments").status() == 200
-}
-
 test "whatever fails, a password and its sessions end together or not at all" with scenarios {
   with_server(() => {
     ines = sign_up("ines")
@@ -188,23 +182,6 @@ test "whatever fails, a password and its sessions end together or not at all" wi
     expect opens_account(log_in("ines", "ines password")) == not is_changed
     expect ines.get("/assignments").status() == if is_changed { 401 } else { 200 }
   })
-}
-
-// One edit of each kind, which can be made in this order once three items have been added to a
-// rubric.
-fn every_kind_of_edit() -> List<Text> {
-  [
-    `{"type":"add_item","description":"Slip","points":1}`,
-    `{"type":"add_group","name":"Style"}`,
-    `{"type":"set_cap","group":0,"cap":3}`,
-    `{"type":"regroup","item":0,"group":0}`,
-    `{"type":"reword","item":0,"description":"Long lines"}`,
-    `{"type":"reweight","item":0,"points":5}`,
-    `{"type":"settle","item":0,"points":1}`,
-    `{"type":"merge","items":[0,1],"description":"Both"}`,
-    halving(2),
-    undoing(12),
-  ]
 }
 
 // The access test below misses a kind of edit, since it can't repeat one that replaces its items.
@@ -346,14 +323,6 @@ test "a grader can't get round a settled value by splitting the item and merging
   })
 }
 
-// Expects this item to be the only one in dispute. `proposals` is in JSON.
-fn expect_dispute(course: Course, item: Int, points: Str, proposals: Str) {
-  disputes = course.ines.get("{course.path}/disputes")
-  expect disputes.int_at("items.size") == 1 and disputes.int_at("items.0.id") == item
-  expect disputes.text_at("items.0.points") == points
-  expect disputes.json_at("items.0.proposals") == proposals
-}
-
 test "a merge with a cheaper item keeps the instructor's value" with scenarios {
   with_server(() => {
     course = Course()
@@ -365,7 +334,7 @@ test "a merge with a cheaper item keeps the instructor's value" with scenarios {
     expect course.mark(ann, "tia", [1]).text_at("score") == "20.00"
 
     merge = course.revise(bo, merging([1, 0]))
-    expect_dispute(course, 2, "5.00", `[{"by":"bo","points":0.00},{"by":"ines","points":5.00}]`)
+    course.expect_dispute(2, "5.00", `[{"by":"bo","points":0.00},{"by":"ines","points":5.00}]`)
     for student in ["sam", "tia"] {
       expect course.submission(student).text_at("score") == "15.00"
     }
@@ -385,7 +354,7 @@ test "a merge of parts that the instructor has settled keeps her value" with sce
     _ = course.revise(ines, `{"type":"settle","item":2,"points":1}`)
 
     _ = course.revise(ines, merging([1, 2]))
-    expect_dispute(course, 3, "1.00", `[{"by":"ann","points":10.00},{"by":"ines","points":1.00}]`)
+    course.expect_dispute(3, "1.00", `[{"by":"ann","points":10.00},{"by":"ines","points":1.00}]`)
     sam = course.submission("sam")
     expect sam.text_at("score") == "19.00" and sam.json_at("needs_second_look") == "false"
   })
@@ -421,7 +390,7 @@ test "a merge costs the least of the instructor's values" with scenarios {
     _ = course.revise(bo, merging([2, 0, 1]))
     proposals =
       `[{"by":"ann","points":1.00},{"by":"ines","points":5.00},{"by":"ines","points":4.00}]`
-    expect_dispute(course, 3, "4.00", proposals)
+    course.expect_dispute(3, "4.00", proposals)
     expect course.submission("sam").text_at("score") == "16.00"
   })
 }
@@ -432,12 +401,12 @@ test "a merge doesn't favor a proposal of the instructor's that isn't in force" 
     Course { ines, ann, bo, .. } = course
     course.add_item(ann, 3)
     _ = course.revise(ines, `{"type":"reweight","item":0,"points":6}`)
-    expect_dispute(course, 0, "3.00", `[{"by":"ann","points":3.00},{"by":"ines","points":6.00}]`)
+    course.expect_dispute(0, "3.00", `[{"by":"ann","points":3.00},{"by":"ines","points":6.00}]`)
     course.add_item(bo, 2)
 
     _ = course.revise(bo, merging([0, 1]))
     proposals = `[{"by":"ann","points":3.00},{"by":"ines","points":6.00},{"by":"bo","points":2.00}]`
-    expect_dispute(course, 2, "2.00", proposals)
+    course.expect_dispute(2, "2.00", proposals)
   })
 }
 
@@ -528,7 +497,7 @@ test "a settlement doesn't end a proposal that came after the version that it na
     settlement = `{"type":"settle","item":0,"points":4,"version":2}`
     refused = course.revise(ines, settlement)
     expect refused.status() == 409 and refused.text_at("error") == "stale_version"
-    expect_dispute(course, 0, "3.00", `[{"by":"bo","points":4.00},{"by":"ann","points":1.00}]`)
+    course.expect_dispute(0, "3.00", `[{"by":"bo","points":4.00},{"by":"ann","points":1.00}]`)
     expect course.revise(bo, settlement).status() == 403
   })
 }
@@ -812,43 +781,6 @@ test "a grader lists their own edits, and nobody else's" with scenarios {
   })
 }
 
-fn Course.undo(self, person: TestClient, version: Int) -> Reply {
-  @revise(person, undoing(version))
-}
-
-// The scores of Sam, Tia and Uma, or of the first few.
-fn Course.expect_scores(self, scores: [Int]) {
-  for at, score in scores {
-    expect @submission(students[at]).text_at("score") == "{score}.00"
-  }
-}
-
-// One field of each of a list's entries, as in "0 1 3".
-fn column(reply: Reply, list: Str, field: Str) -> Text {
-  List.filled_by(reply.int_at("{list}.size"), at => reply.text_at("{list}.{at}.{field}")).join(" ")
-}
-
-fn Course.flagged(self) -> Text {
-  column(@ines.get("{@path}/second-look"), "results", "student")
-}
-
-fn Course.disputed(self) -> Text { column(@ines.get("{@path}/disputes"), "items", "id") }
-
-fn expect_refusal(reply: Reply, status: Int, code: Str) {
-  expect reply.status() == status and reply.text_at("error") == code
-  expect reply.text_at("message").ends_with(".")
-}
-
-fn expect_limit(reply: Reply, code: Str, limit: Int) {
-  expect_refusal(reply, 409, code)
-  expect reply.text_at("message").contains(" {limit} ")
-}
-
-fn expect_edited_since(reply: Reply, version: Int) {
-  expect_refusal(reply, 409, "edited_since")
-  expect reply.text_at("message").starts_with("Edit {version} ")
-}
-
 test "undoing a merge brings back its sources and their scores, and keeps a later edit"
     with scenarios {
   with_server(() => {
@@ -902,7 +834,7 @@ test "marks of an undone merge's own item need a second look" with scenarios {
 
     _ = course.revise(ann, `{"type":"reweight","item":1,"points":6}`)
     _ = course.revise(ann, merging([0, 1]))
-    expect_dispute(course, 3, "6.00", `[{"by":"ann","points":8.00},{"by":"ann","points":6.00}]`)
+    course.expect_dispute(3, "6.00", `[{"by":"ann","points":8.00},{"by":"ann","points":6.00}]`)
     course.expect_scores([14, 14])
     expect course.flagged() == ""
   })
@@ -942,7 +874,7 @@ test "a chain of values is undone from its end, and the refusals come in order" 
     expect_refusal(course.undo(bo, 3), 403, "may_not_undo")
 
     expect course.undo(ines, 3).status() == 201
-    expect_dispute(course, 0, "3.00", `[{"by":"ann","points":3.00},{"by":"bo","points":4.00}]`)
+    course.expect_dispute(0, "3.00", `[{"by":"ann","points":3.00},{"by":"bo","points":4.00}]`)
     course.expect_scores([17])
     expect course.undo(bo, 2).int_at("version") == 5 and course.disputed() == ""
 
@@ -1050,29 +982,6 @@ test "an undone edit and its undo get their first answers when they're repeated 
   })
 }
 
-// Ann has added items at 8 and 3. Sam carries the first, Tia the second, and Uma both.
-fn course_with_two_items() -> Course {
-  course = Course()
-  course.add_items([8, 3])
-  _ = course.mark(course.ann, "sam", [0])
-  _ = course.mark(course.ann, "tia", [1])
-  _ = course.mark(course.ann, "uma", [0, 1])
-  course.expect_scores([12, 17, 9])
-  course
-}
-
-fn Course.history(self, student: Str) -> Reply {
-  @ines.get("{@path}/submissions/{student}/history")
-}
-
-// Expects this to be the only current item, with Ann's value as its only proposal.
-fn Course.expect_only_item(self, id: Int, points: Str) {
-  shown = @ines.get("{@path}/rubric")
-  expect column(shown, "items", "id") == "{id}" and shown.text_at("items.0.points") == points
-  expect shown.json_at("items.0.proposals") == "[\{\"by\":\"ann\",\"points\":{points}}]"
-  expect @disputed() == ""
-}
-
 test "a merge with points costs those points, and moves each score once" with scenarios {
   with_server(() => {
     course = course_with_two_items()
@@ -1133,7 +1042,7 @@ test "a merge's points have the form of any item's, and null is the same as none
     expect ann.get("{path}/rubric").int_at("version") == 2
 
     expect course.revise(ann, merging_at([0, 1], "null")).json_at("change") == merging([0, 1])
-    expect_dispute(course, 2, "3.00", `[{"by":"ann","points":8.00},{"by":"ann","points":3.00}]`)
+    course.expect_dispute(2, "3.00", `[{"by":"ann","points":8.00},{"by":"ann","points":3.00}]`)
     course.expect_scores([17, 17, 17])
   })
 }
@@ -1183,33 +1092,22 @@ test "a grader can't get round a settled value by naming the points in a merge" 
     Course { ines, ann, .. } = course
     _ = course.revise(ines, `{"type":"settle","item":0,"points":6}`)
     expect course.revise(ann, merging_at([0, 1], "1")).text_at("change.points") == "1.00"
-    expect_dispute(course, 2, "6.00", `[{"by":"ines","points":6.00},{"by":"ann","points":1.00}]`)
+    course.expect_dispute(2, "6.00", `[{"by":"ines","points":6.00},{"by":"ann","points":1.00}]`)
     course.expect_scores([14, 14, 14])
 
     // The instructor's own points do take effect.
     _ = course.undo(ann, 4)
     _ = course.revise(ines, merging_at([0, 1], "7"))
-    expect_dispute(course, 3, "7.00", `[{"by":"ann","points":3.00},{"by":"ines","points":7.00}]`)
+    course.expect_dispute(3, "7.00", `[{"by":"ann","points":3.00},{"by":"ines","points":7.00}]`)
     course.expect_scores([13, 13, 13])
   })
-}
-
-// Ann has added an item at 3, and Bo one at 8. Sam carries Bo's, and Tia Ann's.
-fn course_with_rival_items() -> Course {
-  course = Course()
-  course.add_item(course.ann, 3)
-  course.add_item(course.bo, 8)
-  _ = course.mark(course.ann, "sam", [1])
-  _ = course.mark(course.ann, "tia", [0])
-  course.expect_scores([12, 17])
-  course
 }
 
 test "a merged item doesn't cost the value that its author withdrew" with scenarios {
   with_server(() => {
     course = course_with_rival_items()
     expect course.revise(course.ann, merging_at([0, 1], "10")).int_at("scores_changed") == 1
-    expect_dispute(course, 2, "8.00", `[{"by":"bo","points":8.00},{"by":"ann","points":10.00}]`)
+    course.expect_dispute(2, "8.00", `[{"by":"bo","points":8.00},{"by":"ann","points":10.00}]`)
     course.expect_scores([12, 12])
 
     _ = course.revise(course.bo, `{"type":"reweight","item":2,"points":10}`)
@@ -1243,13 +1141,9 @@ test "the instructor's value comes first when a grader's points are only a propo
     _ = course.revise(course.ann, merging_at([0, 1, 2], "10"))
     proposals =
       `[{"by":"bo","points":8.00},{"by":"ines","points":9.00},{"by":"ann","points":10.00}]`
-    expect_dispute(course, 3, "9.00", proposals)
+    course.expect_dispute(3, "9.00", proposals)
     course.expect_scores([11])
   })
-}
-
-fn expect_same_answer(again: Reply, first: Reply) {
-  expect (again.status(), again.body) == (first.status(), first.body)
 }
 
 test "a cap that's repeated with its key days later doesn't replace a newer one" with scenarios {
@@ -1349,22 +1243,22 @@ test "a change of password that's repeated with its key is done once" with scena
 const session_routes: List<Text> = ["/join", "/login", "/logout", "/password"]
 
 // Sends each of the other writes with a key of its own, and returns it with its first answer.
-fn Course.send_every_write(self) -> List<(Call, Reply)> {
+fn send_every_write(course: Course) -> List<(Call, Reply)> {
+  Course { path, ines, ann, .. } = course
   _ = sign_up("cy")
   served_routes()
     .filter(((method, route)) => method != "GET" and not session_routes.has(route))
     .map(((method, route)) => {
-      (person, path, body) = match route {
-        "/assignments" => (@ines, copy route, `{"title":"Trees","maximum":20}`)
-        "/assignments/:id/graders" => (@ines, "{@path}/graders", `{"name":"cy"}`)
-        "/assignments/:id/graders/:name" => (@ines, "{@path}/graders/bo", "")
-        "/assignments/:id/edits" => (@ann, "{@path}/edits", `{"type":"add_group","name":"Style"}`)
-        "/assignments/:id/submissions/:student*" =>
-          (@ann, "{@path}/submissions/sam", `{"marks":[]}`)
+      (person, address, body) = match route {
+        "/assignments" => (ines, copy route, `{"title":"Trees","maximum":20}`)
+        "/assignments/:id/graders" => (ines, "{path}/graders", `{"name":"cy"}`)
+        "/assignments/:id/graders/:name" => (ines, "{path}/graders/bo", "")
+        "/assignments/:id/edits" => (ann, "{path}/edits", `{"type":"add_group","name":"Style"}`)
+        "/assignments/:id/submissions/:student*" => (ann, "{path}/submissions/sam", `{"marks":[]}`)
         else => panic("a new route that writes needs a request here")
       }
 
-      call = person.with_header("idempotency-key", route).new_request(method, path, body)
+      call = person.with_header("idempotency-key", route).new_request(method, address, body)
       first = call.send()
       expect first.status() < 300
       (call, first)
@@ -1372,9 +1266,13 @@ fn Course.send_every_write(self) -> List<(Call, Reply)> {
 }
 
 // All that those writes change, as the instructor sees it.
-fn Course.pages(self) -> List<Text> {
-  paths: List<Text> = ["/assignments", "{@path}/edits", "{@path}/submissions/sam/history"]
-  paths.map(path => copy @ines.get(path).body)
+fn written_pages(course: Course) -> List<Text> {
+  paths: List<Text> = [
+    "/assignments",
+    "{course.path}/edits",
+    "{course.path}/submissions/sam/history",
+  ]
+  paths.map(path => copy course.ines.get(path).body)
 }
 
 type Hour = Int where 0 <= it < 14 * 24
@@ -1386,9 +1284,9 @@ test "any write that's repeated within 14 days gets its first answer, and change
 ) with scenarios {
   with_server(() => {
     course = Course()
-    writes = course.send_every_write()
+    writes = send_every_write(course)
     _ = course.add_grader("bo")  // so that removing him again would show
-    before = course.pages()
+    before = written_pages(course)
 
     // Each retry is a minute before the end of its hour, so the last is in the keys' last minute.
     var waited = 0s
@@ -1402,7 +1300,7 @@ test "any write that's repeated within 14 days gets its first answer, and change
       }
 
       for (call, first) in writes { expect_same_answer(call.send(), first) }
-      expect course.pages() == before
+      expect written_pages(course) == before
     }
   })
 }
@@ -1414,7 +1312,7 @@ test "what a grader's repeat gets depends only on whether she has her seat now" 
     with scenarios {
   with_server(() => {
     (course, other) = (Course(), Course("other"))
-    writes = course.send_every_write()
+    writes = send_every_write(course)
     outsiders = other.ines.get(course.path)
     var is_seated = true
     for step in steps {
@@ -1430,7 +1328,7 @@ test "what a grader's repeat gets depends only on whether she has her seat now" 
       }
 
       if step is :leaves | :comes_back { is_seated = step is :comes_back }
-      before = course.pages()
+      before = written_pages(course)
       for (call, first) in writes {
         expect_same_answer(
           call.send(),
@@ -1438,7 +1336,7 @@ test "what a grader's repeat gets depends only on whether she has her seat now" 
         )
       }
 
-      expect course.pages() == before
+      expect written_pages(course) == before
     }
   })
 }
@@ -1519,7 +1417,7 @@ test "when a merge with points races another grader's value, that value isn't ov
 
     expect merge.status() == 201
     if reweighting.status() == 201 {
-      expect_dispute(course, 2, "3.00", `[{"by":"bo","points":3.00},{"by":"ann","points":5.00}]`)
+      course.expect_dispute(2, "3.00", `[{"by":"bo","points":3.00},{"by":"ann","points":5.00}]`)
       expect column(course.history("tia"), "results", "to") == "17.00"
     } else {
       expect_refusal(reweighting, 409, "replaced_item")
