@@ -9,7 +9,7 @@ import server/scenarios {
 import server/two_worlds
 import ./model { Model, Step, opening, students }
 import ./scenes/helpers/changes {
-  at_version, every_kind_of_edit, halving, merging, merging_at, undoing,
+  at_version, every_kind_of_edit, halving, merging, merging_at, reweighting, settling, undoing,
 }
 import ./scenes/helpers/course { Course, course_with_rival_items, course_with_two_items }
 import ./scenes/helpers/people { change_password, log_in, opens_account, sign_up }
@@ -19,6 +19,13 @@ import ./scenes/helpers/replies {
 import ./state { Student }
 
 fn with_server(scene: fn()) { scenarios.run(main, scene) }
+
+type Stop = killed | lost_power
+
+fn restart(stop: Stop = :killed) {
+  if stop is :killed { kill() } else { power_loss() }
+  start([])
+}
 
 test "anyone who is signed in can create an assignment" with scenarios {
   with_server(() => {
@@ -96,10 +103,7 @@ test "changing a password ends the account's earlier sessions, and keeps its rol
     expect changed.status() == 200
     renewed = as_user("ines").with_login(changed, "token")
     for restarts in [false, true] {
-      if restarts {
-        kill()
-        start([])
-      }
+      if restarts { restart() }
 
       for person in earlier { expect person.get(path).status() == 401 }
       expect renewed.get(path).text_at("your_role") == "instructor"
@@ -188,14 +192,14 @@ test "whatever fails, a password and its sessions end together or not at all" wi
 test "nobody off the staff can make any kind of edit" with scenarios {
   with_server(() => {
     (course, other) = (Course(), Course("other"))
-    course.add_items([2, 2, 2])
+    course.add_items([2, 2, 2, 2, 2])
     _ = course.ines.delete("{course.path}/graders/bo")
     for made, change in every_kind_of_edit() {
       for outsider in [course.bo, other.ines] {
         expect course.revise(outsider, change).status() == 404
       }
 
-      expect course.revise(course.ines, change).int_at("version") == 4 + made
+      expect course.revise(course.ines, change).int_at("version") == 6 + made
     }
   })
 }
@@ -272,12 +276,12 @@ test "an edit that's refused changes nothing" with scenarios {
       (`{"type":"reweight","item":4,"points":1}`, 400),
       (`{"type":"regroup","item":1,"group":0}`, 400),
       (`{"type":"delete","item":1}`, 400),
-      (`{"type":"merge","items":[1,0],"description":"Both"}`, 409),
+      (merging([1, 0]), 409),
     ] {
       expect course.revise(course.bo, change).status() == status
     }
 
-    expect course.revise(course.bo, halving(0)).text_at("error") == "replaced_item"
+    expect_refusal(course.revise(course.bo, halving(0)), 409, "replaced_item")
     expect course.ann.get("{course.path}/rubric").body == before
   })
 }
@@ -287,18 +291,14 @@ test "the instructor settles competing values" with scenarios {
     course = Course()
     Course { path, ines, ann, bo } = course
     course.add_items([2, 2])
-    _ = course.revise(bo, `{"type":"reweight","item":1,"points":5}`)
+    _ = course.revise(bo, reweighting(1, 5))
 
-    disputes = ines.get("{path}/disputes")
-    expect disputes.int_at("items.size") == 1
-    expect disputes.text_at("items.0.points") == "2.00"
-    expect disputes.json_at("items.0.proposals")
-      == `[{"by":"ann","points":2.00},{"by":"bo","points":5.00}]`
+    course.expect_dispute(1, "2.00", `[{"by":"ann","points":2.00},{"by":"bo","points":5.00}]`)
 
     settlement = `{"type":"settle","item":1,"points":3.5}`
     expect course.revise(ann, settlement).status() == 403
     expect course.revise(ines, settlement).status() == 201
-    expect ines.get("{path}/disputes").int_at("items.size") == 0
+    expect course.disputed() == ""
     expect ann.get("{path}/rubric").text_at("items.1.points") == "3.50"
   })
 }
@@ -309,17 +309,15 @@ test "a grader can't get round a settled value by splitting the item and merging
     course = Course()
     Course { path, ines, ann, .. } = course
     course.add_items([2])
-    _ = course.revise(ines, `{"type":"settle","item":0,"points":5}`)
+    _ = course.revise(ines, settling(0, 5))
     expect course.mark(ann, "sam", [0]).text_at("score") == "15.00"
 
-    parts = `[{"description":"One","points":0},{"description":"Other","points":0}]`
-    expect course.revise(ann, "\{\"type\":\"split\",\"item\":0,\"parts\":{parts}}").status() == 201
-    expect course.revise(ann, `{"type":"merge","items":[1,2],"description":"Both"}`).status() == 201
+    expect course.revise(ann, halving(0, 0, 0)).status() == 201
+    expect course.revise(ann, merging([1, 2])).status() == 201
 
-    expect course.submission("sam").text_at("score") == "15.00"
-    expect ines.get("{path}/second-look").int_at("results.size") == 0
-    expect ines.get("{path}/disputes").json_at("items.0.proposals")
-      == `[{"by":"ines","points":5.00},{"by":"ann","points":0.00}]`
+    course.expect_scores([15])
+    expect course.flagged() == ""
+    course.expect_dispute(3, "5.00", `[{"by":"ines","points":5.00},{"by":"ann","points":0.00}]`)
   })
 }
 
@@ -328,16 +326,14 @@ test "a merge with a cheaper item keeps the instructor's value" with scenarios {
     course = Course()
     Course { ines, ann, bo, .. } = course
     course.add_item(ann, 3)
-    _ = course.revise(ines, `{"type":"settle","item":0,"points":5}`)
+    _ = course.revise(ines, settling(0, 5))
     course.add_item(bo, 0)
     expect course.mark(ann, "sam", [0]).text_at("score") == "15.00"
     expect course.mark(ann, "tia", [1]).text_at("score") == "20.00"
 
     merge = course.revise(bo, merging([1, 0]))
     course.expect_dispute(2, "5.00", `[{"by":"bo","points":0.00},{"by":"ines","points":5.00}]`)
-    for student in ["sam", "tia"] {
-      expect course.submission(student).text_at("score") == "15.00"
-    }
+    course.expect_scores([15, 15])
 
     expect merge.int_at("scores_changed") == 1
   })
@@ -350,8 +346,8 @@ test "a merge of parts that the instructor has settled keeps her value" with sce
     course.add_item(ann, 10)
     _ = course.mark(ann, "sam", [0])
     _ = course.revise(ann, halving(0, 4, 6))
-    _ = course.revise(ines, `{"type":"settle","item":1,"points":1}`)
-    _ = course.revise(ines, `{"type":"settle","item":2,"points":1}`)
+    _ = course.revise(ines, settling(1, 1))
+    _ = course.revise(ines, settling(2, 1))
 
     _ = course.revise(ines, merging([1, 2]))
     course.expect_dispute(3, "1.00", `[{"by":"ann","points":10.00},{"by":"ines","points":1.00}]`)
@@ -373,7 +369,7 @@ test "a merge that takes back a split keeps the instructor's value, whoever send
     disputes = ines.get("{course.path}/disputes")
     expect disputes.int_at("items.0.id") == 3 and disputes.text_at("items.0.points") == "5.00"
     expect disputes.int_at("items.0.proposals.size") == 3
-    expect course.submission("sam").text_at("score") == "15.00"
+    course.expect_scores([15])
     expect merge.int_at("scores_changed") == 0
   })
 }
@@ -391,7 +387,7 @@ test "a merge costs the least of the instructor's values" with scenarios {
     proposals =
       `[{"by":"ann","points":1.00},{"by":"ines","points":5.00},{"by":"ines","points":4.00}]`
     course.expect_dispute(3, "4.00", proposals)
-    expect course.submission("sam").text_at("score") == "16.00"
+    course.expect_scores([16])
   })
 }
 
@@ -400,7 +396,7 @@ test "a merge doesn't favor a proposal of the instructor's that isn't in force" 
     course = Course()
     Course { ines, ann, bo, .. } = course
     course.add_item(ann, 3)
-    _ = course.revise(ines, `{"type":"reweight","item":0,"points":6}`)
+    _ = course.revise(ines, reweighting(0, 6))
     course.expect_dispute(0, "3.00", `[{"by":"ann","points":3.00},{"by":"ines","points":6.00}]`)
     course.add_item(bo, 2)
 
@@ -433,23 +429,20 @@ test "a split doesn't hide a dispute, or keep the instructor from settling it" w
     course = Course()
     Course { path, ines, ann, .. } = course
     course.add_items([2, 0])
-    _ = course.revise(ines, `{"type":"settle","item":0,"points":5}`)
+    _ = course.revise(ines, settling(0, 5))
     _ = course.mark(ann, "sam", [0])
-    _ = course.revise(ann, `{"type":"merge","items":[0,1],"description":"Both"}`)
+    _ = course.revise(ann, merging([0, 1]))
     _ = course.revise(ann, halving(2))
 
     // Sam is still charged the value that Ines settled, and Ann's still competes with it.
-    expect course.submission("sam").text_at("score") == "15.00"
-    disputes = ines.get("{path}/disputes")
-    expect disputes.int_at("items.size") == 1
-    expect disputes.json_at("items.0.proposals")
-      == `[{"by":"ines","points":5.00},{"by":"ann","points":0.00}]`
-    expect disputes.json_at("items.0.candidates") == "[3,4]"
+    course.expect_scores([15])
+    course.expect_dispute(2, "5.00", `[{"by":"ines","points":5.00},{"by":"ann","points":0.00}]`)
+    expect ines.get("{path}/disputes").json_at("items.0.candidates") == "[3,4]"
 
-    settlement = `{"type":"settle","item":2,"points":4}`
+    settlement = settling(2, 4)
     expect course.revise(ann, settlement).status() == 403
     expect course.revise(ines, settlement).int_at("scores_changed") == 1
-    expect ines.get("{path}/disputes").int_at("items.size") == 0
+    expect course.disputed() == ""
 
     // That doesn't decide which half applies, or what the halves cost.
     sam = course.submission("sam")
@@ -471,7 +464,7 @@ test "a cap isn't replaced by someone who read an older version" with scenarios 
     raising = `{"type":"set_cap","group":0,"cap":6}`
     for version in [1, 9] {
       refused = course.revise(bo, at_version(version, raising))
-      expect refused.status() == 409 and refused.text_at("error") == "stale_version"
+      expect_refusal(refused, 409, "stale_version")
       expect refused.text_at("message").contains("Read the rubric again.")
     }
 
@@ -490,13 +483,12 @@ test "a settlement doesn't end a proposal that came after the version that it na
     course = Course()
     Course { path, ines, ann, bo } = course
     course.add_item(ann, 3)
-    _ = course.revise(bo, `{"type":"reweight","item":0,"points":4}`)
+    _ = course.revise(bo, reweighting(0, 4))
     expect ines.get("{path}/disputes").int_at("version") == 2
-    _ = course.revise(ann, `{"type":"reweight","item":0,"points":1}`)
+    _ = course.revise(ann, reweighting(0, 1))
 
     settlement = `{"type":"settle","item":0,"points":4,"version":2}`
-    refused = course.revise(ines, settlement)
-    expect refused.status() == 409 and refused.text_at("error") == "stale_version"
+    expect_refusal(course.revise(ines, settlement), 409, "stale_version")
     course.expect_dispute(0, "3.00", `[{"by":"bo","points":4.00},{"by":"ann","points":1.00}]`)
     expect course.revise(bo, settlement).status() == 403
   })
@@ -516,8 +508,7 @@ test "an edit that's repeated with its key gets its first answer, though its ver
     expect again.status() == 201 and again.body == first.body
     expect course.ines.get("{course.path}/edits").int_at("results.size") == 3
 
-    refused = course.revise(course.ann, merge)
-    expect refused.status() == 409 and refused.text_at("error") == "stale_version"
+    expect_refusal(course.revise(course.ann, merge), 409, "stale_version")
   })
 }
 
@@ -525,14 +516,14 @@ test "every kind of edit is made on its own version, and on no other" with scena
   with_server(() => {
     course = Course()
     Course { path, ines, ann, .. } = course
-    course.add_items([2, 2, 2])
-    _ = course.mark(ann, "sam", [0, 1, 2])
+    course.add_items([2, 2, 2, 2, 2])
+    _ = course.mark(ann, "sam", [0, 1, 2, 3, 4])
     shown = ["{path}/rubric", "{path}/edits", "{path}/submissions/sam/history"]
     for made, change in every_kind_of_edit() {
-      current = 3 + made
+      current = 5 + made
       before = shown.map(page => copy ines.get(page).body)
       for version in [0, current - 1, current + 1, Int.max_value()] {
-        expect course.revise(ines, at_version(version, change)).text_at("error") == "stale_version"
+        expect_refusal(course.revise(ines, at_version(version, change)), 409, "stale_version")
       }
 
       expect shown.map(page => copy ines.get(page).body) == before
@@ -548,7 +539,7 @@ test "a stale version is refused after a bad body or caller, and before anything
   with_server(() => {
     (course, other) = (Course(), Course("other"))
     course.add_items([2, 2])
-    settlement = at_version(0, `{"type":"settle","item":0,"points":1}`)
+    settlement = at_version(0, settling(0, 1))
     expect course.revise(other.ines, settlement).status() == 404
     expect course.revise(course.ann, settlement).status() == 403
     expect course.revise(course.ann, at_version(0, `{"type":"reweight","item":0}`)).status() == 400
@@ -565,8 +556,8 @@ test "a stale version is refused after a bad body or caller, and before anything
       (`{"type":"set_cap","group":0,"cap":null}`, "unknown_group"),
       (`{"type":"split","item":0,"parts":[]}`, "too_few_parts"),
     ] {
-      expect course.revise(course.ann, at_version(1, change)).text_at("error") == "stale_version"
-      expect course.revise(course.ann, at_version(2, change)).text_at("error") == code
+      expect_refusal(course.revise(course.ann, at_version(1, change)), 409, "stale_version")
+      expect_refusal(course.revise(course.ann, at_version(2, change)), 400, code)
     }
   })
 }
@@ -577,7 +568,7 @@ test "marks are carried through a merge and a reweighting" with scenarios {
     course.add_items([2, 2, 4])
     expect course.mark(course.bo, "sam", [0, 1, 2]).text_at("score") == "12.00"
 
-    _ = course.revise(course.ann, `{"type":"merge","items":[0,1],"description":"Off by one"}`)
+    _ = course.revise(course.ann, merging([0, 1]))
     _ = course.revise(course.ann, `{"type":"reweight","item":2,"points":4.5}`)
     sam = course.submission("sam")
     expect sam.json_at("marks") == "[2,3]"
@@ -621,12 +612,12 @@ test "marks have to name known items, and the revision that they replace" with s
   with_server(() => {
     course = Course()
     course.add_items([4, 1])
-    expect course.mark(course.ann, "sam", [2]).text_at("error") == "unknown_item"
+    expect_refusal(course.mark(course.ann, "sam", [2]), 400, "unknown_item")
     expect course.mark(course.ann, "sam", [0], revision: 1).status() == 409
     expect course.submission("sam").status() == 404
 
     expect course.mark(course.ann, "sam", [0]).int_at("revision") == 1
-    expect course.mark(course.bo, "sam", [1]).text_at("error") == "stale_revision"
+    expect_refusal(course.mark(course.bo, "sam", [1]), 409, "stale_revision")
     expect course.submission("sam").json_at("marks") == "[0]"
   })
 }
@@ -721,8 +712,7 @@ test "any student can be marked and found again, under exactly their name" (stud
     for at, name in names {
       expect listed.text_at("results.{at}.student") == name
       expect course.submission(name.percent_encode()).text_at("student") == name
-      expect ines.get("{path}/submissions/{name.percent_encode()}/history").int_at("results.size")
-        == 1
+      expect course.history(name.percent_encode()).int_at("results.size") == 1
     }
   })
 }
@@ -736,10 +726,10 @@ test "the instructor sees which edits changed whose scores" with scenarios {
     _ = course.mark(bo, "tia", [1, 2])
 
     // Only the merge, which is version 4, and the settlement, which is version 6, move a score.
-    merge = course.revise(ann, `{"type":"merge","items":[0,1],"description":"Off by one"}`)
+    merge = course.revise(ann, merging([0, 1]))
     expect merge.int_at("scores_changed") == 1
-    _ = course.revise(bo, `{"type":"reweight","item":3,"points":5}`)
-    _ = course.revise(ines, `{"type":"settle","item":3,"points":3}`)
+    _ = course.revise(bo, reweighting(3, 5))
+    _ = course.revise(ines, settling(3, 3))
     _ = course.revise(ann, halving(3))
     _ = course.mark(ann, "sam", [4], revision: 1)
 
@@ -752,7 +742,7 @@ test "the instructor sees which edits changed whose scores" with scenarios {
     expect ines.get("{path}/edits/7/scores").json_at("results") == "[]"
     expect ines.get("{path}/edits/8/scores").status() == 404
 
-    sam = ines.get("{path}/submissions/sam/history")
+    sam = course.history("sam")
     expect sam.int_at("results.size") == 4
     for at, score in ["16.00", "18.00", "17.00", "19.00"] {
       expect sam.text_at("results.{at}.to") == score
@@ -762,7 +752,7 @@ test "the instructor sees which edits changed whose scores" with scenarios {
     expect sam.text_at("results.1.edited.change.type") == "merge"
     expect sam.text_at("results.2.edited.by") == "ines"
     expect sam.text_at("results.3.from") == "17.00"
-    expect ines.get("{path}/submissions/sa/history").status() == 404
+    expect course.history("sa").status() == 404
   })
 }
 
@@ -784,13 +774,8 @@ test "a grader lists their own edits, and nobody else's" with scenarios {
 test "undoing a merge brings back its sources and their scores, and keeps a later edit"
     with scenarios {
   with_server(() => {
-    course = Course()
+    course = course_with_two_items()
     Course { path, ines, ann, bo } = course
-    course.add_items([8, 3])
-    _ = course.mark(ann, "sam", [0])
-    _ = course.mark(ann, "tia", [1])
-    _ = course.mark(ann, "uma", [0, 1])
-    course.expect_scores([12, 17, 9])
     _ = course.revise(bo, merging([0, 1]))
     course.expect_scores([17, 17, 17])
     course.add_item(ann, 1)
@@ -803,7 +788,7 @@ test "undoing a merge brings back its sources and their scores, and keeps a late
     expect course.disputed() == "" and course.flagged() == ""
     expect course.submission("uma").int_at("revision") == 1
 
-    uma = ines.get("{path}/submissions/uma/history")
+    uma = course.history("uma")
     expect column(uma, "results", "to") == "9.00 17.00 9.00"
     expect uma.int_at("results.1.edited.undone_by") == 5
     listed = ines.get("{path}/edits")
@@ -825,14 +810,10 @@ test "marks of an undone merge's own item need a second look" with scenarios {
     course.expect_scores([17, 17])
     expect course.flagged() == "sam tia" and course.disputed() == ""
     expect course.submission("sam").json_at("undecided") == `[{"item":2,"candidates":[0,1]}]`
-    expect_refusal(
-      course.revise(ines, `{"type":"settle","item":2,"points":1}`),
-      409,
-      "replaced_item",
-    )
+    expect_refusal(course.revise(ines, settling(2, 1)), 409, "replaced_item")
     expect course.mark(ann, "sam", [0], revision: 2).text_at("score") == "12.00"
 
-    _ = course.revise(ann, `{"type":"reweight","item":1,"points":6}`)
+    _ = course.revise(ann, reweighting(1, 6))
     _ = course.revise(ann, merging([0, 1]))
     course.expect_dispute(3, "6.00", `[{"by":"ann","points":8.00},{"by":"ann","points":6.00}]`)
     course.expect_scores([14, 14])
@@ -868,8 +849,8 @@ test "a chain of values is undone from its end, and the refusals come in order" 
     Course { path, ines, ann, bo } = course
     course.add_items([3])
     _ = course.mark(ann, "sam", [0])
-    _ = course.revise(bo, `{"type":"reweight","item":0,"points":4}`)
-    _ = course.revise(ines, `{"type":"settle","item":0,"points":5}`)
+    _ = course.revise(bo, reweighting(0, 4))
+    _ = course.revise(ines, settling(0, 5))
     expect_edited_since(course.undo(bo, 2), 3)
     expect_refusal(course.undo(bo, 3), 403, "may_not_undo")
 
@@ -906,7 +887,7 @@ test "undoing a merge splits the item that it took back" with scenarios {
     course.add_item(ines, 5)
     _ = course.mark(ann, "sam", [0])
     _ = course.revise(bo, halving(0, 2, 3))
-    _ = course.revise(ines, `{"type":"settle","item":0,"points":6}`)
+    _ = course.revise(ines, settling(0, 6))
     _ = course.revise(ann, merging([1, 2]))
     for version in [2, 3] { expect_edited_since(course.undo(ines, version), 4) }
 
@@ -930,8 +911,7 @@ test "a cap and a regrouping are undone after a restart, and their author sees t
     expect course.mark(ann, "sam", [0, 1]).text_at("score") == "16.00"
     _ = course.revise(bo, `{"type":"set_cap","group":0}`)
     _ = course.revise(bo, `{"type":"regroup","item":1}`)
-    kill()
-    start([])
+    restart()
 
     expect course.undo(ines, 4).status() == 201
     expect bo.get("{path}/rubric").text_at("groups.0.cap") == "4.00"
@@ -1059,8 +1039,7 @@ test "a merge's points are under its group's cap, and outlast a restart" with sc
     expect course.mark(ines, "sam", [0, 1]).text_at("score") == "18.00"
     expect course.revise(ines, merging_at([0, 1], "6.5")).int_at("version") == 4
     course.expect_scores([16])
-    kill()
-    start([])
+    restart()
 
     expect ines.get("{path}/edits").text_at("results.3.change.points") == "6.50"
     _ = course.revise(ines, `{"type":"set_cap","group":0}`)
@@ -1090,7 +1069,7 @@ test "a grader can't get round a settled value by naming the points in a merge" 
   with_server(() => {
     course = course_with_two_items()
     Course { ines, ann, .. } = course
-    _ = course.revise(ines, `{"type":"settle","item":0,"points":6}`)
+    _ = course.revise(ines, settling(0, 6))
     expect course.revise(ann, merging_at([0, 1], "1")).text_at("change.points") == "1.00"
     course.expect_dispute(2, "6.00", `[{"by":"ines","points":6.00},{"by":"ann","points":1.00}]`)
     course.expect_scores([14, 14, 14])
@@ -1110,7 +1089,7 @@ test "a merged item doesn't cost the value that its author withdrew" with scenar
     course.expect_dispute(2, "8.00", `[{"by":"bo","points":8.00},{"by":"ann","points":10.00}]`)
     course.expect_scores([12, 12])
 
-    _ = course.revise(course.bo, `{"type":"reweight","item":2,"points":10}`)
+    _ = course.revise(course.bo, reweighting(2, 10))
     course.expect_scores([10, 10])
     expect column(course.history("sam"), "results", "to") == "12.00 10.00"
   })
@@ -1162,10 +1141,7 @@ test "a cap that's repeated with its key days later doesn't replace a newer one"
 
     for pause in [25h, 13 * 24h - 25h] {
       wait(pause)
-      if pause > 25h {
-        kill()
-        start([])
-      }
+      if pause > 25h { restart() }
 
       expect_same_answer(capping.send(), first)
       expect ines.get("{path}/rubric").int_at("version") == 4
@@ -1223,11 +1199,9 @@ test "a change of password that's repeated with its key is done once" with scena
     ines = as_user("ines").with_login(restored, "token")
 
     wait(14 * 24h - 1m)
-    kill()
-    start([])
+    restart()
     repeater = ines.with_header("idempotency-key", "k")
-    again = change_password(repeater, first, second)
-    expect again.status() == 409 and again.text_at("error") == "already_done"
+    expect_refusal(change_password(repeater, first, second), 409, "already_done")
     expect opens_account(restored) and opens_account(log_in("ines", first))
 
     // The key is hers alone, and ends as any other does. A refusal doesn't use it.
@@ -1276,7 +1250,6 @@ fn written_pages(course: Course) -> List<Text> {
 }
 
 type Hour = Int where 0 <= it < 14 * 24
-type Stop = killed | lost_power
 type Retries = List<(Hour, Stop?)> where it.size <= 3
 
 test "any write that's repeated within 14 days gets its first answer, and changes nothing" (
@@ -1294,11 +1267,7 @@ test "any write that's repeated within 14 days gets its first answer, and change
       due = hour * 1h + 59m
       wait(due - waited)
       waited = due
-      if stop is some(how) {
-        if how is :killed { kill() } else { power_loss() }
-        start([])
-      }
-
+      if stop is some(how) { restart(how) }
       for (call, first) in writes { expect_same_answer(call.send(), first) }
       expect written_pages(course) == before
     }
@@ -1321,10 +1290,7 @@ test "what a grader's repeat gets depends only on whether she has her seat now" 
         :comes_back => _ = course.add_grader("ann")
         :joins_elsewhere => _ = other.add_grader("ann")
         :leaves_elsewhere => _ = other.ines.delete("{other.path}/graders/ann")
-        :server_restarts => {
-          kill()
-          start([])
-        }
+        :server_restarts => restart()
       }
 
       if step is :leaves | :comes_back { is_seated = step is :comes_back }
@@ -1375,7 +1341,7 @@ test "when several people edit one version at once, one edit is made and the oth
       if reply.status() == 201 {
         expect shown.text_at("groups.0.cap") == "{i}.00"
       } else {
-        expect reply.text_at("error") == "stale_version"
+        expect_refusal(reply, 409, "stale_version")
       }
     }
   })
@@ -1390,8 +1356,7 @@ test "when an item is split, merged and marked at once, the mark follows the edi
       only: [],
       () => tasks.all(
         () => course.revise(course.ann, halving(0)).status(),
-        () => course.revise(course.ines, `{"type":"merge","items":[0,1],"description":"Both"}`)
-          .status(),
+        () => course.revise(course.ines, merging([0, 1])).status(),
         () => course.mark(course.bo, "sam", [0, 1]).status(),
       ),
     )
@@ -1411,7 +1376,7 @@ test "when a merge with points races another grader's value, that value isn't ov
       only: [],
       () => tasks.all(
         () => course.revise(course.ann, merging_at([0, 1], "5")),
-        () => course.revise(course.bo, `{"type":"reweight","item":1,"points":3}`),
+        () => course.revise(course.bo, reweighting(1, 3)),
       ),
     )
 
@@ -1440,7 +1405,7 @@ test "when two people undo a merge while a third edits its item, just one of the
       () => tasks.all(
         () => course.undo(bo, 3),
         () => course.undo(ines, 3),
-        () => course.revise(ann, `{"type":"reweight","item":2,"points":1}`),
+        () => course.revise(ann, reweighting(2, 1)),
       ),
     )
 
@@ -1481,9 +1446,8 @@ test "when a write, its repeat and its author's removal come at once, it's done 
 
 // Ann merges two items while Bo marks Tia with them, each under an idempotency key.
 fn merge_and_mark(course: Course) -> (Reply, Reply) {
-  merge = `{"type":"merge","items":[0,1],"description":"Both"}`
   tasks.all(
-    () => course.revise(course.ann.with_header("idempotency-key", "merge"), merge),
+    () => course.revise(course.ann.with_header("idempotency-key", "merge"), merging([0, 1])),
     () => course.mark(course.bo.with_header("idempotency-key", "mark"), "tia", [0, 1]),
   )
 }
@@ -1498,16 +1462,13 @@ test "whatever fails, acknowledged work is kept with its history, and a retry is
     (merge, marking) = simulate(() => merge_and_mark(course))
 
     is_merged = course.submission("sam").text_at("score") == "16.00"
-    expect ines.get("{path}/submissions/sam/history").int_at("results.size")
-      == if is_merged { 2 } else { 1 }
+    expect course.history("sam").int_at("results.size") == if is_merged { 2 } else { 1 }
     if merge.end is :status(201) { expect is_merged }
     if marking.end is :status(200) { expect course.submission("tia").status() == 200 }
 
     retries = merge_and_mark(course)
     expect retries.0.int_at("version") == 3 and retries.1.int_at("revision") == 1
-    for student in ["sam", "tia"] {
-      expect course.submission(student).text_at("score") == "16.00"
-    }
+    course.expect_scores([16, 16])
   })
 }
 
@@ -1524,7 +1485,7 @@ test "whatever fails, an undo is kept whole or not at all, and a retry is done o
 
     is_undone = course.submission("sam").text_at("score") == "9.00"
     if undo.end is :status(201) { expect is_undone }
-    shown = ines.get("{path}/submissions/sam/history")
+    shown = course.history("sam")
     expect shown.int_at("results.size") == if is_undone { 3 } else { 2 }
     expect shown.body.contains("undone_by") == is_undone
 
@@ -1567,15 +1528,14 @@ test "the server's scores, flags and history agree with the plain model" (steps:
       }
     }
 
-    kill()
-    start([])
+    restart()
     flagged = bo.get("{path}/second-look")
     expect ines.get("{path}/disputes").int_at("items.size") == plain.disputed().size
     for student, changes in histories {
       expect course.submission(student).text_at("score") == "{plain.score(student)}.00"
       expect flagged.body.contains("\"{student}\"") == plain.needs_second_look(student)
 
-      shown = ines.get("{path}/submissions/{student}/history")
+      shown = course.history(student)
       expect shown.int_at("results.size") == changes.size
       for at, (version, score) in changes {
         expect shown.text_at("results.{at}.to") == "{score}.00"
@@ -1637,19 +1597,7 @@ fn set_up_customer(name: Str) -> Customer {
   Course { path, ines, ann, bo } = course
   course.add_items([2, 3, 4, 4, 4])
   expect course.mark(ann, "{name}sam", [0, 2, 3, 4]).status() == 200
-  for change in [
-    `{"type":"add_group","name":"Style"}`,
-    `{"type":"set_cap","group":0,"cap":3}`,
-    `{"type":"regroup","item":0,"group":0}`,
-    `{"type":"reword","item":0,"description":"Long lines"}`,
-    `{"type":"reweight","item":0,"points":5}`,
-    `{"type":"settle","item":1,"points":1}`,
-    `{"type":"merge","items":[2,3],"description":"Off by one"}`,
-    halving(4),
-    undoing(11),
-  ] {
-    expect course.revise(ines, change).status() == 201
-  }
+  for change in every_kind_of_edit() { expect course.revise(ines, change).status() == 201 }
 
   // This ends its caller's sessions, so it's sent by someone who isn't needed again.
   spare = sign_up("{name}cy")

@@ -1,6 +1,14 @@
 // Edits to a rubric, in the JSON that a client sends.
 import json
 
+pub fn reweighting(item: Int, points: Int) -> Text {
+  json.object().put("type", "reweight").put("item", item).put("points", points).finish()
+}
+
+pub fn settling(item: Int, points: Int) -> Text {
+  json.object().put("type", "settle").put("item", item).put("points", points).finish()
+}
+
 data Half is json.Json { description: Text, points: Int }
 
 // Splits an item into halves with these values.
@@ -27,8 +35,8 @@ pub fn at_version(version: Int, change: Str) -> Text {
   "{change.trim_suffix("}")},\"version\":{version}}"
 }
 
-// One edit of each kind, which can be made in this order once three items have been added to a
-// rubric.
+// One edit of each kind, for a new rubric with five items. They leave a dispute and a split item,
+// and items 0 and 1 stay current, so that the access test can send most of them again.
 pub fn every_kind_of_edit() -> List<Text> {
   [
     `{"type":"add_item","description":"Slip","points":1}`,
@@ -36,10 +44,10 @@ pub fn every_kind_of_edit() -> List<Text> {
     `{"type":"set_cap","group":0,"cap":3}`,
     `{"type":"regroup","item":0,"group":0}`,
     `{"type":"reword","item":0,"description":"Long lines"}`,
-    `{"type":"reweight","item":0,"points":5}`,
-    `{"type":"settle","item":0,"points":1}`,
-    `{"type":"merge","items":[0,1],"description":"Both"}`,
-    halving(2),
-    undoing(12),
+    reweighting(0, 5),
+    settling(1, 1),
+    merging([2, 3]),
+    halving(4),
+    undoing(12),  // the settlement
   ]
 }
