@@ -1,236 +1,23 @@
-// These tests run the real server on a simulated network, disk and clock.
+// The tests in scenes/ use these to run the real server on a simulated network, disk and clock.
 import json
 import tasks
-import server/access_test { Customer }
-import server/request_search
-import server/scenarios {
-  Call, Reply, TestClient, anonymous, as_user, kill, power_loss, served_routes, start, wait,
-}
-import server/two_worlds
-import ./model { Model, Step, opening, students }
+import server/scenarios { as_user, Call, kill, power_loss, Reply, served_routes, start, wait }
+import ./model { Model, opening, Step, students }
+import ./state { Student }
 import ./scenes/helpers/changes {
   at_version, every_kind_of_edit, halving, merging, merging_at, reweighting, settling, undoing,
 }
 import ./scenes/helpers/course { Course, course_with_rival_items, course_with_two_items }
 import ./scenes/helpers/people { change_password, log_in, opens_account, sign_up }
-import ./scenes/helpers/replies {
-  column, expect_edited_since, expect_limit, expect_refusal, expect_same_answer,
-}
-import ./state { Student }
+import ./scenes/helpers/replies { column, expect_edited_since, expect_refusal, expect_same_answer }
 
-fn with_server(scene: fn()) { scenarios.run(main, scene) }
+pub fn with_server(scene: fn()) { scenarios.run(main, scene) }
 
-type Stop = killed | lost_power
+pub type Stop = killed | lost_power
 
-fn restart(stop: Stop = :killed) {
+pub fn restart(stop: Stop = :killed) {
   if stop is :killed { kill() } else { power_loss() }
   start([])
-}
-
-test "anyone who is signed in can create an assignment" with scenarios {
-  with_server(() => {
-    expect anonymous().post("/assignments", `{"title":"Lists","maximum":20}`).status() == 401
-
-    ines = sign_up("ines")
-    expect ines.post("/assignments", `{"title":" ","maximum":20}`).status() == 400
-    expect ines.post("/assignments", `{"title":"Lists","maximum":20}`).text_at("your_role")
-      == "instructor"
-    expect ines.get("/assignments").text_at("results.0.title") == "Lists"
-  })
-}
-
-test "the instructor chooses the graders" with scenarios {
-  with_server(() => {
-    course = Course()
-    Course { path, ines, ann, .. } = course
-    expect ann.get(path).text_at("your_role") == "grader"
-    expect ann.get(path).json_at("staff.2") == `{"name":"ines","role":"instructor"}`
-    expect ann.delete("{path}/graders/bo").status() == 403
-
-    expect course.add_grader("nobody").status() == 400
-    for name in ["ann", "INES"] {
-      expect_refusal(course.add_grader(name), 409, "already_on_staff")
-    }
-
-    expect_refusal(ines.delete("{path}/graders/ines"), 409, "not_a_grader")
-
-    expect ines.delete("{path}/graders/ann").status() == 204
-    expect ann.get(path).status() == 404
-    expect ann.get("/assignments").int_at("results.size") == 0
-  })
-}
-
-test "nobody joins under an email address, which no instructor could add as a grader"
-    with scenarios {
-  with_server(() => {
-    form = "name=cy@example.edu&password=a+long+password"
-    expect anonymous().post("/join", form, :form).status() == 400
-    expect anonymous().post("/login", form, :form).status() == 401
-  })
-}
-
-test "whoever can join can be made a grader, and removed again" (rest: Text) with scenarios {
-  name = "cy{rest}{each("", "@", "@example.edu")}"
-  with_server(() => {
-    course = Course()
-    login = json.object().put("name", name).put("password", "a long password").finish()
-    joined = anonymous().post("/join", login)
-    if joined.status() != 200 {
-      expect joined.text_at("error") == "bad_name"
-      return
-    }
-
-    newcomer = as_user("newcomer").with_login(joined)
-    expect course.add_grader(name).status() == 201
-    expect newcomer.get(course.path).text_at("your_role") == "grader"
-    expect course.ines.delete("{course.path}/graders/{name.percent_encode()}").status() == 204
-    expect newcomer.get(course.path).status() == 404
-  })
-}
-
-test "changing a password ends the account's earlier sessions, and keeps its roles" with scenarios {
-  with_server(() => {
-    Course { path, ines, ann, .. } = Course()
-    (leaked, new) = ("ines password", "another long password")
-    earlier = [ines, as_user("ines").with_login(log_in("ines", leaked))]
-    expect change_password(anonymous(), leaked, new).status() == 401
-    guess = change_password(ines, "a wrong password", new)
-    expect guess.status() == 403 and guess.text_at("error") == "bad_password"
-    expect change_password(ines, leaked, "abc").status() == 400
-    for person in earlier { expect person.get(path).status() == 200 }
-
-    changed = change_password(ines, leaked, new)
-    expect changed.status() == 200
-    renewed = as_user("ines").with_login(changed, "token")
-    for restarts in [false, true] {
-      if restarts { restart() }
-
-      for person in earlier { expect person.get(path).status() == 401 }
-      expect renewed.get(path).text_at("your_role") == "instructor"
-      expect log_in("ines", leaked).status() == 401 and log_in("ines", new).status() == 200
-      expect ann.get(path).status() == 200
-    }
-  })
-}
-
-test "a new password is refused exactly if joining would refuse it" (drawn: Text) with scenarios {
-  name = "Inés Silva"
-  odd: List<Text> = [
-    "7 chars",
-    "8 chars.",
-    "password",
-    "x".repeat(4_097),
-    name,
-    " INE\u{301}S silva",
-  ]
-  for tried in [drawn] + odd {
-    with_server(() => {
-      joining = json.object().put("name", name).put("password", tried).finish()
-      due = anonymous().post("/join", joining).status()
-      current = if due == 200 { copy tried } else { "{sign_up(name).name} password" }
-      ines = as_user("ines").with_login(log_in(name, current))
-      expect change_password(ines, current, tried).status() == due
-      expect ines.get("/assignments").status() == if due == 200 { 401 } else { 200 }
-      expect log_in(name, current).status() == 200
-    })
-  }
-}
-
-test "guesses at the old password are slowed, even from several sessions" with scenarios {
-  with_server(() => {
-    sessions = [sign_up("ines"), as_user("ines").with_login(log_in("ines", "ines password"))]
-    began = Clock.monotonic()
-    for guess in 0..12 {
-      refused = change_password(sessions[guess % 2], "guess {guess}", "another long password")
-      expect refused.status() == if guess < 10 { 403 } else { 429 }
-    }
-
-    expect Clock.monotonic() - began >= 5 * 1.5s
-    wait(30s)
-    expect change_password(sessions[0], "ines password", "another long password").status() == 200
-  })
-}
-
-test "when a password is changed twice and used at once, just one change's token is left"
-    with scenarios {
-  with_server(() => {
-    ines = sign_up("ines")
-    thief = as_user("thief").with_login(log_in("ines", "ines password"))
-    (hers, theirs, login) = simulate(
-      only: [],
-      () => tasks.all(
-        () => change_password(ines, "ines password", "her new password"),
-        () => change_password(thief, "ines password", "their new password"),
-        () => log_in("ines", "ines password"),
-      ),
-    )
-
-    expect (hers.status() == 200) != (theirs.status() == 200)
-    for (change, password) in [(hers, "her new password"), (theirs, "their new password")] {
-      expect opens_account(change) == (change.status() == 200)
-      expect opens_account(log_in("ines", password)) == (change.status() == 200)
-    }
-
-    expect not opens_account(login)
-    for earlier in [ines, thief] { expect earlier.get("/assignments").status() == 401 }
-  })
-}
-
-test "whatever fails, a password and its sessions end together or not at all" with scenarios {
-  with_server(() => {
-    ines = sign_up("ines")
-    change = simulate(() => change_password(ines, "ines password", "her new password"))
-
-    is_changed = opens_account(log_in("ines", "her new password"))
-    if change.end is :status(200) { expect is_changed and opens_account(change) }
-    expect opens_account(log_in("ines", "ines password")) == not is_changed
-    expect ines.get("/assignments").status() == if is_changed { 401 } else { 200 }
-  })
-}
-
-// The access test below misses a kind of edit, since it can't repeat one that replaces its items.
-test "nobody off the staff can make any kind of edit" with scenarios {
-  with_server(() => {
-    (course, other) = (Course(), Course("other"))
-    course.add_items([2, 2, 2, 2, 2])
-    _ = course.ines.delete("{course.path}/graders/bo")
-    for made, change in every_kind_of_edit() {
-      for outsider in [course.bo, other.ines] {
-        expect course.revise(outsider, change).status() == 404
-      }
-
-      expect course.revise(course.ines, change).int_at("version") == 6 + made
-    }
-  })
-}
-
-test "an instructor has at most 100 assignments, which don't count against a grader"
-    with scenarios {
-  with_server(() => {
-    Course { ines, ann, .. } = Course()
-    new = `{"title":"Trees","maximum":20}`
-    for _ in 1..100 { expect ines.post("/assignments", new).status() == 201 }
-    expect_limit(ines.post("/assignments", new), "too_many_assignments", 100)
-    for _ in 0..100 { expect ann.post("/assignments", new).status() == 201 }
-  })
-}
-
-test "an assignment has at most 100 staff, counting its instructor" with scenarios {
-  with_server(() => {
-    course = Course()
-    for number in 3..100 {
-      expect course.add_grader(sign_up("grader{number}").name).status() == 201
-    }
-
-    last = sign_up("last")
-    expect_limit(course.add_grader("last"), "too_many_graders", 100)
-    expect last.get(course.path).status() == 404
-
-    // Another assignment has its own limit, and a removed grader makes room.
-    expect Course("other").add_grader("last").status() == 201
-    _ = course.ines.delete("{course.path}/graders/bo")
-    expect course.add_grader("last").int_at("staff.size") == 100
-  })
 }
 
 test "graders revise one rubric" with scenarios {
@@ -1547,85 +1334,4 @@ test "the server's scores, flags and history agree with the plain model" (steps:
       }
     }
   })
-}
-
-test "nobody off the staff can tell what's been done in an assignment" with scenarios {
-  set_time_limit(5m)
-
-  secret = each("marking", "edit")
-  two_worlds.run(with_server, worlds => {
-    (course, other) = (Course(), Course("other"))
-    course.add_items([2, 3])
-    other.add_items([2, 3])
-    expect course.ines.delete("{course.path}/graders/bo").status() == 204
-    _ = course.mark(course.ann, "tia", [0])
-    _ = worlds.secretly(owner: course.ines, outsiders: [course.bo, other.ines, anonymous()], () => {
-      if secret == "edit" {
-        course.revise(course.ann, halving(0))
-      } else {
-        course.mark(course.ann, "sam", [1])
-      }
-    })
-
-    for outsider in [course.bo, other.ines] {
-      _ = change_password(outsider, "a wrong password", "another long password")
-    }
-
-    worlds.also_get(["{course.path}/submissions/sam", "{other.path}/submissions/sam/history"])
-  })
-}
-
-test "nobody off the staff can tell that an assignment exists" with scenarios {
-  set_time_limit(5m)
-
-  two_worlds.run(with_server, worlds => {
-    (ines, eve) = (sign_up("ines"), sign_up("eve"))
-    created = worlds.secretly(
-      owner: ines,
-      outsiders: [eve, anonymous()],
-      () => ines.post("/assignments", `{"title":"Lists","maximum":20}`),
-    )
-    _ = change_password(eve, "a wrong password", "another long password")
-    worlds.also_get(["/assignments/{created.text_at("id")}"])
-  })
-}
-
-// The next two tests find each route by themselves. If one can't make a request work, send that
-// route one here.
-fn set_up_customer(name: Str) -> Customer {
-  course = Course(name)
-  Course { path, ines, ann, bo } = course
-  course.add_items([2, 3, 4, 4, 4])
-  expect course.mark(ann, "{name}sam", [0, 2, 3, 4]).status() == 200
-  for change in every_kind_of_edit() { expect course.revise(ines, change).status() == 201 }
-
-  // This ends its caller's sessions, so it's sent by someone who isn't needed again.
-  spare = sign_up("{name}cy")
-  expect change_password(spare, "{name}cy password", "{name}cy's new password").status() == 200
-
-  Customer {
-    people: [ines, ann],
-    refused: [
-      (ann, "POST DELETE /assignments/:id/graders/*"),
-      (ann, "GET /assignments/:id/edits/:version/*"),
-      (ann, "GET /assignments/:id/submissions/:student*/history"),
-    ],
-    leavers: [(bo, ines.new_request("DELETE", "{path}/graders/{bo.name}", ""))],
-  }
-}
-
-test "each route keeps assignments apart" with scenarios {
-  set_time_limit(5m)
-
-  access_test.run(with_server, set_up_customer, [
-    // An instructor may name any account as a grader, since people grade for several courses.
-    :shared_input("POST /assignments/:id/graders", "name"),
-
-    // Each rubric numbers its own groups from 0, so two rubrics have the same ids.
-    :shared_input("POST /assignments/:id/edits", "group"),
-  ])
-}
-
-test "no sequence of requests breaks a rule" (seed: request_search.Seed) with scenarios {
-  request_search.run(with_server, seed, set_up_customer)
 }
