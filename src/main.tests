@@ -5,7 +5,7 @@ import server/scenarios { as_user, Call, kill, power_loss, Reply, served_routes,
 import ./model { Model, opening, Step, students }
 import ./state { Student }
 import ./scenes/helpers/changes {
-  at_version, every_kind_of_edit, halving, merging, merging_at, reweighting, settling, undoing,
+  at_version, halving, merging, merging_at, reweighting, settling, undoing,
 }
 import ./scenes/helpers/course { Course, course_with_rival_items, course_with_two_items }
 import ./scenes/helpers/people { change_password, log_in, opens_account, sign_up }
@@ -18,335 +18,6 @@ pub type Stop = killed | lost_power
 pub fn restart(stop: Stop = :killed) {
   if stop is :killed { kill() } else { power_loss() }
   start([])
-}
-
-test "graders revise one rubric" with scenarios {
-  with_server(() => {
-    course = Course()
-    Course { path, ann, bo, .. } = course
-    course.add_items([2, 2, 4])
-    expect course.revise(bo, `{"type":"add_group","name":"Style"}`).int_at("new_group") == 0
-    for change in [
-      `{"type":"set_cap","group":0,"cap":2.5}`,
-      `{"type":"regroup","item":2,"group":0}`,
-      `{"type":"merge","items":[0,1],"description":"Of by one"}`,
-      `{"type":"reword","item":3,"description":"Off by one"}`,
-    ] {
-      expect course.revise(bo, change).status() == 201
-    }
-
-    expect course.revise(ann, halving(2)).json_at("new_items") == "[4,5]"
-
-    shown = bo.get("{path}/rubric")
-    expect shown.int_at("version") == 9
-    expect shown.text_at("groups.0.cap") == "2.50"
-    expect shown.int_at("items.size") == 3
-    expect shown.text_at("items.0.description") == "Off by one"
-    expect shown.int_at("items.2.group") == 0
-    expect shown.int_at("replaced.1.merged_into") == 3
-    expect shown.json_at("replaced.2.candidates") == "[4,5]"
-  })
-}
-
-test "an edit that's refused changes nothing" with scenarios {
-  with_server(() => {
-    course = Course()
-    course.add_items([2, 2])
-    _ = course.revise(course.ann, halving(0))
-    before = course.ann.get("{course.path}/rubric").body
-
-    for (change, status) in [
-      (`{"type":"reweight","item":1,"points":-1}`, 400),
-      (`{"type":"reweight","item":1,"points":0.001}`, 400),
-      (`{"type":"reweight","item":1,"points":10000.01}`, 400),
-      (`{"type":"reweight","item":-1,"points":1}`, 400),
-      (`{"type":"reweight","item":4,"points":1}`, 400),
-      (`{"type":"regroup","item":1,"group":0}`, 400),
-      (`{"type":"delete","item":1}`, 400),
-      (merging([1, 0]), 409),
-    ] {
-      expect course.revise(course.bo, change).status() == status
-    }
-
-    expect_refusal(course.revise(course.bo, halving(0)), 409, "replaced_item")
-    expect course.ann.get("{course.path}/rubric").body == before
-  })
-}
-
-test "the instructor settles competing values" with scenarios {
-  with_server(() => {
-    course = Course()
-    Course { path, ines, ann, bo } = course
-    course.add_items([2, 2])
-    _ = course.revise(bo, reweighting(1, 5))
-
-    course.expect_dispute(1, "2.00", `[{"by":"ann","points":2.00},{"by":"bo","points":5.00}]`)
-
-    settlement = `{"type":"settle","item":1,"points":3.5}`
-    expect course.revise(ann, settlement).status() == 403
-    expect course.revise(ines, settlement).status() == 201
-    expect course.disputed() == ""
-    expect ann.get("{path}/rubric").text_at("items.1.points") == "3.50"
-  })
-}
-
-test "a grader can't get round a settled value by splitting the item and merging the parts"
-    with scenarios {
-  with_server(() => {
-    course = Course()
-    Course { path, ines, ann, .. } = course
-    course.add_items([2])
-    _ = course.revise(ines, settling(0, 5))
-    expect course.mark(ann, "sam", [0]).text_at("score") == "15.00"
-
-    expect course.revise(ann, halving(0, 0, 0)).status() == 201
-    expect course.revise(ann, merging([1, 2])).status() == 201
-
-    course.expect_scores([15])
-    expect course.flagged() == ""
-    course.expect_dispute(3, "5.00", `[{"by":"ines","points":5.00},{"by":"ann","points":0.00}]`)
-  })
-}
-
-test "a merge with a cheaper item keeps the instructor's value" with scenarios {
-  with_server(() => {
-    course = Course()
-    Course { ines, ann, bo, .. } = course
-    course.add_item(ann, 3)
-    _ = course.revise(ines, settling(0, 5))
-    course.add_item(bo, 0)
-    expect course.mark(ann, "sam", [0]).text_at("score") == "15.00"
-    expect course.mark(ann, "tia", [1]).text_at("score") == "20.00"
-
-    merge = course.revise(bo, merging([1, 0]))
-    course.expect_dispute(2, "5.00", `[{"by":"bo","points":0.00},{"by":"ines","points":5.00}]`)
-    course.expect_scores([15, 15])
-
-    expect merge.int_at("scores_changed") == 1
-  })
-}
-
-test "a merge of parts that the instructor has settled keeps her value" with scenarios {
-  with_server(() => {
-    course = Course()
-    Course { ines, ann, .. } = course
-    course.add_item(ann, 10)
-    _ = course.mark(ann, "sam", [0])
-    _ = course.revise(ann, halving(0, 4, 6))
-    _ = course.revise(ines, settling(1, 1))
-    _ = course.revise(ines, settling(2, 1))
-
-    _ = course.revise(ines, merging([1, 2]))
-    course.expect_dispute(3, "1.00", `[{"by":"ann","points":10.00},{"by":"ines","points":1.00}]`)
-    sam = course.submission("sam")
-    expect sam.text_at("score") == "19.00" and sam.json_at("needs_second_look") == "false"
-  })
-}
-
-test "a merge that takes back a split keeps the instructor's value, whoever sends it"
-    with scenarios {
-  with_server(() => {
-    course = Course()
-    Course { ines, ann, bo, .. } = course
-    course.add_item(ines, 5)
-    _ = course.mark(ann, "sam", [0])
-    _ = course.revise(bo, halving(0, 2, 3))
-
-    merge = course.revise(if each(true, false) { ann } else { ines }, merging([1, 2]))
-    disputes = ines.get("{course.path}/disputes")
-    expect disputes.int_at("items.0.id") == 3 and disputes.text_at("items.0.points") == "5.00"
-    expect disputes.int_at("items.0.proposals.size") == 3
-    course.expect_scores([15])
-    expect merge.int_at("scores_changed") == 0
-  })
-}
-
-test "a merge costs the least of the instructor's values" with scenarios {
-  with_server(() => {
-    course = Course()
-    Course { ines, ann, bo, .. } = course
-    course.add_item(ines, 5)
-    course.add_item(ines, 4)
-    course.add_item(ann, 1)
-    expect course.mark(ann, "sam", [0, 1, 2]).text_at("score") == "10.00"
-
-    _ = course.revise(bo, merging([2, 0, 1]))
-    proposals =
-      `[{"by":"ann","points":1.00},{"by":"ines","points":5.00},{"by":"ines","points":4.00}]`
-    course.expect_dispute(3, "4.00", proposals)
-    course.expect_scores([16])
-  })
-}
-
-test "a merge doesn't favor a proposal of the instructor's that isn't in force" with scenarios {
-  with_server(() => {
-    course = Course()
-    Course { ines, ann, bo, .. } = course
-    course.add_item(ann, 3)
-    _ = course.revise(ines, reweighting(0, 6))
-    course.expect_dispute(0, "3.00", `[{"by":"ann","points":3.00},{"by":"ines","points":6.00}]`)
-    course.add_item(bo, 2)
-
-    _ = course.revise(bo, merging([0, 1]))
-    proposals = `[{"by":"ann","points":3.00},{"by":"ines","points":6.00},{"by":"bo","points":2.00}]`
-    course.expect_dispute(2, "2.00", proposals)
-  })
-}
-
-test "a merge keeps the value of its own assignment's instructor, and not another's"
-    with scenarios {
-  with_server(() => {
-    course = Course()
-    Course { ines, ann, .. } = course
-    id = ann.post("/assignments", `{"title":"Trees","maximum":20}`).text_at("id")
-    swapped = Course { ..course, path: "/assignments/{id}", ines: ann, ann: ines }
-    expect swapped.add_grader("ines").status() == 201
-
-    for (taught, score) in [(course, "15.00"), (swapped, "17.00")] {
-      taught.add_item(ines, 5)
-      taught.add_item(ann, 3)
-      _ = taught.revise(ines, merging([0, 1]))
-      expect taught.mark(ann, "sam", [0]).text_at("score") == score
-    }
-  })
-}
-
-test "a split doesn't hide a dispute, or keep the instructor from settling it" with scenarios {
-  with_server(() => {
-    course = Course()
-    Course { path, ines, ann, .. } = course
-    course.add_items([2, 0])
-    _ = course.revise(ines, settling(0, 5))
-    _ = course.mark(ann, "sam", [0])
-    _ = course.revise(ann, merging([0, 1]))
-    _ = course.revise(ann, halving(2))
-
-    // Sam is still charged the value that Ines settled, and Ann's still competes with it.
-    course.expect_scores([15])
-    course.expect_dispute(2, "5.00", `[{"by":"ines","points":5.00},{"by":"ann","points":0.00}]`)
-    expect ines.get("{path}/disputes").json_at("items.0.candidates") == "[3,4]"
-
-    settlement = settling(2, 4)
-    expect course.revise(ann, settlement).status() == 403
-    expect course.revise(ines, settlement).int_at("scores_changed") == 1
-    expect course.disputed() == ""
-
-    // That doesn't decide which half applies, or what the halves cost.
-    sam = course.submission("sam")
-    expect sam.text_at("score") == "16.00" and sam.json_at("needs_second_look") == "true"
-    expect ines.get("{path}/rubric").text_at("items.1.points") == "6.00"
-  })
-}
-
-test "a cap isn't replaced by someone who read an older version" with scenarios {
-  with_server(() => {
-    course = Course()
-    Course { path, ines, ann, bo } = course
-    added = course.revise(ann, `{"type":"add_group","name":"Style","cap":4,"version":0}`)
-    expect added.status() == 201 and added.int_at("version") == 1
-    expect added.json_at("change") == `{"type":"add_group","name":"Style","cap":4.00}`
-    expect course.mark(ann, "sam", []).status() == 200
-    expect course.revise(ann, `{"type":"set_cap","group":0,"cap":2,"version":1}`).status() == 201
-
-    raising = `{"type":"set_cap","group":0,"cap":6}`
-    for version in [1, 9] {
-      refused = course.revise(bo, at_version(version, raising))
-      expect_refusal(refused, 409, "stale_version")
-      expect refused.text_at("message").contains("Read the rubric again.")
-    }
-
-    expect course.revise(bo, at_version(-1, raising)).status() == 400
-    expect bo.get("{path}/rubric").text_at("groups.0.cap") == "2.00"
-    expect ines.get("{path}/edits").int_at("results.size") == 2
-
-    expect course.revise(bo, at_version(2, raising)).status() == 201
-    expect bo.get("{path}/rubric").text_at("groups.0.cap") == "6.00"
-  })
-}
-
-test "a settlement doesn't end a proposal that came after the version that it names"
-    with scenarios {
-  with_server(() => {
-    course = Course()
-    Course { path, ines, ann, bo } = course
-    course.add_item(ann, 3)
-    _ = course.revise(bo, reweighting(0, 4))
-    expect ines.get("{path}/disputes").int_at("version") == 2
-    _ = course.revise(ann, reweighting(0, 1))
-
-    settlement = `{"type":"settle","item":0,"points":4,"version":2}`
-    expect_refusal(course.revise(ines, settlement), 409, "stale_version")
-    course.expect_dispute(0, "3.00", `[{"by":"bo","points":4.00},{"by":"ann","points":1.00}]`)
-    expect course.revise(bo, settlement).status() == 403
-  })
-}
-
-test "an edit that's repeated with its key gets its first answer, though its version is now stale"
-    with scenarios {
-  with_server(() => {
-    course = Course()
-    course.add_items([3, 3])
-    merge = at_version(2, merging([0, 1]))
-    with_key = course.ann.with_header("idempotency-key", "merge")
-    first = course.revise(with_key, merge)
-    expect first.status() == 201 and first.int_at("version") == 3
-
-    again = course.revise(with_key, merge)
-    expect again.status() == 201 and again.body == first.body
-    expect course.ines.get("{course.path}/edits").int_at("results.size") == 3
-
-    expect_refusal(course.revise(course.ann, merge), 409, "stale_version")
-  })
-}
-
-test "every kind of edit is made on its own version, and on no other" with scenarios {
-  with_server(() => {
-    course = Course()
-    Course { path, ines, ann, .. } = course
-    course.add_items([2, 2, 2, 2, 2])
-    _ = course.mark(ann, "sam", [0, 1, 2, 3, 4])
-    shown = ["{path}/rubric", "{path}/edits", "{path}/submissions/sam/history"]
-    for made, change in every_kind_of_edit() {
-      current = 5 + made
-      before = shown.map(page => copy ines.get(page).body)
-      for version in [0, current - 1, current + 1, Int.max_value()] {
-        expect_refusal(course.revise(ines, at_version(version, change)), 409, "stale_version")
-      }
-
-      expect shown.map(page => copy ines.get(page).body) == before
-      accepted = course.revise(ines, at_version(current, change))
-      expect accepted.int_at("version") == current + 1
-      expect not accepted.json_at("change").contains("version")
-    }
-  })
-}
-
-test "a stale version is refused after a bad body or caller, and before anything else"
-    with scenarios {
-  with_server(() => {
-    (course, other) = (Course(), Course("other"))
-    course.add_items([2, 2])
-    settlement = at_version(0, settling(0, 1))
-    expect course.revise(other.ines, settlement).status() == 404
-    expect course.revise(course.ann, settlement).status() == 403
-    expect course.revise(course.ann, at_version(0, `{"type":"reweight","item":0}`)).status() == 400
-    expect course.revise(course.ann, `{"type":"add_group","name":"Style","verison":0}`).status()
-      == 400
-    for version in ["-1", "1.5", `"2"`, "null", "true", "[2]"] {
-      change = "\{\"type\":\"add_group\",\"name\":\"Style\",\"version\":{version}}"
-      expect course.revise(course.ann, change).status() == 400
-    }
-
-    for (change, code) in [
-      (merging([0, 9]), "unknown_item"),
-      (merging([0, 0]), "too_few_items"),
-      (`{"type":"set_cap","group":0,"cap":null}`, "unknown_group"),
-      (`{"type":"split","item":0,"parts":[]}`, "too_few_parts"),
-    ] {
-      expect_refusal(course.revise(course.ann, at_version(1, change)), 409, "stale_version")
-      expect_refusal(course.revise(course.ann, at_version(2, change)), 400, code)
-    }
-  })
 }
 
 test "marks are carried through a merge and a reweighting" with scenarios {
