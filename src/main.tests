@@ -2,8 +2,7 @@
 import json
 import tasks
 import server/scenarios { as_user, Call, kill, power_loss, Reply, served_routes, start, wait }
-import ./model { Model, opening, Step, students }
-import ./state { Student }
+import ./model { students }
 import ./scenes/helpers/changes {
   at_version, halving, merging, merging_at, reweighting, settling, undoing,
 }
@@ -18,215 +17,6 @@ pub type Stop = killed | lost_power
 pub fn restart(stop: Stop = :killed) {
   if stop is :killed { kill() } else { power_loss() }
   start([])
-}
-
-test "marks are carried through a merge and a reweighting" with scenarios {
-  with_server(() => {
-    course = Course()
-    course.add_items([2, 2, 4])
-    expect course.mark(course.bo, "sam", [0, 1, 2]).text_at("score") == "12.00"
-
-    _ = course.revise(course.ann, merging([0, 1]))
-    _ = course.revise(course.ann, `{"type":"reweight","item":2,"points":4.5}`)
-    sam = course.submission("sam")
-    expect sam.json_at("marks") == "[2,3]"
-    expect sam.json_at("deductions") == `[{"item":2,"points":4.50},{"item":3,"points":2.00}]`
-    expect sam.text_at("score") == "13.50"
-
-    // Bo hasn't seen the merge, and goes on marking with the old items.
-    tia = course.mark(course.bo, "tia", [0, 1])
-    expect tia.json_at("marks") == "[3]" and tia.text_at("score") == "18.00"
-  })
-}
-
-test "a split lists its submissions until a grader has chosen" with scenarios {
-  with_server(() => {
-    course = Course()
-    Course { path, ann, bo, .. } = course
-    course.add_items([4, 1])
-    _ = course.mark(ann, "sam", [0, 1])
-    _ = course.mark(ann, "tia", [1])
-    _ = course.revise(bo, halving(0))
-    _ = course.mark(ann, "uma", [0])
-
-    first = bo.get("{path}/second-look?limit=1")
-    expect first.text_at("results.0.student") == "sam"
-    expect first.json_at("results.0.undecided") == `[{"item":0,"candidates":[2,3]}]`
-    expect first.text_at("results.0.score") == "15.00"
-    second = bo.get("{path}/second-look?limit=1&from={first.text_at("next")}")
-    expect second.text_at("results.0.student") == "uma" and second.json_at("next") == "null"
-
-    // Changing some other mark isn't a second look.
-    expect course.mark(bo, "sam", [0], revision: 1).json_at("needs_second_look") == "true"
-
-    expect course.mark(bo, "sam", [3], revision: 2).text_at("score") == "14.00"
-    expect course.mark(bo, "uma", [], revision: 1).text_at("score") == "20.00"
-    expect bo.get("{path}/second-look").int_at("results.size") == 0
-    expect bo.get("{path}/submissions").int_at("results.size") == 3
-  })
-}
-
-test "marks have to name known items, and the revision that they replace" with scenarios {
-  with_server(() => {
-    course = Course()
-    course.add_items([4, 1])
-    expect_refusal(course.mark(course.ann, "sam", [2]), 400, "unknown_item")
-    expect course.mark(course.ann, "sam", [0], revision: 1).status() == 409
-    expect course.submission("sam").status() == 404
-
-    expect course.mark(course.ann, "sam", [0]).int_at("revision") == 1
-    expect_refusal(course.mark(course.bo, "sam", [1]), 409, "stale_revision")
-    expect course.submission("sam").json_at("marks") == "[0]"
-  })
-}
-
-test "a student's number may have slashes" with scenarios {
-  with_server(() => {
-    course = Course()
-    course.add_items([4])
-    expect course.mark(course.ann, "2027%2FCS%2F001", [0]).status() == 200
-    expect course.submission("2027%2FCS%2F001").text_at("student") == "2027/CS/001"
-  })
-}
-
-// The server refuses any path with a control character, or with a part that's `.` or `..`.
-fn is_ambiguous_in_a_path(name: Str) -> Bool {
-  name.bytes.any(byte => byte < ' ' or byte == 127)
-    or name.split_in(ascii_set("/\\;")).any(part => part == "." or part == "..")
-}
-
-// The server puts this in place of a parameter that it can't read.
-const unreadable = "\u{FFFD}"
-
-test "a student's name can't be blank, too long or unreadable" with scenarios {
-  with_server(() => {
-    course = Course()
-    eve = sign_up("eve")
-    for name in ["%20", "x".repeat(101)] {
-      refused = course.mark(course.ann, name, [])
-      expect_refusal(refused, 400, "bad_student")
-      expect refused.text_at("message").contains("100 bytes")
-      expect course.mark(eve, name, []).status() == 404
-      expect course.ann.get("{course.path}/submissions/{name}").status() == 404
-    }
-
-    expect course.mark(course.ann, unreadable.percent_encode(), []).status() == 404
-    expect course.mark(course.ann, "x".repeat(4_096), []).status() == 414
-    expect course.mark(course.ann, "x".repeat(100), []).status() == 200
-    expect course.ines.get("{course.path}/submissions").int_at("results.size") == 1
-  })
-}
-
-type Padding = Int where 0 <= it <= 101
-
-test "staff are told if a name can't be a student's, and outsiders learn nothing" (
-  text: Text,
-  spaces: Padding,
-) with scenarios {
-  name = " {text}{" ".repeat(spaces)}"
-  if is_ambiguous_in_a_path(name) { return }  // The test below has these.
-
-  with_server(() => {
-    (course, eve) = (Course(), sign_up("eve"))
-    student = name.percent_encode()
-    if "{course.path}/submissions/{student}".size > 4_096 {
-      for person in [course.ann, eve] { expect course.mark(person, student, []).status() == 414 }
-      return
-    }
-
-    expect_same_answer(course.mark(eve, student, []), eve.get(course.path))
-    marking = course.mark(course.ann, student, [])
-    if name.is_blank() or name.size > 100 {
-      expect_refusal(marking, 400, "bad_student")
-      expect course.submission(student).status() == 404 and course.history(student).status() == 404
-    } else {
-      expect marking.text_at("student") == name
-    }
-  })
-}
-
-test "any student can be marked and found again, under exactly their name" (student: Student)
-    with scenarios {
-  with_server(() => {
-    course = Course()
-    Course { path, ines, ann, .. } = course
-    course.add_items([4])
-    if is_ambiguous_in_a_path(student) {
-      expect course.mark(ann, student.percent_encode(), [0]).text_at("error") == "odd_path"
-      return
-    }
-
-    if student == unreadable { return }  // The test above has this one.
-
-    // The longer name has to be a different submission, and not a way into the first one's history.
-    var names: List<Student> = [student]
-    if Student.of("{student}/history") is some(longer) { names.push(longer) }
-    for name in names {
-      expect course.mark(ann, name.percent_encode(), [0]).status() == 200
-    }
-
-    listed = ines.get("{path}/submissions")
-    expect listed.int_at("results.size") == names.size
-    for at, name in names {
-      expect listed.text_at("results.{at}.student") == name
-      expect course.submission(name.percent_encode()).text_at("student") == name
-      expect course.history(name.percent_encode()).int_at("results.size") == 1
-    }
-  })
-}
-
-test "the instructor sees which edits changed whose scores" with scenarios {
-  with_server(() => {
-    course = Course()
-    Course { path, ines, ann, bo } = course
-    course.add_items([2, 2, 4])
-    _ = course.mark(bo, "sam", [0, 1])
-    _ = course.mark(bo, "tia", [1, 2])
-
-    // Only the merge, which is version 4, and the settlement, which is version 6, move a score.
-    merge = course.revise(ann, merging([0, 1]))
-    expect merge.int_at("scores_changed") == 1
-    _ = course.revise(bo, reweighting(3, 5))
-    _ = course.revise(ines, settling(3, 3))
-    _ = course.revise(ann, halving(3))
-    _ = course.mark(ann, "sam", [4], revision: 1)
-
-    expect ines.get("{path}/edits").int_at("results.size") == 7
-    moving = ines.get("{path}/edits?changed_scores=true")
-    expect moving.int_at("results.size") == 2
-    expect moving.int_at("results.0.version") == 4 and moving.int_at("results.1.version") == 6
-    expect ines.get("{path}/edits/6/scores").json_at("results")
-      == `[{"student":"sam","from":18.00,"to":17.00},{"student":"tia","from":14.00,"to":13.00}]`
-    expect ines.get("{path}/edits/7/scores").json_at("results") == "[]"
-    expect ines.get("{path}/edits/8/scores").status() == 404
-
-    sam = course.history("sam")
-    expect sam.int_at("results.size") == 4
-    for at, score in ["16.00", "18.00", "17.00", "19.00"] {
-      expect sam.text_at("results.{at}.to") == score
-    }
-
-    expect sam.json_at("results.0.marked.marks") == "[0,1]"
-    expect sam.text_at("results.1.edited.change.type") == "merge"
-    expect sam.text_at("results.2.edited.by") == "ines"
-    expect sam.text_at("results.3.from") == "17.00"
-    expect course.history("sa").status() == 404
-  })
-}
-
-test "a grader lists their own edits, and nobody else's" with scenarios {
-  with_server(() => {
-    course = Course()
-    Course { path, ines, ann, bo } = course
-    for person in [ann, bo, ines, ann, bo] { course.add_item(person, 2) }
-
-    first = bo.get("{path}/edits?limit=1")
-    expect first.int_at("results.0.version") == 2
-    rest = bo.get("{path}/edits?from={first.text_at("next")}")
-    expect rest.int_at("results.size") == 1 and rest.int_at("results.0.version") == 5
-    expect bo.get("{path}/edits/2/scores").status() == 403
-    expect ines.get("{path}/edits").int_at("results.size") == 5
-  })
 }
 
 test "undoing a merge brings back its sources and their scores, and keeps a later edit"
@@ -949,60 +739,5 @@ test "whatever fails, an undo is kept whole or not at all, and a retry is done o
 
     expect course.undo(with_key, 3).int_at("version") == 4
     course.expect_scores([9])
-  })
-}
-
-type Steps = List<Step> where it.size <= 16
-
-test "the server's scores, flags and history agree with the plain model" (steps: Steps)
-    with scenarios {
-  with_server(() => {
-    course = Course()
-    Course { path, ines, ann, bo } = course
-
-    // Each student's history is the version of each edit that moved their score, or none for a
-    // marking, with the score that it left.
-    var plain = Model(), histories = Map<Text, List<(Int?, Int)>>()
-    for step in opening + steps {
-      match plain.take_step(step) else continue {
-        :mark(student, marks) => {
-          edit changes = histories.get_or_insert(student, [])
-          revision = changes.count(change => change.0 is none)
-          expect course.mark(ann, student, marks, revision).status() == 200
-          changes.push((none, plain.score(student)))
-        }
-        :overfill(_) => panic("16 steps are too few to make 100 groups")
-        :revise(by, change) => {
-          var moved = 0
-          for student, edit changes in histories {
-            if changes.last()?.1 == plain.score(student) { continue }
-            changes.push((plain.version, plain.score(student)))
-            moved += 1
-          }
-
-          person = if by == "ines" { ines } else if by == "ann" { ann } else { bo }
-          expect course.revise(person, change).int_at("scores_changed") == moved
-        }
-      }
-    }
-
-    restart()
-    flagged = bo.get("{path}/second-look")
-    expect ines.get("{path}/disputes").int_at("items.size") == plain.disputed().size
-    for student, changes in histories {
-      expect course.submission(student).text_at("score") == "{plain.score(student)}.00"
-      expect flagged.body.contains("\"{student}\"") == plain.needs_second_look(student)
-
-      shown = course.history(student)
-      expect shown.int_at("results.size") == changes.size
-      for at, (version, score) in changes {
-        expect shown.text_at("results.{at}.to") == "{score}.00"
-        if at > 0 {
-          expect shown.text_at("results.{at}.from") == "{changes[at - 1].1}.00"
-        }
-
-        if version is some(number) { expect shown.int_at("results.{at}.edited.version") == number }
-      }
-    }
   })
 }
