@@ -1,7 +1,21 @@
 import json
-import ./model { Model, Person, Step, opening, students, tangled_steps }
+import ./model { Model, Person, Step, opening, tangled_steps }
 
 type Steps = List<Step> where it.size <= 200
+
+const undo: Edit = :undo(Undoing { target: 1 })
+
+fn Rubric.revised(self, by: Str, change: Str) -> Rubric {
+  json.decode<Edit>(change).applied_to(self, by, "ines")
+}
+
+fn Rubric.proposals_by_other_than(self, person: Str) -> Set<(Text, Int)> {
+  standing =
+    @items.filter(item => item.fate is not :merged(_)).flat_map(item => copy item.price.proposals)
+  Set.of(
+    standing.filter(value => value.by != person).map(value => (copy value.by, value.points.units))
+  )
+}
 
 fn meanings(real: Rubric, mark: ItemId) -> List<Int> {
   id = real.translate(mark)
@@ -9,43 +23,65 @@ fn meanings(real: Rubric, mark: ItemId) -> List<Int> {
   split.candidates.map(candidate => Int(candidate))
 }
 
-// Each edit's reversal, in the order that they were made.
-type Reversals { all: List<Reversal?> = [] }
+// The plain model and a real rubric, which take the same steps.
+type Replay {
+  plain: Model = Model(),
+  real: Rubric,
+  marks: Map<Text, List<ItemId>> = Map(),  // by student
+  reversals: List<Reversal?> = [],         // in the order that their edits were made
+}
 
-fn Reversals.apply(edit self, before: Rubric, by: Str, sent: Str) -> Rubric {
-  change = json.decode<Edit>(sent)
-  undone = if change is :undo(new) { copy @all[new.target - 1] } else { none }
-  after = change.applied_to(before, by, "ines", undone)
-  @all.push(change.reversal(before))
-  after
+data MadeEdit { by: Text, change: Edit, before: Rubric, after: Rubric }
+
+// Returns the edit that the step made, if it made one.
+fn Replay.take_step(edit self, step: Step) -> MadeEdit? {
+  match try @plain.take_step(step) {
+    :revise(by, sent) => return @revise(by, json.decode<Edit>(sent))
+    :overfill(sent) => expect @real.revised("ann", sent) fails :too_many_groups
+    :mark(student, marks) => @marks[student] = marks.map(id => ItemId(id))
+  }
+
+  none
+}
+
+fn Replay.revise(edit self, by: Str, change: Edit) -> MadeEdit {
+  before = @real
+  undone = if change is :undo(new) { copy @reversals[new.target - 1] } else { none }
+  @real = change.applied_to(before, by, "ines", undone)
+  @reversals.push(change.reversal(before))
+  MadeEdit { by, change, before, after: @real }
+}
+
+fn Replay.expect_agreement(self) {
+  Replay { plain, real, .. } = self
+  for student, marks in @marks {
+    assessment = real.assess(marks)
+    expect assessment.score.units == plain.score(student) * 100
+    expect assessment.needs_second_look() == plain.needs_second_look(student)
+    expect assessment.carried.map(id => Int(id)) == plain.carried(student)
+  }
+
+  expect real.disputed().map(id => Int(id)) == plain.disputed()
+  for id, item in real.items {
+    expect item.price.points.units == plain.points(id) * 100
+    expect item.price.proposals.map(each => (each.by, each.points.units / 100)).sorted()
+      == plain.proposals(id)
+    expect item.group.map(group => Int(group)) == plain.group(id)
+    expect meanings(real, id) == plain.meanings(id)
+  }
 }
 
 fn compare_with_model(steps: List<Step>) {
-  var plain = Model(), real = Rubric(20), given = Map<Text, List<ItemId>>(), past = Reversals {}
+  var replay = Replay { real: Rubric(20) }
   for step in opening + steps {
-    match plain.take_step(step) else continue {
-      :revise(by, change) => real = past.apply(real, by, change)
-      :overfill(change) =>
-        expect json.decode<Edit>(change).applied_to(real, "ann", "ines") fails :too_many_groups
-      :mark(student, marks) => given[student] = marks.map(id => ItemId(id))
-    }
-
-    for student, marks in given {
-      assessment = real.assess(marks)
-      expect assessment.score.units == plain.score(student) * 100
-      expect assessment.needs_second_look() == plain.needs_second_look(student)
-      expect assessment.carried.map(id => Int(id)) == plain.carried(student)
-    }
-
-    expect real.disputed().map(id => Int(id)) == plain.disputed()
-    for id, item in real.items {
-      expect item.price.points.units == plain.points(id) * 100
-      expect item.price.proposals.map(each => (each.by, each.points.units / 100)).sorted()
-        == plain.proposals(id)
-      expect item.group.map(group => Int(group)) == plain.group(id)
-      expect meanings(real, id) == plain.meanings(id)
-    }
+    _ = replay.take_step(step)
+    replay.expect_agreement()
   }
+}
+
+fn edits_made_by(steps: List<Step>, maximum: Points = 20) -> List<MadeEdit> {
+  var replay = Replay { real: Rubric(maximum) }
+  (opening + steps).filter_map(step => replay.take_step(step))
 }
 
 test "a rubric agrees with the plain model" (steps: Steps) { compare_with_model(steps) }
@@ -84,26 +120,14 @@ test "they agree when there are too many groups" {
 }
 
 test "no split moves a score, whatever came before" (steps: Steps) {
-  var plain = Model(), real = Rubric(10_000), past = Reversals {}
-  for step in opening + steps {
-    :revise(by, change) = plain.take_step(step) else continue
-    after = past.apply(real, by, change)
-    if step is :split(..) {
-      for stride in 1..=3 {
-        marks = List.filled_by(real.items.size / stride, at => ItemId(at * stride))
-        expect after.assess(marks).score == real.assess(marks).score
-      }
+  for made in edits_made_by(steps, maximum: 10_000) {
+    if made.change is not :split(_) { continue }
+    for stride in 1..=3 {
+      marks = List.filled_by(made.before.items.size / stride, at => ItemId(at * stride))
+      expect made.after.assess(marks).score == made.before.assess(marks).score
     }
-
-    real = after
   }
 }
-
-fn Rubric.revised(self, by: Str, change: Str) -> Rubric {
-  json.decode<Edit>(change).applied_to(self, by, "ines")
-}
-
-const undo: Edit = :undo(Undoing { target: 1 })
 
 test "an undo puts back a wording, a price, a group or a cap" {
   before = Rubric(20)
@@ -131,38 +155,22 @@ expect json.decode<Edit>(`{"type":"undo","edit":1}`) == undo
 test "whatever came before, an edit that's undone at once leaves the old items as they were" (
   seed: u64,
 ) {
-  var plain = Model(), real = Rubric(20), past = Reversals {}
-  for step in opening + tangled_steps(seed) {
-    :revise(by, change) = plain.take_step(step) else continue
-    after = past.apply(real, by, change)
-    if past.all[plain.version - 1] is some(reversal) {
-      restored = undo.applied_to(after, by, "ines", reversal)
-      expect restored.items[..real.items.size] == real.items
-      expect restored.items[real.items.size..].all(item => item.fate is not :current)
-      expect restored.disputed() == real.disputed()
-    }
-
-    real = after
+  for made in edits_made_by(tangled_steps(seed)) {
+    MadeEdit { by, change, before, after } = made
+    reversal = change.reversal(before) else continue
+    restored = undo.applied_to(after, by, "ines", reversal)
+    expect restored.items[..before.items.size] == before.items
+    expect restored.items[before.items.size..].all(item => item.fate is not :current)
+    expect restored.disputed() == before.disputed()
   }
 }
 
-fn Rubric.proposals_by_other_than(self, person: Str) -> Set<(Text, Int)> {
-  standing =
-    @items.filter(item => item.fate is not :merged(_)).flat_map(item => copy item.price.proposals)
-  Set.of(
-    standing.filter(value => value.by != person).map(value => (copy value.by, value.points.units))
-  )
-}
-
 test "an undo loses no proposal but its author's, whatever came in between" (seed: u64) {
-  var plain = Model(), real = Rubric(20), past = Reversals {}
-  for step in opening + tangled_steps(seed) {
-    :revise(author, change) = plain.take_step(step) else continue
-    after = past.apply(real, author, change)
-    if step is :undo(_) {
-      expect after.proposals_by_other_than(author).has_all(real.proposals_by_other_than(author))
+  for made in edits_made_by(tangled_steps(seed)) {
+    // The model has each edit undone by its author.
+    MadeEdit { by: author, change, before, after } = made
+    if change is :undo(_) {
+      expect after.proposals_by_other_than(author).has_all(before.proposals_by_other_than(author))
     }
-
-    real = after
   }
 }
