@@ -16,6 +16,19 @@ test "nobody joins under an email address, which no instructor could add as a gr
   })
 }
 
+test "logging out ends that session, and no other" {
+  with_server(() => {
+    Course { path, ines, .. } = Course()
+    other = as_user("ines").with_login(log_in("ines", "ines password"))
+    expect ines.post("/logout", "").status() == 204
+    for restarts in [false, true] {
+      if restarts { restart() }
+      expect ines.get(path).status() == 401
+      expect other.get(path).text_at("title") == "Lists"
+    }
+  })
+}
+
 test "changing a password ends the account's earlier sessions, and keeps its roles" {
   with_server(() => {
     Course { path, ines, ann, .. } = Course()

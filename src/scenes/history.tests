@@ -4,6 +4,7 @@ import ../main { restart, with_server }
 import ../model { Model, opening, Step }
 import ./helpers/changes { halving, merging, reweighting, settling }
 import ./helpers/course { Course }
+import ./helpers/replies { column }
 
 with scenarios
 
@@ -45,6 +46,40 @@ test "the instructor sees which edits changed whose scores" {
     expect sam.text_at("results.2.edited.by") == "ines"
     expect sam.text_at("results.3.from") == "17.00"
     expect course.history("sa").status() == 404
+  })
+}
+
+test "the edits that moved no score can be listed, up to 500 at a time" {
+  with_server(() => {
+    course = Course()
+    Course { path, ines, ann, .. } = course
+    course.add_item(ann, 3)
+    _ = course.mark(ann, "sam", [0])
+    _ = course.revise(ann, reweighting(0, 4))
+    course.add_item(ann, 1)
+
+    expect course.flagged() == ""
+    expect column(ines.get("{path}/edits?changed_scores=false"), "results", "version") == "1 3"
+    for (limit, status) in [(0, 400), (501, 400), (500, 200)] {
+      expect ines.get("{path}/edits?limit={limit}").status() == status
+    }
+  })
+}
+
+test "a marking is on record as it was sent, even if it moves no score" {
+  with_server(() => {
+    course = Course()
+    course.add_items([3])
+    _ = course.mark(course.ann, "sam", [0])
+
+    again = course.mark(course.bo, "sam", [0, 0], revision: 1)
+    expect again.status() == 200 and again.int_at("revision") == 2
+    expect again.json_at("marks") == "[0]" and again.text_at("score") == "17.00"
+
+    sam = course.history("sam")
+    expect column(sam, "results", "to") == "17.00 17.00"
+    expect sam.text_at("results.1.from") == "17.00" and sam.text_at("results.1.marked.by") == "bo"
+    expect sam.json_at("results.1.marked.marks") == "[0,0]"
   })
 }
 

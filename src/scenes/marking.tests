@@ -53,6 +53,22 @@ test "a split lists its submissions until a grader has chosen" {
   })
 }
 
+test "a split item follows its group's cap, and can't be regrouped" {
+  with_server(() => {
+    course = Course()
+    Course { ann, bo, .. } = course
+    _ = course.revise(ann, `{"type":"add_group","name":"Style","cap":4}`)
+    _ = course.revise(ann, `{"type":"add_item","description":"Slip","points":6,"group":0}`)
+    expect course.mark(ann, "sam", [0]).text_at("score") == "16.00"
+    _ = course.revise(bo, halving(0, 1, 2))
+
+    expect course.revise(bo, `{"type":"set_cap","group":0,"cap":5}`).int_at("scores_changed") == 1
+    course.expect_scores([15])
+    expect course.flagged() == "sam"
+    expect_refusal(course.revise(bo, `{"type":"regroup","item":0}`), 409, "replaced_item")
+  })
+}
+
 test "marks have to name known items, and the revision that they replace" {
   with_server(() => {
     course = Course()

@@ -167,3 +167,13 @@ test "the instructor's value comes first when a grader's points are only a propo
     course.expect_scores([11])
   })
 }
+
+test "an item that someone else has disputed counts toward the least at its value in force" {
+  with_server(() => {
+    course = Course()
+    course.add_items([3, 1])
+    _ = course.revise(course.bo, reweighting(0, 8))
+    _ = course.revise(course.ann, merging_at([0, 1], "10"))
+    course.expect_dispute(2, "3.00", `[{"by":"bo","points":8.00},{"by":"ann","points":10.00}]`)
+  })
+}

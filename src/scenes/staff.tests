@@ -2,6 +2,7 @@
 import json
 import server/scenarios { anonymous, as_user }
 import ../main { with_server }
+import ./helpers/changes { reweighting }
 import ./helpers/course { Course }
 import ./helpers/people { sign_up }
 import ./helpers/replies { expect_limit, expect_refusal }
@@ -38,6 +39,22 @@ test "the instructor chooses the graders" {
     expect ines.delete("{path}/graders/ann").status() == 204
     expect ann.get(path).status() == 404
     expect ann.get("/assignments").int_at("results.size") == 0
+  })
+}
+
+test "a removed grader's marks and proposals stay, and the instructor can undo his edit" {
+  with_server(() => {
+    course = Course()
+    Course { path, ines, bo, .. } = course
+    course.add_items([3])
+    _ = course.mark(bo, "sam", [0])
+    _ = course.revise(bo, reweighting(0, 5))
+    expect ines.delete("{path}/graders/bo").status() == 204
+
+    course.expect_scores([17])
+    expect course.submission("sam").text_at("marked_by") == "bo"
+    course.expect_dispute(0, "3.00", `[{"by":"ann","points":3.00},{"by":"bo","points":5.00}]`)
+    expect course.undo(ines, 2).status() == 201 and course.disputed() == ""
   })
 }
 

@@ -4,7 +4,7 @@ import ../main { with_server }
 import ../state { Student }
 import ./helpers/course { Course }
 import ./helpers/people { sign_up }
-import ./helpers/replies { expect_refusal, expect_same_answer }
+import ./helpers/replies { column, expect_refusal, expect_same_answer }
 
 with scenarios
 
@@ -25,6 +25,20 @@ test "a student's number may have slashes" {
     course.add_items([4])
     expect course.mark(course.ann, "2027%2FCS%2F001", [0]).status() == 200
     expect course.submission("2027%2FCS%2F001").text_at("student") == "2027/CS/001"
+  })
+}
+
+test "names that differ only in case are two students" {
+  with_server(() => {
+    course = Course()
+    Course { path, ann, .. } = course
+    _ = course.revise(ann, `{"type":"add_item","description":"Slip","points":2.25}`)
+    _ = course.mark(ann, "Sam", [0])
+    _ = course.mark(ann, "sam", [])
+
+    listed = ann.get("{path}/submissions")
+    expect column(listed, "results", "student") == "Sam sam"
+    expect column(listed, "results", "score") == "17.75 20.00"
   })
 }
 
