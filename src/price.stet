@@ -20,6 +20,11 @@ pub fn Price.new(by: Str, points: Points) -> Price {
   Price { points, proposals: [Proposal { by, points }] }
 }
 
+// A merged item's price. Its value in force needn't be one that anyone still proposes.
+pub fn Price.with_proposals(points: Points, take proposals: List<Proposal>) -> Price {
+  Price { points, proposals }
+}
+
 // Whether nobody stands behind it, which is true only of an undone merge's item.
 pub fn Price.is_abandoned(self) -> Bool { @proposals.is_empty() }
 
@@ -43,6 +48,11 @@ pub fn Price.value_of(self, person: Str) -> Points? {
   if @proposals.has(Proposal { by: person, points: @points }) { @points } else { none }
 }
 
+// Whether everyone but `by` proposes these points, and no others.
+pub fn Price.others_agree(self, by: Str, points: Points) -> Bool {
+  @proposals.all(proposal => proposal.by == by or proposal.points == points)
+}
+
 pub spec fn Price.is_against(self, by: Str, points: Points) -> Bool {
   any other in @proposals { other.by != by and other.points != points }
 }
@@ -64,37 +74,4 @@ pub fn Price.propose(edit self, by: Str, points: Points) {
   @proposals.retain(proposal => proposal.by != by)
   if @proposals.all(proposal => proposal.points == points) { @points = points }
   @proposals.push(Proposal { by, points })
-}
-
-// Whether it has every proposal of these two, and no others.
-spec fn Price.has_proposals_of(self, a: Price, b: Price) -> Bool {
-  every proposal: Proposal {
-    @proposals.has(proposal) == (a.proposals.has(proposal) or b.proposals.has(proposal))
-  }
-}
-
-// Takes in the price of an item that's being merged with this one. The lower value is in force, so
-// that a disagreement costs a student nothing until it's settled.
-pub fn Price.merge(edit self, other: Price) {
-  claim @points == min(old @points, other.points)
-  claim @has_proposals_of(old self, other)
-
-  @points = min(@points, other.points)
-  @add_proposals(other)
-}
-
-// Puts one of the proposed values in force. The others still stand, so this ends no dispute.
-pub fn Price.put_in_force(edit self, points: Points) {
-  proved require any proposal in @proposals { proposal.points == points }
-  claim @points == points and @proposals == old @proposals
-
-  @points = points
-}
-
-// Takes in the proposals of another price, and keeps the value in force.
-pub fn Price.add_proposals(edit self, other: Price) {
-  claim @points == old @points
-  claim @has_proposals_of(old self, other)
-
-  for proposal in other.proposals { @proposals.push_unique(proposal) }
 }

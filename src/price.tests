@@ -21,19 +21,3 @@ test "a dispute ends when everyone names the same value" (ann_gives_way: Bool) {
   expect not price.is_disputed()
   expect price.points == if ann_gives_way { 3 } else { 2 }
 }
-
-fn Price.merged_with(take self, other: Price) -> Price {
-  @merge(other)
-  self
-}
-
-test "a merge takes the lower value, and keeps both in dispute" {
-  price = Price("ann", 5).merged_with(Price("bo", 3))
-  expect price.points == 3 and price.is_disputed()
-  expect price.proposals == [Proposal { by: "ann", points: 5 }, Proposal { by: "bo", points: 3 }]
-}
-
-test "a merge of equal values starts no dispute" {
-  expect not Price("ann", 3).merged_with(Price("bo", 3)).is_disputed()
-  expect Price("ann", 3).merged_with(Price("ann", 3)) == Price("ann", 3)
-}

@@ -126,7 +126,7 @@ pub fn Rubric.merge(
   if sources.all(id => id == sources[0]) { fail Refusal.too_few_items }
   @check_room(1)
 
-  price = @due_price(sources, by, named, instructor)
+  price = @merged_price(sources, by, named, instructor)
   merged = @items.size
   fates = List.filled_by(@items.size, id => @fate_after_merge(id, sources, merged))
   for id, edit item in @items { item.fate = fates[id] }
@@ -150,175 +150,6 @@ pub spec fn Rubric.is_merge_of(self, before: Rubric, sources: [ItemId]) -> Bool 
 pub spec fn Rubric.is_taken_back(self, id: Int, sources: [ItemId]) -> Bool {
   @items.get(id)?.fate is some(:split(split))
     and every candidate in split.candidates { sources.has(candidate) }
-}
-
-// Whether this item's price has a part in a merge of the sources. An undone merge's has none.
-pub spec fn Rubric.joins(self, id: Int, sources: [ItemId]) -> Bool {
-  (@is_taken_back(id, sources) and not @items[id].price.is_abandoned())
-    or any source in sources { source == id }
-}
-
-// Whether the price has the proposals of every item that joins the merge, and no others, except
-// that any `named` points take the place of `by`'s.
-pub spec fn Rubric.pools_proposals(
-  self,
-  sources: [ItemId],
-  by: Str,
-  named: Points?,
-  price: Price,
-) -> Bool {
-  keeps_all = every id, item in @items {
-    if @joins(id, sources) {
-      every proposal in item.price.proposals {
-        (named is not none and proposal.by == by) or price.proposals.has(proposal)
-      }
-    }
-  }
-
-  has_named = if named is some(points) {
-    price.proposals.has(Proposal { by, points })
-  } else {
-    true
-  }
-
-  keeps_all and has_named and every proposal in price.proposals {
-    if named is some(points) and proposal.by == by {
-      proposal.points == points
-    } else {
-      any id, item in @items { @joins(id, sources) and item.price.proposals.has(proposal) }
-    }
-  }
-}
-
-// Whether anyone but `by` has proposed other points for an item that joins the merge.
-spec fn Rubric.is_against(self, sources: [ItemId], by: Str, points: Points) -> Bool {
-  any id, item in @items { @joins(id, sources) and item.price.is_against(by, points) }
-}
-
-// Whether an item that joins the merge has this person's value.
-pub spec fn Rubric.joins_value_of(self, person: Str, sources: [ItemId]) -> Bool {
-  any id, item in @items { @joins(id, sources) and item.price.has_value_of(person) }
-}
-
-// Whether this is what a merge by `by` has to cost. The `named` points come first, unless they're a
-// grader's and compete with someone else's. After that, if the instructor's value joins it, then
-// only hers count, whoever sends it.
-pub spec fn Rubric.is_due_value(
-  self,
-  sources: [ItemId],
-  by: Str,
-  named: Points?,
-  instructor: Str,
-  points: Points,
-) -> Bool {
-  if named is some(wanted) and (by == instructor or not @is_against(sources, by, wanted)) {
-    points == wanted
-  } else if @joins_value_of(instructor, sources) {
-    @is_least_value_of(instructor, sources, points)
-  } else {
-    @is_least_value(sources, by, named is not none, points)
-  }
-}
-
-// Whether this is the least that a joining item with this person's value costs.
-spec fn Rubric.is_least_value_of(self, person: Str, sources: [ItemId], points: Points) -> Bool {
-  none_is_less = every id, item in @items {
-    if @joins(id, sources) and item.price.has_value_of(person) { points <= item.price.points }
-  }
-
-  none_is_less and any id, item in @items {
-    @joins(id, sources) and item.price.has_value_of(person) and points == item.price.points
-  }
-}
-
-// Whether this is the least of the values that count in a merge by `by`, where none is the
-// instructor's.
-spec fn Rubric.is_least_value(
-  self,
-  sources: [ItemId],
-  by: Str,
-  names_points: Bool,
-  points: Points,
-) -> Bool {
-  is_contested = any id, item in @items {
-    (@is_taken_back(id, sources) or (names_points and @joins(id, sources)))
-      and item.price.has_proposal_by_other_than(by)
-  }
-
-  none_is_less = every id, item in @items {
-    counts = not is_contested or item.price.has_proposal_by_other_than(by)
-    if @joins(id, sources) and counts { points <= item.price.points }
-  }
-
-  none_is_less and any id, item in @items {
-    counts = not is_contested or item.price.has_proposal_by_other_than(by)
-    @joins(id, sources) and counts and points == item.price.points
-  }
-}
-
-// The merged item's price. A grader's `named` points compete with other people's values, as a
-// reweighting would, while the instructor's take effect at once.
-fn Rubric.due_price(self, sources: [ItemId], by: Str, named: Points?, instructor: Str) -> Price {
-  require not sources.is_empty() and every id in sources { id < @items.size }
-  claim @pools_proposals(sources, by, named, result)
-  claim @is_due_value(sources, by, named, instructor, result.points)
-
-  var price = @merged_price(sources, by, names_points: named is not none)
-  if @least_value_of(instructor, sources) is some(points) { price.put_in_force(points) }
-  if named is some(points) {
-    price.propose(by, points)
-    if by == instructor { price.put_in_force(points) }
-  }
-
-  price
-}
-
-// Every proposal stands, and the least value is in force, unless `due_price` then puts another
-// in its place. A split item whose candidates are all among the sources is being taken back, so it
-// counts as a source too. If anyone but `by` had a value for it, then values that only `by` has
-// named compete with theirs, as a reweighting would. Otherwise a grader could set any item's value,
-// by splitting it and merging the parts. If `by` names the points, they've withdrawn those values,
-// so the same goes if anyone else has valued a source.
-fn Rubric.merged_price(self, sources: [ItemId], by: Str, names_points: Bool) -> Price {
-  require not sources.is_empty() and every id in sources { id < @items.size }
-  claim @pools_proposals(sources, by, none, result)
-  claim @is_least_value(sources, by, names_points, result.points)
-
-  taken_back = @taken_back_by(sources).filter(id => not @items[id].price.is_abandoned())
-  rivals = if names_points { taken_back + sources } else { taken_back }
-  contested = rivals.first_where(id => @items[id].price.has_proposal_by_other_than(by))
-
-  var price = @items[contested else sources[0]].price
-  joined = sources + taken_back
-
-  for at, id in joined {
-    invariant every each in joined[..at] {
-      every proposal in @items[each].price.proposals { price.proposals.has(proposal) }
-    }
-
-    invariant every each in joined[..at] {
-      counts = contested is none or @items[each].price.has_proposal_by_other_than(by)
-      if counts { price.points <= @items[each].price.points }
-    }
-
-    other = @items[id].price
-    if contested is none or other.has_proposal_by_other_than(by) {
-      price.merge(other)
-    } else {
-      price.add_proposals(other)
-    }
-  }
-
-  price
-}
-
-// The least of this person's values among the items that join a merge of the sources.
-fn Rubric.least_value_of(self, person: Str, sources: [ItemId]) -> Points? {
-  require every id in sources { id < @items.size }
-  claim (result is not none) == @joins_value_of(person, sources)
-  claim if result is some(points) { @is_least_value_of(person, sources, points) }
-
-  (sources + @taken_back_by(sources)).filter_map(id => @items[id].price.value_of(person)).min()
 }
 
 // The split items that a merge of these sources would leave with one candidate.

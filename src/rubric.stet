@@ -1,5 +1,5 @@
 // A rubric, the ways to revise it, and what it makes of a submission's marks.
-part assessing, replacing, restoring
+part assessing, merged_price, replacing, restoring
 
 import error
 import server/store

@@ -77,6 +77,24 @@ test "a merged mistake is charged once, at the lower value" {
   expect rubric.items[both].price.is_disputed()
 }
 
+fn price_of_merging(first: Price, second: Price) -> Price {
+  var rubric = Rubric(20)
+  for price in [first, second] { rubric.add_item("A mistake", none, price) }
+  both = rubric.merged([0, 1])
+  rubric.items[both].price
+}
+
+test "a merge of graders' items takes the lower value, and keeps both in dispute" {
+  price = price_of_merging(Price("ann", 5), Price("bo", 3))
+  expect price.points == 3 and price.is_disputed()
+  expect price.proposals == [Proposal { by: "ann", points: 5 }, Proposal { by: "bo", points: 3 }]
+}
+
+test "a merge of equal values starts no dispute" {
+  expect not price_of_merging(Price("ann", 3), Price("bo", 3)).is_disputed()
+  expect price_of_merging(Price("ann", 3), Price("ann", 3)) == Price("ann", 3)
+}
+
 test "marks follow a chain of merges" {
   var rubric = Rubric(20)
   (a, b, c) = (rubric.add(2), rubric.add(2), rubric.add(2))
