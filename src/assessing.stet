@@ -249,96 +249,6 @@ proof fn score_ignores_order(rubric: Rubric, marks: [ItemId], charged: [ItemId])
   )
 }
 
-// Whether this is `before`, as it is once `source` has been split into the items that it lacks.
-pub spec fn Rubric.is_split_of(self, before: Rubric, source: ItemId) -> Bool {
-  parts = range_list(before.items.size, @items.size)
-  @only_changes_fates_of(before) and before.is_current(source) and every id, item in before.items {
-    match item.fate {
-      :split(was) => @items[id].fate is :split(now) and now.follows(was, [source], parts)
-      :current if id == source => @items[id].fate is :split(now)
-        and now.order == before.items.size
-        and now.candidates == parts
-      else => @items[id].fate == item.fate
-    }
-  }
-}
-
-pub proof fn split_keeps_score(before: Rubric, after: Rubric, source: ItemId, marks: [ItemId]) {
-  require after.is_split_of(before, source)
-  require every mark in marks { mark < before.items.size }
-  claim after.due_score(marks) == before.due_score(marks)
-
-  size = before.items.size
-  prove size < after.items.size
-  parts = range_list(size, after.items.size)
-  prove every part in size..after.items.size { parts[part - size] == part and parts.has(part) }
-  prove every id in 0..after.items.size { after.carries(marks, id) == before.carries(marks, id) }
-  prove every id in size..after.items.size { not before.carries(marks, id) }
-  prove every id in 0..size {
-    every mistake in 0..size {
-      after.could_be(id, mistake) == (mistake != source and before.could_be(id, mistake))
-    }
-  }
-
-  prove every id in 0..size {
-    every mistake in size..after.items.size {
-      after.could_be(id, mistake) == before.could_be(id, source)
-    }
-  }
-
-  prove every a in 0..size {
-    every b in 0..size {
-      after.could_be_the_same(a, b) == before.could_be_the_same(a, b)
-    }
-  } by {
-    prove after.could_be(a, size) == before.could_be(a, source)
-    prove after.could_be(b, size) == before.could_be(b, source)
-  }
-
-  prove every a in 0..size {
-    every b in 0..size {
-      if before.could_be_the_same(a, b) {
-        (after.rank(a) > after.rank(b)) == (before.rank(a) > before.rank(b))
-      }
-    }
-  }
-
-  prove every id in 0..size { after.charges(marks, id) == before.charges(marks, id) }
-  prove every id in size..after.items.size { not after.charges(marks, id) }
-  same_charges_keep_score(before, after, marks)
-}
-
-// Whether it has the caps and items of `before`, and no other item that's current or has a value.
-pub spec fn Rubric.is_back_to(self, before: Rubric) -> Bool {
-  @only_changes_fates_of(before) and every id, item in @items {
-    match before.items.get(id)?.fate {
-      some(:split(was)) => item.fate is :split(now)
-        and now.order == was.order
-        and every candidate: ItemId {
-          now.candidates.has(candidate) == was.candidates.has(candidate)
-        }
-      some(was) => item.fate == was
-      none => item.fate is :merged(_) or (item.fate is :split(_) and item.price.is_abandoned())
-    }
-  }
-}
-
-pub proof fn going_back_keeps_score(before: Rubric, after: Rubric, marks: [ItemId]) {
-  require after.is_back_to(before)
-  require every mark in marks { mark < before.items.size }
-  claim after.due_score(marks) == before.due_score(marks)
-
-  size = before.items.size
-  prove every id in 0..after.items.size { after.carries(marks, id) == before.carries(marks, id) }
-  prove every id in 0..size {
-    every mistake in 0..after.items.size {
-      after.could_be(id, mistake) == (mistake < size and before.could_be(id, mistake))
-    }
-  }
-
-  same_charges_keep_score(before, after, marks)
-}
-
 proof fn same_charges_keep_score(before: Rubric, after: Rubric, marks: [ItemId]) {
   require after.only_changes_fates_of(before)
   require every id in 0..before.items.size { after.charges(marks, id) == before.charges(marks, id) }

@@ -121,24 +121,16 @@ pub fn Edit.applied_to(
       and item.fate is :current
   }
 
+  claim if succeeds and self is :merge(new) { result.is_merge_of(before, new.items) }
   claim if succeeds and self is :merge(new) {
     result.items.last() is some(item)
       and item.description == new.description
       and item.group == before.items[new.items[0]].group
       and before.pools_proposals(new.items, by, new.points, item.price)
       and before.is_due_value(new.items, by, new.points, instructor, item.price.points)
+      and item.fate is :current
   }
 
-  claim if succeeds and self is :merge(new) {
-    result.is_current(before.items.size) and every mark in 0..before.items.size {
-      id = before.translate(mark)
-      if new.items.has(id) or before.is_taken_back(id, new.items) {
-        result.translate(mark) == before.items.size
-      }
-    }
-  }
-
-  claim if succeeds and self is :merge(new) { result.is_merge_of(before, new.items) }
   claim if succeeds and self is :split(new) { result.is_split_of(before, new.item) }
   claim if succeeds and self is :split(new) {
     every at, part in new.parts {

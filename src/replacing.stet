@@ -26,51 +26,13 @@ pub fn Rubric.merge(
   spec are_current = every id in sources { (old self).is_current(id) }
   claim succeeds == (are_current and has_several(sources) and old @items.size < max_items)
 
-  // The new item is the last, and marks of the sources now stand for it.
-  claim if succeeds {
-    @items.size == old @items.size + 1 and @items[old @items.size].fate is :current
-  }
+  // This is all that happens to the items that were there.
+  claim if succeeds { @is_merge_of(old self, sources) }
 
-  claim if succeeds {
-    every mark in 0..old @items.size {
-      if sources.has((old self).translate(mark)) { @translate(mark) == old @items.size }
-    }
-  }
-
-  claim if succeeds {
-    every id in sources { id < old @items.size and @items[id].fate is :merged(_) }
-  }
-
-  // A mark goes wherever the item that it stood for does.
-  claim if succeeds {
-    every mark in 0..old @items.size { @translate(mark) == @translate((old self).translate(mark)) }
-  }
-
-  // Marks of the other current items stay as they are.
-  claim if succeeds {
-    every mark in 0..old @items.size {
-      was = (old self).translate(mark)
-      if (old self).items[was].fate is :current and not sources.has(was) { @translate(mark) == was }
-    }
-  }
-
-  // A split item is merged if all of its candidates are. Otherwise it stays split, with the new
-  // item in place of any sources among its candidates.
-  claim if succeeds {
-    every id, item in old @items {
-      if item.fate is :split(was) {
-        if was.candidates.all(candidate => sources.has(candidate)) {
-          @items[id].fate == :merged(old @items.size)
-        } else {
-          @items[id].fate is :split(now) and now.follows(was, sources, [old @items.size])
-        }
-      }
-    }
-  }
-
-  // It's in the first source's group, and has the price that's due.
+  // The new item is in the first source's group, and has the price that's due.
   claim if succeeds {
     @items.last() is some(new)
+      and new.fate is :current
       and new.description == old description
       and new.group == old @items[sources[0]].group
   }
@@ -83,6 +45,8 @@ pub fn Rubric.merge(
     (old self).is_due_value(sources, by, named, instructor, @items[old @items.size].price.points)
   }
 
+  // The last two claims follow from those. They say what promises.stet needs to know of each mark.
+  //
   // No mark loses a proposal, except those that the named points replace. None costs more if
   // someone else has a value for it, unless it's raised to that value or the instructor's.
   claim if succeeds {
@@ -114,14 +78,6 @@ pub fn Rubric.merge(
     }
   }
 
-  // Nothing else changes.
-  claim if succeeds { @only_changes_fates_of(old self) }
-  claim if succeeds {
-    every id, item in old @items {
-      if item.fate is :current and not sources.has(id) { @items[id].fate is :current }
-    }
-  }
-
   for id in sources { @check_current(id) }
   if sources.all(id => id == sources[0]) { fail Refusal.too_few_items }
   @check_room(1)
@@ -134,6 +90,8 @@ pub fn Rubric.merge(
 }
 
 // Whether this is `before`, as it is once the sources have been merged into the item that it lacks.
+// A split item is merged too if all of its candidates are. Otherwise it has the new item in place
+// of any sources among them.
 pub spec fn Rubric.is_merge_of(self, before: Rubric, sources: [ItemId]) -> Bool {
   merged = before.items.size
   @only_changes_fates_of(before) and @items.size == merged + 1 and every id, item in before.items {
@@ -178,32 +136,9 @@ fn Rubric.is_among(self, id: ItemId, sources: [ItemId]) -> Bool {
 pub fn Rubric.split(edit self, source: ItemId, parts: [Part], by: Str) {
   spec has_room = old @items.size + parts.size <= max_items
   claim succeeds == ((old self).is_current(source) and parts.size >= 2 and has_room)
-  claim if succeeds {
-    source < old @items.size <= @items.size and @items[source].fate is :split(_)
-  }
 
-  // No mark moves to a part, or to anything else.
-  claim if succeeds {
-    every mark in 0..old @items.size { @translate(mark) == (old self).translate(mark) }
-  }
-
-  // The source's candidates are the parts, which also take its place as a candidate of other items.
-  spec part_ids = range_list(old @items.size, old @items.size + parts.size)
-  claim if succeeds {
-    @items[source].fate is :split(now)
-      and now.order == old @items.size
-      and now.candidates == part_ids
-  }
-
-  claim if succeeds {
-    every id, item in old @items {
-      if item.fate is :split(was) {
-        @items[id].fate is :split(now) and now.follows(was, [source], part_ids)
-      }
-    }
-  }
-
-  claim if succeeds { @only_changes_fates_of(old self) }
+  // This is all that happens to the items that were there.
+  claim if succeeds { @is_split_of(old self, source) }
 
   // Each part is as it was sent, in the source's group.
   claim if succeeds {
@@ -213,12 +148,6 @@ pub fn Rubric.split(edit self, source: ItemId, parts: [Part], by: Str) {
         group: old @items[source].group,
         price: Price(by, part.points),
       }
-    }
-  }
-
-  claim if succeeds {
-    every id, item in old @items {
-      if item.fate is not :split(_) and id != source { @items[id].fate == item.fate }
     }
   }
 
@@ -236,6 +165,21 @@ pub fn Rubric.split(edit self, source: ItemId, parts: [Part], by: Str) {
     group,
     price: Price(by, part.points),
   }))
+}
+
+// Whether this is `before`, as it is once `source` has been split into the items that it lacks.
+// Those are the source's candidates, and take its place as a candidate of other items.
+pub spec fn Rubric.is_split_of(self, before: Rubric, source: ItemId) -> Bool {
+  parts = range_list(before.items.size, @items.size)
+  @only_changes_fates_of(before) and before.is_current(source) and every id, item in before.items {
+    match item.fate {
+      :split(was) => @items[id].fate is :split(now) and now.follows(was, [source], parts)
+      :current if id == source => @items[id].fate is :split(now)
+        and now.order == before.items.size
+        and now.candidates == parts
+      else => @items[id].fate == item.fate
+    }
+  }
 }
 
 // Whether this is `was` with the successors in place of any candidates that were replaced.
@@ -261,4 +205,49 @@ fn Fate.replacing(self, replaced: [ItemId], successors: [ItemId]) -> Fate {
     ..split,
     candidates: (split.candidates.filter(id => not replaced.has(id)) + successors).sorted(),
   })
+}
+
+pub proof fn split_keeps_score(before: Rubric, after: Rubric, source: ItemId, marks: [ItemId]) {
+  require after.is_split_of(before, source)
+  require every mark in marks { mark < before.items.size }
+  claim after.due_score(marks) == before.due_score(marks)
+
+  size = before.items.size
+  prove size < after.items.size
+  parts = range_list(size, after.items.size)
+  prove every part in size..after.items.size { parts[part - size] == part and parts.has(part) }
+  prove every id in 0..after.items.size { after.carries(marks, id) == before.carries(marks, id) }
+  prove every id in size..after.items.size { not before.carries(marks, id) }
+  prove every id in 0..size {
+    every mistake in 0..size {
+      after.could_be(id, mistake) == (mistake != source and before.could_be(id, mistake))
+    }
+  }
+
+  prove every id in 0..size {
+    every mistake in size..after.items.size {
+      after.could_be(id, mistake) == before.could_be(id, source)
+    }
+  }
+
+  prove every a in 0..size {
+    every b in 0..size {
+      after.could_be_the_same(a, b) == before.could_be_the_same(a, b)
+    }
+  } by {
+    prove after.could_be(a, size) == before.could_be(a, source)
+    prove after.could_be(b, size) == before.could_be(b, source)
+  }
+
+  prove every a in 0..size {
+    every b in 0..size {
+      if before.could_be_the_same(a, b) {
+        (after.rank(a) > after.rank(b)) == (before.rank(a) > before.rank(b))
+      }
+    }
+  }
+
+  prove every id in 0..size { after.charges(marks, id) == before.charges(marks, id) }
+  prove every id in size..after.items.size { not after.charges(marks, id) }
+  same_charges_keep_score(before, after, marks)
 }

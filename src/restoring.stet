@@ -225,6 +225,37 @@ fn Rubric.set_fates(edit self, fates: [Fate]) {
   for id, edit item in @items { item.fate = fates[id] }
 }
 
+// Whether it has the caps and items of `before`, and no other item that's current or has a value.
+pub spec fn Rubric.is_back_to(self, before: Rubric) -> Bool {
+  @only_changes_fates_of(before) and every id, item in @items {
+    match before.items.get(id)?.fate {
+      some(:split(was)) => item.fate is :split(now)
+        and now.order == was.order
+        and every candidate: ItemId {
+          now.candidates.has(candidate) == was.candidates.has(candidate)
+        }
+      some(was) => item.fate == was
+      none => item.fate is :merged(_) or (item.fate is :split(_) and item.price.is_abandoned())
+    }
+  }
+}
+
+pub proof fn going_back_keeps_score(before: Rubric, after: Rubric, marks: [ItemId]) {
+  require after.is_back_to(before)
+  require every mark in marks { mark < before.items.size }
+  claim after.due_score(marks) == before.due_score(marks)
+
+  size = before.items.size
+  prove every id in 0..after.items.size { after.carries(marks, id) == before.carries(marks, id) }
+  prove every id in 0..size {
+    every mistake in 0..after.items.size {
+      after.could_be(id, mistake) == (mistake < size and before.could_be(id, mistake))
+    }
+  }
+
+  same_charges_keep_score(before, after, marks)
+}
+
 pub proof fn undone_merge_goes_back(
   before: Rubric,
   edited: Rubric,
