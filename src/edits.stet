@@ -53,8 +53,7 @@ spec fn Edit.suits(self, rubric: Rubric, undone: Reversal?) -> Bool {
     :add_item(new) => has_group(rubric, new.group) and has_room
     :reword(new) => rubric.is_current(new.item)
     :reweight(new) => rubric.is_current(new.item)
-    :settle(new) =>
-      rubric.has_own_price(new.item) and not rubric.items[new.item].price.is_abandoned()
+    :settle(new) => rubric.has_own_price(new.item) and not rubric.items[new.item].is_undone_merge()
     :merge(new) => has_several(new.items)
       and has_room
       and every id in new.items { rubric.is_current(id) }

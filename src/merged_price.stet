@@ -17,7 +17,7 @@ fn Rubric.merged_price(self, sources: [ItemId], by: Str, named: Points?, instruc
 fn Rubric.joining_items(self, sources: [ItemId], by: Str) -> List<ItemId> {
   claim every id: ItemId { result.has(id) == @joins(id, sources) }
 
-  taken_back = @taken_back_by(sources).filter(id => not @items[id].price.is_abandoned())
+  taken_back = @taken_back_by(sources).filter(id => not @items[id].is_undone_merge())
 
   // Someone else's value for a split item is listed before the values that compete with it.
   match taken_back.first_where(id => @items[id].price.has_proposal_by_other_than(by)) {
@@ -101,7 +101,7 @@ fn Rubric.merged_proposals(self, joining: [ItemId], by: Str, named: Points?) -> 
 
 // Whether this item's price has a part in a merge of the sources. An undone merge's has none.
 pub spec fn Rubric.joins(self, id: Int, sources: [ItemId]) -> Bool {
-  (@is_taken_back(id, sources) and not @items[id].price.is_abandoned())
+  (@is_taken_back(id, sources) and not @items[id].is_undone_merge())
     or any source in sources { source == id }
 }
 

@@ -25,9 +25,6 @@ pub fn Price.with_proposals(points: Points, take proposals: List<Proposal>) -> P
   Price { points, proposals }
 }
 
-// Whether nobody stands behind it, which is true only of an undone merge's item.
-pub fn Price.is_abandoned(self) -> Bool { @proposals.is_empty() }
-
 pub fn Price.drop_proposals(edit self) { @proposals.clear() }
 
 pub fn Price.is_disputed(self) -> Bool { @proposals.any(proposal => proposal.points != @points) }

@@ -236,7 +236,7 @@ pub fn any_mark_can_be_settled(
   instructor: Str,
   points: Points,
 ) -> Bool {
-  require mark < rubric.items.size and not rubric.price_of(mark).is_abandoned()
+  require mark < rubric.items.size and not rubric.price_of(mark).proposals.is_empty()
   claim succeeds and result
 
   item = rubric.translate(mark)

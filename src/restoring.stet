@@ -80,7 +80,7 @@ spec fn Reversal.turns(self, id: Int, was: Item, now: Item) -> Bool {
   now.description == description and now.group == group and match self {
     :price(item, earlier) if item == id => now.price == earlier
     :merge(merger) if merger.merged == id =>
-      now.price.points == was.price.points and now.price.is_abandoned()
+      now.price.points == was.price.points and now.price.proposals.is_empty()
     else => now.price == was.price
   }
 }
@@ -113,7 +113,7 @@ spec fn Rubric.undoes_split(self, before: Rubric, whole: ItemId, parts: [ItemId]
       :merged(into) => id != whole and fate == :merged(@translate(into))
       :split(_) if id == whole => fate is :current
       :split(_) if before.is_taken_back(id, parts) =>
-        fate == :merged(whole) and item.price.is_abandoned()
+        fate == :merged(whole) and item.is_undone_merge()
       :split(was) => fate is :split(now) and now.follows(was, parts, [whole])
     }
   }
@@ -152,12 +152,14 @@ pub fn Rubric.restore(edit self, reversal: Reversal) {
 }
 
 // The parts are merged into the whole, so other items' fates follow as they do in any merge.
+// allow(slow-guard): Only the order of undos keeps the second `require` true, so it has to be
+// tested. That's one more pass over items that this goes through anyway.
 fn Rubric.undo_split(edit self, whole: ItemId, parts: [ItemId]) {
   require whole < @items.size and @items[whole].fate is :split(_)
 
   // Only an undone merge's item can be left with one candidate, so that loses nobody's proposal.
   require every id, item in @items {
-    if id != whole and item.fate is :split(_) and @is_among(id, parts) { item.price.is_abandoned() }
+    if id != whole and item.fate is :split(_) and @is_among(id, parts) { item.is_undone_merge() }
   }
 
   claim @only_changes_fates_of(old self) and @undoes_split(old self, whole, parts)
@@ -167,6 +169,8 @@ fn Rubric.undo_split(edit self, whole: ItemId, parts: [ItemId]) {
   }))
 }
 
+// Ids are never reused, and marks may name the merged item, so it stays. Those marks could mean any
+// of the sources, which makes it a split item. Having no proposals is what `is_undone_merge` tests.
 fn Rubric.undo_merge(edit self, merger: Merger) {
   require merger.merged < @items.size and @items[merger.merged].fate is :current
   claim @is_restored_from(old self, :merge(merger))
@@ -235,7 +239,7 @@ pub spec fn Rubric.is_back_to(self, before: Rubric) -> Bool {
           now.candidates.has(candidate) == was.candidates.has(candidate)
         }
       some(was) => item.fate == was
-      none => item.fate is :merged(_) or (item.fate is :split(_) and item.price.is_abandoned())
+      none => item.fate is :merged(_) or (item.fate is :split(_) and item.is_undone_merge())
     }
   }
 }

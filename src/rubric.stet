@@ -25,6 +25,11 @@ pub data Part { description: Label, points: Points }
 
 pub data Item { description: Label, group: GroupId?, price: Price, fate: Fate = :current }
 
+// Whether this item was made by a merge that has since been undone. Its fate can't tell, since the
+// undo leaves it as a split item. But the undo also drops its proposals, which still stand on the
+// items that they came from, and every other item always has at least one.
+pub fn Item.is_undone_merge(self) -> Bool { @price.proposals.is_empty() }
+
 pub type Rubric {
   pub readonly maximum: Points,
   pub readonly groups: List<Group> = [],
@@ -146,7 +151,7 @@ pub fn Rubric.reweight(edit self, id: ItemId, by: Str, points: Points) {
 // can settle a split item too, since its marks are still charged, unless it's an undone merge's.
 pub fn Rubric.settle(edit self, id: ItemId, instructor: Str, points: Points) {
   @check_known(id)
-  if @items[id].fate is :merged(_) or @items[id].price.is_abandoned() { fail Refusal.replaced_item }
+  if @items[id].fate is :merged(_) or @items[id].is_undone_merge() { fail Refusal.replaced_item }
   @items[id].price = Price(instructor, points)
 }
 

@@ -42,7 +42,10 @@ pub data EditRecord {
   change: Edit,
   new_items: List<ItemId>,
   new_group: GroupId?,
-  reversal: Reversal?,  // Edits that were stored before there was an undo have none.
+
+  // What it takes to undo the edit. Three kinds have none, and so can't be undone: an addition of
+  // an item or a group, an undo, and any edit that was stored before the service had an undo.
+  reversal: Reversal?,
 }
 
 // An undo is found by its assignment and the version that it undid.

@@ -43,7 +43,9 @@ pub fn reversal_for(state: State, viewer: Viewer, version: Int) -> Reversal {
   reversal
 }
 
-// An edit with no reversal is an undo, or made something that no earlier edit could have concerned.
+// A reversal also says what its edit concerns. None of the three kinds of edit that lack one is in
+// the way. An addition makes something that no earlier edit concerned, and an undo only cancels
+// another edit. One from before the service had an undo is older than any that can be undone.
 fn is_in_the_way(state: State, viewer: Viewer, later: Int, reversal: Reversal) -> Bool {
   state.undone_by(viewer.assignment(), later) is none
     and viewer.edit_record(state, later).reversal is some(other)
