@@ -10,7 +10,8 @@ import ./paging { Page, PageSize, Wanted }
 import ./refusing
 import ./rubric { ItemId, Rubric }
 import ./scoring { GroupId, Points }
-import ./state { ChangeKey, database, EditRecord, opened, ScoreChange, State, student_named }
+import ./state { ChangeKey, database, EditRecord, opened, ScoreChange, State }
+import ./students { student_named }
 
 const max_score_changes = 1_000_000  // for one assignment
 
@@ -208,7 +209,7 @@ fn list_changes(
   student: http.WithSlashes,
   wanted: Wanted,
 ) -> Page<ChangeView> {
-  name = student_named(student)
+  name = student_named(student, :lookup)
   database.read(request, state => {
     viewer = instructor_for(state, caller, id)
     if not state.submissions.has((id, name)) { fail error.not_found() }

@@ -11,7 +11,8 @@ import ./paging { Page, Wanted }
 import ./refusing
 import ./rubric { ItemId, max_items, Refusal, Rubric }
 import ./scoring { GroupId, Points }
-import ./state { database, ScoreChange, Student, student_named, Submission }
+import ./state { database, ScoreChange, Submission }
+import ./students { student_named }
 
 const max_submissions = 5_000
 
@@ -71,12 +72,7 @@ fn mark(
 ) -> Response {
   access.write(request, caller, id, (state, tx) => {
     viewer = access.writer_for(state, tx, id)
-    name = Student.of(student.text) else fail refusing.refusal(
-      400,
-      "A student's name may have up to 100 bytes of text, and can't be blank.",
-      code: "bad_student",
-    )
-
+    name = student_named(student, :marking)
     current = viewer.rubric(state)
     for item in new.marks {
       current.check_known(item) catch Refusal(refusal) { fail refusal.error() }
@@ -120,7 +116,7 @@ fn show(
   id: Str,
   student: http.WithSlashes,
 ) -> SubmissionView {
-  name = student_named(student)
+  name = student_named(student, :lookup)
   database.read(request, state => {
     viewer = access.viewer_for(state, caller, id)
     view(viewer.rubric(state), name, error.found(viewer.submission(state, name)))

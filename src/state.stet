@@ -1,7 +1,5 @@
 // The stored data, and the rules that every change to it has to pass.
-import error
 import json { Json }
-import server/http
 import server/private_rows { Private }
 import server/saved_state { Tx }
 import server/store
@@ -58,12 +56,6 @@ pub EditIndexes is store.Indexes<(Text, Int), Private<EditRecord>> {
     }
   }
 }
-
-// Whatever the course calls a student, such as a login or a number.
-pub type Student = Text where not it.is_blank() and it.size <= 100
-
-// A route reads the student as `:student*`, since a number such as 2027/CS/001 has slashes.
-pub fn student_named(segment: http.WithSlashes) -> Student { error.found(Student.of(segment.text)) }
 
 // `marks` are as the grader gave them, so they may name items that have since been replaced.
 // `revision` counts how often the submission has been marked.

@@ -1,7 +1,7 @@
 // Which names a student may have, and how they're sent in a path.
 import server/scenarios
 import ../main { with_server }
-import ../state { Student }
+import ../students { Student }
 import ./helpers/course { Course }
 import ./helpers/people { sign_up }
 import ./helpers/replies { column, expect_refusal, expect_same_answer }
