@@ -2,6 +2,7 @@
 // themselves.
 import error
 import server/http { Request, Response, SignedIn }
+import server/marks
 import server/private_rows { Private, Reader }
 import server/saved_state { Tx }
 import ./refusing
@@ -17,23 +18,37 @@ pub fn viewer_for(state: State, caller: SignedIn<Text>, assignment: Str) -> View
 
 // The same for a write. The store's rules are about `tx.user_id`, so their proofs need this one.
 pub fn writer_for(state: State, tx: Tx, assignment: Str) -> Viewer {
+  claim if succeeds {
+    state.seats.row((result.assignment(), tx.user_id)) is not none
+  }
+
   admit(state, tx.user_id, assignment)
 }
 
-// Makes a write to an assignment, for someone on its staff. A repeat gets its stored answer without
-// running the change, so the seat is checked before that too.
+pub type Change = pure fn(edit State, Tx, Viewer) -> Response fails error.Error allowing marks.InTx
+
+// Makes a change to an assignment for someone on its staff, and gives the change their Viewer.
 pub fn write(
   request: Request,
   caller: SignedIn<Text>,
   assignment: Str,
-  change: saved_state.Edit<State, Response>,
+  change: Change,
 ) -> Response {
   claim before saved_state.Database.write(_, _, _, _) {
     admit(member: caller.id, assignment: assignment) returned _
   }
 
-  _ = viewer_for(database.state(), caller, assignment)
-  database.write(request, caller, change)
+  refuse_outsider(caller, assignment)
+  database.write(request, caller, (state, tx) => {
+    viewer = writer_for(state, tx, assignment)
+    change(edit state, tx, viewer)
+  })
+}
+
+// A repeat gets its stored answer without running the change, so this has to come before the write.
+// The change can't rely on it, since the caller may lose their seat in between.
+fn refuse_outsider(caller: SignedIn<Text>, assignment: Str) {
+  _ = admit(database.state(), caller.id, assignment)
 }
 
 // Anyone who isn't on the staff gets 404, as if the assignment didn't exist.

@@ -78,11 +78,11 @@ fn show(caller: SignedIn<Text>, request: Request, id: Str) -> AssignmentView {
 data NewGrader is Json { name: Text }
 
 fn add_grader(caller: SignedIn<Text>, request: Request, id: Str, new: NewGrader) -> Response {
-  access.write(request, caller, id, (state, tx) => {
-    viewer = access.writer_for(state, tx, id)
+  access.write(request, caller, id, (state, tx, viewer) => {
     viewer.permit(:choose_staff)
     member = error.check_field("name", tx.members.by_name(new.name), "has no account")
-    if state.seats.has((id, member.id)) {
+    assignment = viewer.assignment()
+    if state.seats.has((assignment, member.id)) {
       fail refusing.refusal(
         409,
         "That person is already on this assignment's staff.",
@@ -90,7 +90,7 @@ fn add_grader(caller: SignedIn<Text>, request: Request, id: Str, new: NewGrader)
       )
     }
 
-    if state.seats.count_under(id) >= max_staff {
+    if state.seats.count_under(assignment) >= max_staff {
       fail refusing.refusal(
         409,
         "An assignment may have at most {max_staff} staff, counting its instructor.",
@@ -98,17 +98,18 @@ fn add_grader(caller: SignedIn<Text>, request: Request, id: Str, new: NewGrader)
       )
     }
 
-    state.seats.insert((id, member.id), Private(id, Seat { name: member.name, role: :grader }))
+    seat = Seat { name: member.name, role: :grader }
+    state.seats.insert((assignment, member.id), Private(assignment, seat))
     Created(view(state, viewer)).respond()
   })
 }
 
 fn remove_grader(caller: SignedIn<Text>, request: Request, id: Str, name: Str) -> Response {
-  access.write(request, caller, id, (state, tx) => {
-    viewer = access.writer_for(state, tx, id)
+  access.write(request, caller, id, (state, tx, viewer) => {
     viewer.permit(:choose_staff)
     member = error.found(tx.members.by_name(name))
-    stored = error.found(state.seats.get((id, member.id)))
+    key = (viewer.assignment(), member.id)
+    stored = error.found(state.seats.get(key))
     if viewer.open(stored).role is :instructor {
       fail refusing.refusal(
         409,
@@ -117,7 +118,7 @@ fn remove_grader(caller: SignedIn<Text>, request: Request, id: Str, name: Str) -
       )
     }
 
-    state.seats.remove((id, member.id))
+    state.seats.remove(key)
     http.empty(204)
   })
 }

@@ -5,13 +5,13 @@ import json { Json }
 import server/http { Request, Response, SignedIn }
 import server/private_rows { Private }
 import server/verbs { Verbs }
-import ./access
+import ./access { Viewer }
 import ./history
 import ./paging { Page, Wanted }
 import ./refusing
 import ./rubric { ItemId, max_items, Refusal, Rubric }
 import ./scoring { GroupId, Points }
-import ./state { database, ScoreChange, Submission }
+import ./state { database, ScoreChange, State, Submission }
 import ./students { student_named }
 
 const max_submissions = 5_000
@@ -70,44 +70,58 @@ fn mark(
   student: http.WithSlashes,
   new: Marking,
 ) -> Response {
-  access.write(request, caller, id, (state, tx) => {
-    viewer = access.writer_for(state, tx, id)
+  access.write(request, caller, id, (state, tx, viewer) => {
     name = student_named(student, :marking)
-    current = viewer.rubric(state)
-    for item in new.marks {
-      current.check_known(item) catch Refusal(refusal) { fail refusal.error() }
-    }
-
-    earlier = viewer.submission(state, name)
-    if new.revision != (earlier?.revision else 0) {
-      fail refusing.refusal(
-        409,
-        "These marks have changed. Read them again.",
-        code: "stale_revision",
-      )
-    }
-
-    if earlier is none and state.submissions.count_under(id) >= max_submissions {
-      fail refusing.refusal(
-        409,
-        "An assignment may have at most {max_submissions} submissions.",
-        code: "too_many_submissions",
-      )
-    }
-
-    submission = Submission { marks: new.marks, revision: new.revision + 1, by: viewer.name() }
-    state.submissions.put((id, name), Private(id, submission))
-
-    shown = view(current, name, submission)
-    change = ScoreChange {
-      from: earlier.map(replaced => current.assess(replaced.marks).score),
-      to: shown.score,
-      cause: :marked(by: viewer.name(), at: tx.now, marks: new.marks),
-    }
-
-    history.record(edit state, viewer, name, submission.revision, change)
-    http.json_of(200, shown)
+    http.json_of(200, make_marking(edit state, viewer, name, new, tx.now))
   })
+}
+
+// Saves the marks and records them, and returns the submission as it now is.
+fn make_marking(
+  edit state: State,
+  viewer: Viewer,
+  student: Str,
+  new: Marking,
+  now: Moment,
+) -> SubmissionView {
+  id = viewer.assignment()
+  current = viewer.rubric(state)
+  earlier = viewer.submission(state, student)
+  check_marking(new, current, earlier)
+  if earlier is none { check_room(state, id) }
+
+  submission = Submission { marks: new.marks, revision: new.revision + 1, by: viewer.name() }
+  state.submissions.put((id, student), Private(id, submission))
+
+  shown = view(current, student, submission)
+  change = ScoreChange {
+    from: earlier.map(replaced => current.assess(replaced.marks).score),
+    to: shown.score,
+    cause: :marked(by: viewer.name(), at: now, marks: new.marks),
+  }
+
+  history.record(edit state, viewer, student, submission.revision, change)
+  shown
+}
+
+fn check_marking(new: Marking, current: Rubric, earlier: Submission?) {
+  for item in new.marks {
+    current.check_known(item) catch Refusal(refusal) { fail refusal.error() }
+  }
+
+  if new.revision != (earlier?.revision else 0) {
+    fail refusing.refusal(409, "These marks have changed. Read them again.", code: "stale_revision")
+  }
+}
+
+fn check_room(state: State, assignment: Str) {
+  if state.submissions.count_under(assignment) >= max_submissions {
+    fail refusing.refusal(
+      409,
+      "An assignment may have at most {max_submissions} submissions.",
+      code: "too_many_submissions",
+    )
+  }
 }
 
 fn show(

@@ -104,8 +104,7 @@ data SentEdit { change: format.Flat<Edit>, version: Version? }
 SentEdit is Json { null_is_none = false }
 
 fn revise(caller: SignedIn<Text>, request: Request, id: Str, sent: SentEdit) -> Response {
-  access.write(request, caller, id, (state, tx) => {
-    viewer = access.writer_for(state, tx, id)
+  access.write(request, caller, id, (state, tx, viewer) => {
     if sent.change.value is :settle(_) { viewer.permit(:settle) }
     version = make_edit(edit state, viewer, sent, tx.now)
     Created(history.edit_view(state, viewer, version)).respond()
