@@ -32,40 +32,56 @@
 ### Point values
 - A value that the instructor sends as `reweight` competes like anyone's, and has no weight in a
   merge unless it's in force. Only `settle` ends other people's proposals.
-- A merge's `points` replace its author's proposals for every item that joins it, and nobody else's.
-  A grader's are only a proposal if someone else's differs, even one that isn't in force. An item
-  that someone else has disputed then counts toward the least at its value in force, even if nobody
-  now proposes that.
-- If a merge without the instructor's value takes back a split item that anyone but its author had a
-  value for, then the joining items that only the author has valued don't count toward the least.
-- Someone who merges two of their own items with different values, and gives no `points`, opens a
-  dispute, which they can end by reweighting the merged item.
+- In a merge, a proposal competes with a grader's `points` even if it isn't in force. An item that
+  someone else has disputed counts toward the least at its value in force, even if nobody now
+  proposes that. Null `points` are the same as none, and are left out of the recorded `change`.
 
 ### Split items
 - A split item keeps the group that it had, whose cap applies as it is today. Settling it doesn't
   change what its parts cost. Its dispute is listed until it's settled, even if nobody carries it.
+- An undone merge's item counts as split at the time of the merge. It keeps its cost and group, but
+  has no proposals and can't be settled.
 - Candidates are listed in the order of their ids.
 
 ### Edits and undos
-- A `version` of null is malformed, and isn't taken as left out. So is one that has an exponent or
-  doesn't fit in a signed 64-bit integer.
-- An undo of edit 0, or of a negative one, gets `unknown_edit`.
+- A `version` has to be a whole number of 0 or more that fits in a signed 64-bit integer, and can't
+  be null or have an exponent. The recorded `change` doesn't show it.
+- An edit's refusals come in this order: a malformed body's 400, an outsider's 404, the 403 for a
+  grader's `settle`, `stale_version`, `too_many_edits`, and then its own, such as 409
+  `replaced_item`.
+- An undo's own come in this order: 400 `unknown_edit` if no edit made that version, even 0 or a
+  negative one, then 403 `may_not_undo`, and 409 `cannot_undo`, `already_undone` and `edited_since`.
+- `edited_since` names the latest edit that's in the way. An edit concerns the items that it names,
+  makes or takes back, and only `set_cap` concerns a cap. Undos, undone edits and markings are never
+  in the way, so a chain can be undone from its end.
 - When a merge is undone, an older split item gets back just the candidates that it had among the
   sources. A newer one, which could only have meant the merged item, gets all of them.
-- An item that an undo leaves with a single candidate stays that item, even if that is later split.
+- A split item that an undo leaves with one candidate becomes that item, even if it's later split.
 
 ### Students
-- Names are compared exactly, so `Sam` and `sam` are two submissions.
-- `bad_student` comes after a malformed body's 400 and an outsider's 404, and before a marking's
-  other refusals. A path with no student's name at all gets 404, and one of over 4,096 bytes 414.
+- A name is up to 100 bytes of text. It can't have a control character, or a part that's just `.` or
+  `..`, and can't be just U+FFFD. Names are compared exactly, so `Sam` and `sam` are two students.
+- A name that's blank or too long gets 404 when it's read, and 400 `bad_student` when it's marked.
+  That comes after a malformed body's 400 and an outsider's 404, and before a marking's other
+  refusals. A path with no name at all gets 404, and one of over 4,096 bytes 414.
 
 ### Accounts
-- A new password may be the same as the old one, and still ends the earlier sessions. It can't be
-  the account's name.
-- Wrong old passwords count against the account, so while they get 429, so does the right one.
+- An account's name can't be an email address, or have an `@` after its first character.
+- A new password gets 400 if joining would refuse it, as it does the account's name. It may be the
+  same as the old one, and still ends the earlier sessions. A refusal changes nothing.
+- A wrong old password gets 403 `bad_password`. An account's guesses are slowed after five of those.
+  After ten, there's one try every 30 seconds, and the rest get 429, even with the right password.
+
+### Repeated writes
+- A repeated write to an assignment gets its first answer if the caller is on its staff now, even if
+  they were removed and added again. Anyone else gets an outsider's 404.
+- If the server's memory is half full, an answer of over 2,000 bytes isn't kept, and its repeat gets
+  409 `already_done`.
+- An answer that holds a token isn't kept. So a repeated `/join` gets 409, and a repeated `/login`
+  begins another session. A repeated `/password` gets 401 or 403, since its token and old password
+  have ended, or else 409 `already_done`.
 
 ### Limits, and what's kept
-- `too_many_edits` comes after `stale_version`, and before an edit's or an undo's own refusals.
 - Once a history is full, nothing more can be marked, and an edit is refused unless all of the
   scores that it moves fit. An edit that moves none is still made.
 - One caller may have 1,400,000 idempotency keys at a time, and another gets 429.

@@ -1,5 +1,6 @@
-// A slow, plain version of the service, written from SPEC.md and NOTES.md. It shares no logic with
-// the real one, and where that translates marks as it reads them, this rewrites them at each edit.
+// A slow, plain version of the service, written from SPEC.md, README.md and NOTES.md. It shares no
+// logic with the real one, and where that translates marks as it reads them, this rewrites them at
+// each edit.
 import json
 import random
 
